@@ -1,0 +1,1 @@
+fn main() { Console.print("Eleven Who Know Each Other") }

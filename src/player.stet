@@ -1,0 +1,32 @@
+// A player, apart from any club or partner.
+
+pub type PlayerId = distinct Size
+pub type Talent = Int where 1 <= it <= 10
+
+pub table Role | code: Str | title: Str {
+  keeper       | "GK"      | "keeper"
+  defender     | "DF"      | "defender"
+  midfielder   | "MF"      | "midfielder"
+  forward      | "FW"      | "forward"
+}
+
+pub data Player { first_name: Text, surname: Text, role: Role, talent: Talent, age: Size }
+
+pub fn Player.full_name(self) -> Text { "{@first_name} {@surname}" }
+
+// What's left of the player's talent in this role. Each line of the team away from their own costs
+// two points, and going into or out of goal costs all of it.
+pub fn Player.talent_as(self, role: Role) -> Talent {
+  claim result <= @talent
+  claim if role == @role { result == @talent }
+
+  if (role == :keeper) != (@role == :keeper) { return 1 }
+  max(1, @talent - 2 * (Int(role) - Int(@role)).abs())
+}
+
+test "talent shrinks out of position" {
+  back = Player { first_name: "Sam", surname: "Ash", role: :defender, talent: 7, age: 25 }
+  expect Role.all.map(role => back.talent_as(role)) == [1, 7, 5, 3]
+  expect Player { ..back, talent: 2 }.talent_as(:forward) == 1
+  expect Player { ..back, role: :keeper }.talent_as(:defender) == 1
+}
