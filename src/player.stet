@@ -1,6 +1,6 @@
 // A player, apart from any club or partner.
 
-pub type PlayerId = distinct Size
+pub type PlayerId = distinct Int where it >= 0
 pub type Talent = Int where 1 <= it <= 10
 
 pub table Role | code: Str | title: Str {

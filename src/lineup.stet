@@ -1,0 +1,125 @@
+// Eleven different players in a formation, and how strong they are together.
+import ./formation { Formation, Slot, team_size, keeper_slot }
+import ./player { Player, PlayerId, Talent }
+import ./understanding { Level, Pair, Understanding }
+
+pub data Lineup { formation: Formation, players: List<PlayerId> }
+  where players.size == team_size,
+    every a in 0..team_size {
+      every b in 0..a { players[a] != players[b] }
+    }
+
+pub fn Lineup.slot_of(self, player: PlayerId) -> Slot? { try @players.find(player) }
+
+// Puts the player in this slot. One who is already in the team changes places with its holder.
+pub fn Lineup.placing(self, player: PlayerId, slot: Slot) -> Lineup {
+  claim result.players[slot] == player
+  claim every each in result.players { each == player or @players.has(each) }
+
+  var players = copy @players
+  if @slot_of(player) is some(other) { players.swap(slot, other) } else { players[slot] = player }
+  Lineup { formation: @formation, players }
+}
+
+// The pairs who stand near enough to pass to each other.
+pub fn Lineup.pairs(self) -> List<Pair> {
+  @formation.links().map(link => Pair(@players[link.from], @players[link.to]))
+}
+
+// What one point of one player's talent is worth to a pair, in points of understanding.
+const talent_weight = 4
+
+// How well two players work together, with the ball or without it.
+pub fn pair_strength(first: Talent, second: Talent, level: Level) -> Size {
+  talent_weight * (first + second) + level
+}
+
+// The two worst players there could be, once they know each other well, outdo any two strangers.
+pub proof fn understanding_beats_talent(first: Talent, second: Talent, level: Level) {
+  require level >= 75
+  claim pair_strength(1, 1, level) > pair_strength(first, second, 0)
+}
+
+// What is known about every player and every pair. `players` is indexed by PlayerId.
+pub data Knowledge { players: [Player], understanding: read Understanding }
+
+pub fn Knowledge.talent_at(self, lineup: Lineup, slot: Slot) -> Talent {
+  @players[Int(lineup.players[slot])].talent_as(lineup.formation.role(slot))
+}
+
+// A lineup's average pair strength, in the part that comes from talent and the part that doesn't.
+pub data Rating { talent: F64, understanding: F64 }
+
+pub fn Rating.total(self) -> F64 { @talent + @understanding }
+
+pub fn Knowledge.rate(self, lineup: Lineup) -> Rating {
+  links = lineup.formation.links()
+  var talent = 0, understanding = 0
+  for link in links {
+    talent += pair_strength(@talent_at(lineup, link.from), @talent_at(lineup, link.to), 0)
+    understanding += @understanding.level(lineup.players[link.from], lineup.players[link.to])
+  }
+
+  Rating {
+    talent: F64(talent) / F64(links.size),
+    understanding: F64(understanding) / F64(links.size),
+  }
+}
+
+// How far the rating would fall if a stranger of equal talent took this slot.
+pub fn Knowledge.hole(self, lineup: Lineup, slot: Slot) -> F64 {
+  lost = lineup.formation.neighbors(slot)
+    .sum(other => @understanding.level(lineup.players[slot], lineup.players[other]))
+  F64(lost) / F64(lineup.formation.links().size)
+}
+
+// Picks the substitute who does best in this slot, if there is one.
+pub fn Knowledge.best_for(self, lineup: Lineup, slot: Slot, squad: [PlayerId]) -> PlayerId? {
+  claim if result is some(player) { squad.has(player) and not lineup.players.has(player) }
+
+  squad
+    .filter(player => not lineup.players.has(player))
+    .max_by(player => @merit(lineup.placing(player, slot)))
+}
+
+// Fills the place of each player who isn't in the squad, and leaves the others where they are.
+pub fn Knowledge.fill_gaps(self, lineup: Lineup, squad: [PlayerId]) -> Lineup {
+  claim every player in result.players { squad.has(player) }
+
+  var filled = lineup
+  for slot in 0..team_size {
+    invariant every done in 0..slot { squad.has(filled.players[done]) }
+
+    if squad.has(filled.players[slot]) { continue }
+    substitute = @best_for(filled, slot, squad) else panic("a squad has at least eleven players")
+    filled = filled.placing(substitute, slot)
+  }
+
+  filled
+}
+
+// Makes one change after another, for as long as a change helps.
+pub fn Knowledge.improve(self, lineup: Lineup, squad: [PlayerId]) -> Lineup {
+  var best = @fill_gaps(lineup, squad), best_merit = @merit(best)
+  loop {
+    merit_before = best_merit
+    for slot in 0..team_size {
+      for player in squad {
+        candidate = best.placing(player, slot)
+        merit = @merit(candidate)
+        if merit > best_merit {
+          best = candidate
+          best_merit = merit
+        }
+      }
+    }
+
+    if best_merit <= merit_before { return best }
+  }
+}
+
+// What a selector goes by: the rating, and the talent for shooting and saving that it leaves out.
+fn Knowledge.merit(self, lineup: Lineup) -> F64 {
+  finishing = lineup.formation.line(:forward).sum(slot => @talent_at(lineup, slot))
+  @rate(lineup).total() + F64(@talent_at(lineup, keeper_slot)) + 0.3 * F64(finishing)
+}
