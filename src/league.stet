@@ -1,12 +1,10 @@
 // A season's fixtures and results, and the table that follows from them.
+import ./club { ClubId, club_count }
 import ./record { Record }
 
-pub const club_count = 8
 pub const weeks_per_season = 14
 pub const matches_per_week = 4
 const matches_per_season = weeks_per_season * matches_per_week
-
-pub type ClubId = Int where 0 <= it < club_count
 
 pub data Fixture { home: ClubId, away: ClubId } where home != away
 

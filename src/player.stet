@@ -1,4 +1,5 @@
-// A player, apart from any club or partner.
+// One player. What they share with a partner is in understanding.stet.
+import ./club { ClubId }
 
 pub type PlayerId = distinct Int where it >= 0
 pub type Talent = Int where 1 <= it <= 10
@@ -10,7 +11,28 @@ pub table Role | code: Str | title: Str {
   forward      | "FW"      | "forward"
 }
 
-pub data Player { first_name: Text, surname: Text, role: Role, talent: Talent, age: Size }
+pub table Excuse | text: Str                       | longest_weeks: Size {
+  hamstring      | "pulled a hamstring"            | 3
+  ankle          | "turned an ankle on a molehill" | 3
+  back           | "put their back out"            | 2
+  flu            | "has the flu"                   | 1
+  shifts         | "is on night shifts"            | 2
+  wedding        | "has a wedding to go to"        | 1
+  farm           | "is needed on the farm"         | 2
+  baby           | "has a new baby"                | 2
+}
+
+pub data Absence { excuse: Excuse, weeks: Size } where weeks >= 1
+
+pub data Player {
+  first_name: Text,
+  surname: Text,
+  role: Role,
+  talent: Talent,
+  age: Size,
+  club: ClubId? = none,  // This is none once they've left the game.
+  absence: Absence? = none,
+}
 
 pub fn Player.full_name(self) -> Text { "{@first_name} {@surname}" }
 

@@ -1,0 +1,39 @@
+// The clubs of the league.
+import ./formation { Formation }
+import ./lineup { Lineup }
+import ./player { Talent }
+import ./understanding { Pair }
+
+pub const club_count = 8
+pub type ClubId = Int where 0 <= it < club_count
+
+// The club that the person at the keyboard manages.
+pub const our_club: ClubId = 0
+
+// What never changes about a club. `talent` is its founders' average, and `funds` is in pounds.
+pub table Village | title: Str      | talent: Talent | funds: Size | formation: Formation {
+  nether          | "Nether Wallop" | 5              | 600         | :four_four_two
+  grange          | "Grange Park"   | 7              | 1200        | :four_three_three
+  abbots          | "Abbots Leigh"  | 6              | 500         | :four_four_two
+  mill            | "Mill End"      | 5              | 400         | :three_five_two
+  stoke           | "Stoke Parva"   | 6              | 500         | :five_three_two
+  fen             | "Fen Drayton"   | 4              | 300         | :four_four_two
+  cold            | "Cold Ashby"    | 5              | 400         | :four_three_three
+  piddle          | "Piddle Hinton" | 4              | 300         | :five_three_two
+}
+
+pub fn village(club: ClubId) -> Village { Village.all[club] }
+
+pub fn club_name(club: ClubId) -> Str { village(club).title }
+
+pub const sessions_per_week = 3
+
+// The pairs who train each week.
+pub type TrainingPlan = List<Pair>
+  where it.size <= sessions_per_week,
+    every a in 0..it.size {
+      every b in 0..a { it[a] != it[b] }
+    }
+
+// The lineup is the first choice. Absent players keep their places in it.
+pub data Club { funds: Size, lineup: Lineup, training: TrainingPlan = [] }

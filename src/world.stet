@@ -1,0 +1,169 @@
+// The league's players and clubs, and each thing that can happen to them. The calendar that decides
+// when it happens is in career.stet.
+part founding
+
+import random { Rng }
+import ./club { Club, ClubId, TrainingPlan, club_count, our_club, sessions_per_week, village }
+import ./engine
+import ./formation { team_size }
+import ./league { Match, Season }
+import ./lineup { Knowledge, Lineup }
+import ./names
+import ./player { Absence, Excuse, Player, PlayerId, Role, Talent }
+import ./understanding { Pair, Understanding }
+
+pub type World {
+  pub readonly seed: Int,
+  rolls: Size = 0,
+  pub readonly players: List<Player>,  // A PlayerId is a place in this list, which only grows.
+  pub readonly clubs: List<Club>,
+  pub readonly understanding: Understanding,
+  pub readonly season: Season,
+} where clubs.size == club_count
+  // Understanding changes only on the pitch and the training ground, and never falls.
+  claim every method except [play_fixture, train] { identical(@understanding, old @understanding) }
+  claim every method {
+    every pair: Pair {
+      @understanding.bond(pair).passes >= (old @understanding).bond(pair).passes
+        and @understanding.bond(pair).sessions >= (old @understanding).bond(pair).sessions
+    }
+  }
+
+// Each event has its own generator, so that the whole world follows from the seed and the orders.
+pub fn World.dice(edit self) -> Rng {
+  @rolls += 1
+  random.stream(@seed, @rolls)
+}
+
+pub fn World.player(self, id: PlayerId) -> read Player { @players[Int(id)] }
+
+pub fn World.knowledge(self) -> Knowledge {
+  Knowledge { players: @players, understanding: @understanding }
+}
+
+pub fn World.squad(self, club: ClubId) -> List<PlayerId> {
+  claim every id in result { Int(id) < @players.size and @players[Int(id)].club == club }
+
+  var squad = List<PlayerId>()
+  for at, player in @players {
+    if player.club == club { squad.push(PlayerId(at)) }
+  }
+
+  squad
+}
+
+pub fn World.can_play_for(self, id: PlayerId, club: ClubId) -> Bool {
+  @players.get(Int(id)) is some(player) and player.club == club and player.absence is none
+}
+
+pub fn World.available(self, club: ClubId) -> List<PlayerId> {
+  @squad(club).filter(id => @can_play_for(id, club))
+}
+
+// The eleven who would play today: the first choice, with substitutes for any who are absent.
+pub fn World.team_sheet(self, club: ClubId) -> Lineup {
+  claim every id in result.players { @can_play_for(id, club) }
+
+  @knowledge().fill_gaps(@clubs[club].lineup, @available(club))
+}
+
+pub fn World.set_lineup(edit self, club: ClubId, take lineup: Lineup) {
+  require lineup.players.all(id => @player(id).club == club)
+
+  @clubs[club].lineup = lineup
+}
+
+pub fn World.set_training(edit self, club: ClubId, take plan: TrainingPlan) {
+  @clubs[club].training = plan
+}
+
+// The neighbors in this week's team who know each other least.
+pub fn World.weakest_pairs(self, club: ClubId) -> TrainingPlan {
+  pairs = @team_sheet(club).pairs().sorted_by(pair => @understanding.bond(pair).level())
+  copy pairs.first_items(sessions_per_week)
+}
+
+// Holds the club's sessions for the week, and returns the pairs who turned up.
+pub fn World.train(edit self, club: ClubId) -> List<Pair> {
+  claim every pair: Pair {
+    result.has(pair)
+      == (@clubs[club].training.has(pair)
+        and @can_play_for(pair.low, club)
+        and @can_play_for(pair.high, club))
+  }
+
+  claim every pair: Pair {
+    @understanding.bond(pair).passes == (old @understanding).bond(pair).passes
+      and @understanding.bond(pair).sessions
+        == (old @understanding).bond(pair).sessions + result.count(each => each == pair)
+  }
+
+  present = @clubs[club].training.filter(
+    pair => @can_play_for(pair.low, club) and @can_play_for(pair.high, club)
+  )
+  @understanding.add_sessions(present)
+  present
+}
+
+pub fn World.play_fixture(edit self) {
+  require not @season.is_over()
+  claim @season.matches.size == old @season.matches.size + 1
+  claim @season.matches[..@season.matches.size - 1] == old @season.matches
+  claim @season.matches.last() is some(played)
+    and (every id in played.record.home.players { @can_play_for(id, played.fixture.home) })
+    and (every id in played.record.away.players { @can_play_for(id, played.fixture.away) })
+
+  // Each pair gains exactly the passes that the match's record shows between them.
+  claim @season.matches.last() is some(played) and every pair: Pair {
+    @understanding.bond(pair).sessions == (old @understanding).bond(pair).sessions
+      and @understanding.bond(pair).passes
+        == (old @understanding).bond(pair).passes
+          + played.record.passes().count(each => each == pair)
+  }
+
+  // So a pair that wasn't on the pitch together gains nothing.
+  claim @season.matches.last() is some(played) and every pair: Pair {
+    played.record.had_together(pair) or @understanding.bond(pair) == (old @understanding).bond(pair)
+  }
+
+  fixture = @season.next_fixture()
+  var rng = @dice()
+  home = @team_sheet(fixture.home)
+  away = @team_sheet(fixture.away)
+  record = engine.play_match(@knowledge(), home, away, edit rng)
+  @understanding.add_passes(record.passes())
+  @season.enter(record)
+}
+
+const absence_chance = 0.035
+
+// Brings each absence a week nearer its end, and starts new ones, though never so many that a club
+// is short. Returns the players who have just dropped out.
+pub fn World.update_absences(edit self) -> List<PlayerId> {
+  var rng = @dice(), dropped_out = List<PlayerId>()
+  for edit player in @players {
+    if player.absence is some(absence) {
+      player.absence = if absence.weeks > 1 {
+        Absence { ..absence, weeks: absence.weeks - 1 }
+      } else {
+        none
+      }
+    }
+  }
+
+  for club in 0..club_count {
+    for id in @available(club) {
+      if not rng.chance(absence_chance) or @available(club).size <= team_size { continue }
+      excuse = Excuse.all[rng.below(Excuse.all.size)]
+      @players[Int(id)].absence = Absence { excuse, weeks: rng.between(1, excuse.longest_weeks) }
+      dropped_out.push(id)
+    }
+  }
+
+  dropped_out
+}
+
+// Everyone is back after a break in the season.
+pub fn World.end_absences(edit self) {
+  for edit player in @players { player.absence = none }
+}

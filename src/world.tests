@@ -1,0 +1,43 @@
+test "each club is founded with sixteen players, who have different surnames" (seed: Int) {
+  world = World(seed)
+  for club in 0..8 { expect world.squad(club).size == 16 }
+  expect Set.of(world.players.map(player => player.surname)).size == 128
+}
+
+test "a match teaches those who passed to each other, and not the bench" {
+  var world = World(1)
+  world.play_fixture()
+  played = world.season.matches[0]
+  pairs = world.understanding.pairs()
+  expect pairs.sum(pair => world.understanding.bond(pair).passes)
+    == played.record.moves.sum(move => move.chain.size - 1)
+  neighbors = played.record.home.pairs() + played.record.away.pairs()
+  expect pairs.size > 40 and pairs.all(pair => neighbors.has(pair))
+}
+
+test "an absent player misses training and the match, but keeps their place" {
+  var world = World(1)
+  world.players[6].absence = Absence { excuse: :flu, weeks: 1 }
+  world.set_training(0, [Pair(6, 7), Pair(7, 13)])
+  expect world.train(0) == [Pair(7, 13)]
+  expect world.understanding.pairs() == [Pair(7, 13)]
+
+  world.play_fixture()
+  expect world.season.matches[0].record.home.players[6] is 13 | 14
+  world.end_absences()
+  expect world.team_sheet(0).players[6] == 6
+}
+
+test "absences run out, and never leave a club short" {
+  var world = World(1)
+  for at in 0..5 {
+    world.players[at].absence = Absence { excuse: :back, weeks: 300 }
+  }
+
+  for _ in 0..299 {
+    _ = world.update_absences()
+    expect world.available(0).size == 11
+  }
+
+  expect world.update_absences().has(0) or world.player(0).absence is none
+}
