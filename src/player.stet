@@ -36,6 +36,10 @@ pub data Player {
 
 pub fn Player.full_name(self) -> Text { "{@first_name} {@surname}" }
 
+pub const last_playing_age = 35
+
+pub fn Player.is_in_last_season(self) -> Bool { @age >= last_playing_age }
+
 // What's left of the player's talent in this role. Each line of the team away from their own costs
 // two points, and going into or out of goal costs all of it.
 pub fn Player.talent_as(self, role: Role) -> Talent {

@@ -1,12 +1,12 @@
 // The league's players and clubs, and each thing that can happen to them. The calendar that decides
 // when it happens is in career.stet.
-part founding
+part founding, summer
 
 import random { Rng }
 import ./club { Club, ClubId, TrainingPlan, club_count, our_club, sessions_per_week, village }
 import ./engine
 import ./formation { team_size }
-import ./league { Match, Season }
+import ./league { Draw, Match, Season }
 import ./lineup { Knowledge, Lineup }
 import ./names
 import ./player { Absence, Excuse, Player, PlayerId, Role, Talent }
