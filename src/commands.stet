@@ -1,0 +1,121 @@
+// Turns a line from the manager into an answer.
+import printf
+import ./career { Career, winter_break_after }
+import ./club { our_club }
+import ./layout { columns, ordinal, paragraph }
+import ./league { weeks_per_season }
+import ./league_screens
+
+table Verb | operands: Str | max_operands: Size | summary: Str {
+  play     | "[WEEKS]"     | 1                  | "train, and play the next match or several"
+  next     | ""            | 0                  | "go on to the next season"
+  table    | "[SEASON]"    | 1                  | "the league table"
+  fixtures | ""            | 0                  | "our matches this season"
+  results  | "[WEEK]"      | 1                  | "all the scores of a week"
+  help     | ""            | 0                  | "this list"
+  quit     | ""            | 0                  | "leave the game"
+}
+
+pub type Reply = show(Text) | quit
+
+// Why an order can't be carried out.
+data Refusal { reason: Text }
+
+fn refuse(take reason: Text) -> Refusal { Refusal { reason } }
+
+pub fn respond(edit career: Career, line: Str) -> Reply {
+  words = printf.replace_control_chars(line.replace("\t", " "))
+    .lower_ascii()
+    .words()
+    .map(word => copy word)
+  first = words.first() else return :show(league_screens.status(career))
+  verb =
+    Verb.from_name(first) else return :show(paragraph("There's no command `{first}`. Try `help`."))
+  operands = words[1..]
+  if operands.size > verb.max_operands { return :show(paragraph(usage(verb).reason)) }
+  if verb == :quit { return :quit }
+  :show(obey(edit career, verb, operands) catch refusal { paragraph(refusal.reason) })
+}
+
+fn usage(verb: Verb) -> Refusal {
+  refuse("Write it as `{"{verb.name} {verb.operands}".trim()}`.")
+}
+
+fn obey(edit career: Career, verb: Verb, operands: [Text]) -> Text {
+  match verb {
+    :play => play(edit career, number(operands, "weeks to play", weeks_per_season) else 1)
+    :next => next_season(edit career)
+    :table => table(career, number(operands, "season", career.season_number()))
+    :fixtures => league_screens.fixtures(career.world)
+    :results => results(career, played_week(career, operands))
+    :help | :quit => help()
+  }
+}
+
+// Reads an optional operand that counts from 1.
+fn number(operands: [Text], what: Str, highest: Size) -> Size? {
+  word = try operands.first()
+  if word.to_int() is some(number) and 1 <= number <= highest { return number }
+  fail refuse("The {what} must be a number from 1 to {highest}.")
+}
+
+// The week that the operand names, or else the latest. The result counts from 0.
+fn played_week(career: Career, operands: [Text]) -> Size {
+  played = career.world.season.weeks_played()
+  if played == 0 { fail refuse("Nothing has been played yet this season.") }
+  (number(operands, "week", played) else played) - 1
+}
+
+fn help() -> Text {
+  columns("ll", Verb.all.map(verb => {
+    line: List<Text> = ["{verb.name} {verb.operands}", verb.summary]
+    line
+  }))
+}
+
+// Stops early at the winter break or the end of the season, when there are decisions to make.
+fn play(edit career: Career, weeks: Size) -> Text {
+  if career.world.season.is_over() { fail refuse(league_screens.status(career)) }
+  var parts = List<Text>()
+  for _ in 0..weeks {
+    _ = career.play_week()
+    season = career.world.season
+    parts.push(results(career, season.weeks_played() - 1))
+    if season.is_over() or season.weeks_played() == winter_break_after { break }
+  }
+
+  if career.world.season.is_over() {
+    parts.push(league_screens.season_review(career))
+  } else {
+    parts.push(league_screens.table(career.world.season.table()))
+  }
+
+  parts.push(league_screens.status(career))
+  parts.join("\n")
+}
+
+fn next_season(edit career: Career) -> Text {
+  if career.is_over() { fail refuse(league_screens.status(career)) }
+  if not career.world.season.is_over() { fail refuse("The season isn't over. Type `play`.") }
+  news = career.start_next_season()
+  "{league_screens.summer(career.world, news)}\n{league_screens.status(career)}"
+}
+
+fn table(career: Career, chosen: Size?) -> Text {
+  season = chosen else career.season_number()
+  rows = if career.past_tables.get(season - 1) is some(past) {
+    past
+  } else {
+    career.world.season.table()
+  }
+
+  "Season {season}\n{league_screens.table(rows)}"
+}
+
+fn results(career: Career, week: Size) -> Text {
+  "Results, week {week + 1}\n{league_screens.results(career.world.season.matches_in(week))}"
+}
+
+pub fn welcome(career: Career) -> Text {
+  "ELEVEN WHO KNOW EACH OTHER (league {career.world.seed})\n\n{league_screens.status(career)}"
+}

@@ -1,0 +1,33 @@
+const fresh: Career = Career(1)
+
+fn say(edit career: Career, line: Str) -> Text {
+  :show(text) = respond(edit career, line) else panic("the game was left")
+  text
+}
+
+// Expects the line to be refused with these words, and to change nothing.
+fn expect_refusal(career: Career, line: Str, reason: Str) {
+  var after = copy career
+  expect say(edit after, line).replace("\n", " ").contains(reason)
+  expect after == career
+}
+
+test "mistakes are explained" {
+  expect_refusal(fresh, "dance", "no command `dance`")
+  expect_refusal(fresh, "\u{1b}[2J", "no command `\u{fffd}[2j`")
+  expect_refusal(fresh, "play 1 2", "Write it as `play [WEEKS]`.")
+  expect_refusal(fresh, "play {each("0", "-1", "15", "x", "99999999999999999999")}", "from 1 to 14")
+  expect_refusal(fresh, "table 2", "from 1 to 1")
+  expect_refusal(fresh, "results", "Nothing has been played")
+  expect_refusal(fresh, "next", "The season isn't over")
+}
+
+test "playing stops at the winter break and at the end of the season" {
+  var career = copy fresh
+  expect say(edit career, "  PLAY\t14 ").contains("week 8 of 14")
+  expect say(edit career, "play 14").contains("Final table, season 1")
+  expect_refusal(career, "play", "Type `next`")
+  final_table = say(edit career, "table")
+  expect say(edit career, "next").contains("Season 2 of 5, week 1 of 14")
+  expect say(edit career, "table 1") == final_table
+}
