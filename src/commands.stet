@@ -1,19 +1,22 @@
 // Turns a line from the manager into an answer.
 import printf
 import ./career { Career, winter_break_after }
-import ./club { our_club }
+import ./club { ClubId, club_count, club_name, our_club }
+import ./commentary
 import ./layout { columns, ordinal, paragraph }
-import ./league { weeks_per_season }
+import ./league { Match, weeks_per_season }
 import ./league_screens
 
-table Verb | operands: Str | max_operands: Size | summary: Str {
-  play     | "[WEEKS]"     | 1                  | "train, and play the next match or several"
-  next     | ""            | 0                  | "go on to the next season"
-  table    | "[SEASON]"    | 1                  | "the league table"
-  fixtures | ""            | 0                  | "our matches this season"
-  results  | "[WEEK]"      | 1                  | "all the scores of a week"
-  help     | ""            | 0                  | "this list"
-  quit     | ""            | 0                  | "leave the game"
+table Verb | operands: Str   | max_operands: Size | summary: Str {
+  play     | "[WEEKS]"       | 1                  | "train, and play the next match or several"
+  report   | "[WEEK] [CLUB]" | 3                  | "a match report"
+  moves    | "[WEEK] [CLUB]" | 3                  | "every move of a match, pass by pass"
+  next     | ""              | 0                  | "go on to the next season"
+  table    | "[SEASON]"      | 1                  | "the league table"
+  fixtures | ""              | 0                  | "our matches this season"
+  results  | "[WEEK]"        | 1                  | "all the scores of a week"
+  help     | ""              | 0                  | "this list"
+  quit     | ""              | 0                  | "leave the game"
 }
 
 pub type Reply = show(Text) | quit
@@ -44,6 +47,8 @@ fn usage(verb: Verb) -> Refusal {
 fn obey(edit career: Career, verb: Verb, operands: [Text]) -> Text {
   match verb {
     :play => play(edit career, number(operands, "weeks to play", weeks_per_season) else 1)
+    :report => commentary.report(career.world, chosen_match(career, operands))
+    :moves => commentary.every_move(career.world, chosen_match(career, operands))
     :next => next_season(edit career)
     :table => table(career, number(operands, "season", career.season_number()))
     :fixtures => league_screens.fixtures(career.world)
@@ -66,6 +71,27 @@ fn played_week(career: Career, operands: [Text]) -> Size {
   (number(operands, "week", played) else played) - 1
 }
 
+// A club is named by the start of its name, and is ours if there's none.
+fn chosen_club(words: [Text]) -> ClubId {
+  if words.is_empty() { return our_club }
+  name = words.join(" ")
+  for club in 0..club_count {
+    if club_name(club).lower_ascii().starts_with(name) { return club }
+  }
+
+  fail refuse("There's no club called `{name}`. The `table` lists them.")
+}
+
+fn chosen_match(career: Career, operands: [Text]) -> Match {
+  week_words = if operands.first() is some(word) and word.to_int() is not none { 1 } else { 0 }
+  match_of(career, played_week(career, operands[..week_words]), chosen_club(operands[week_words..]))
+}
+
+fn match_of(career: Career, week: Size, club: ClubId) -> Match {
+  career.world.season.matches_in(week).first_where(played => played.fixture.has(club))
+    else panic("every club plays every week")
+}
+
 fn help() -> Text {
   columns("ll", Verb.all.map(verb => {
     line: List<Text> = ["{verb.name} {verb.operands}", verb.summary]
@@ -80,7 +106,9 @@ fn play(edit career: Career, weeks: Size) -> Text {
   for _ in 0..weeks {
     _ = career.play_week()
     season = career.world.season
-    parts.push(results(career, season.weeks_played() - 1))
+    week = season.weeks_played() - 1
+    parts.push(commentary.report(career.world, match_of(career, week, our_club)))
+    parts.push(results(career, week))
     if season.is_over() or season.weeks_played() == winter_break_after { break }
   }
 

@@ -31,3 +31,13 @@ test "playing stops at the winter break and at the end of the season" {
   expect say(edit career, "next").contains("Season 2 of 5, week 1 of 14")
   expect say(edit career, "table 1") == final_table
 }
+
+test "any match of the season can be read again" {
+  var career = copy fresh
+  live = say(edit career, "play 2")
+  expect live.contains(say(edit career, "report 1")) and live.contains(say(edit career, "report"))
+  expect say(edit career, "report 1 grange park").lines()[0].contains("Grange Park")
+  expect say(edit career, "moves gr") == say(edit career, "moves 2 grange")
+  expect_refusal(career, "report 3", "from 1 to 2")
+  expect_refusal(career, "moves 1 arsenal", "no club called `arsenal`")
+}

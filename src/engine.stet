@@ -3,7 +3,7 @@ import random { Rng }
 import ./formation { Formation, Slot, keeper_slot, pitch_width, team_size }
 import ./lineup { Knowledge, Lineup, pair_strength }
 import ./player { Role, Talent }
-import ./record { Ending, Move, Record, Side, Start, Zone }
+import ./record { Ending, Interception, Move, Record, Side, Start, Zone }
 import ./understanding { Level }
 
 const seconds_per_half = 45 * 60
@@ -104,6 +104,7 @@ fn goal_chance(zone: Zone, shooter: Talent, assist: Level, keeper: Talent) -> F6
 data Possession { side: Side, start: Start, holder: Slot, zone: Zone }
 
 fn play_move(attack: Team, defense: Team, from: Possession, minute: Size, edit rng: Rng) -> Move {
+  Possession { side, start, .. } = from
   var chain: List<Slot> = [from.holder], holder = from.holder, zone = from.zone
   loop {
     is_probing = holder != keeper_slot and rng.below(100) < ground(zone).ambition
@@ -116,8 +117,8 @@ fn play_move(attack: Team, defense: Team, from: Possession, minute: Size, edit r
     risk = if is_probing { ground(target).risk } else { ground(target).risk / 2 }
     chance = keeps_ball_chance(outlet.strength, defense.actors[marker].cover, risk, extra_markers)
     if not rng.chance(chance) {
-      ending = Ending.cut_out(marker)
-      return Move { minute, side: from.side, start: from.start, chain, reached: target, ending }
+      ending = Ending.cut_out(Interception { meant_for: outlet.slot, taken_by: marker })
+      return Move { minute, side, start, chain, reached: target, rapport: outlet.level, ending }
     }
 
     holder = outlet.slot
@@ -126,7 +127,7 @@ fn play_move(attack: Team, defense: Team, from: Possession, minute: Size, edit r
     if zone == :box or (zone == :final_third and rng.below(100) < 7) {
       keeper = defense.actors[keeper_slot].talent
       ending = shoot(goal_chance(zone, receiver.talent, outlet.level, keeper), edit rng)
-      return Move { minute, side: from.side, start: from.start, chain, reached: zone, ending }
+      return Move { minute, side, start, chain, reached: zone, rapport: outlet.level, ending }
     }
   }
 }
@@ -153,7 +154,12 @@ fn possession_after(move: Move) -> Possession {
     :goal => kickoff(side)
     :saved => Possession { side, start: :from_keeper, holder: keeper_slot, zone: :own_third }
     :wide => Possession { side, start: :goal_kick, holder: keeper_slot, zone: :own_third }
-    :cut_out(holder) => Possession { side, start: :won_ball, holder, zone: mirror(move.reached) }
+    :cut_out(pass) => Possession {
+      side,
+      start: :won_ball,
+      holder: pass.taken_by,
+      zone: mirror(move.reached),
+    }
   }
 }
 

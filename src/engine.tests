@@ -57,7 +57,7 @@ test "the ball is accounted for from the first whistle to the last" (
       :goal => expect move.start == :kickoff
       :saved => expect move.start == :from_keeper and move.chain[0] == keeper_slot
       :wide => expect move.start == :goal_kick and move.chain[0] == keeper_slot
-      :cut_out(slot) => expect move.start == :won_ball and move.chain[0] == slot
+      :cut_out(pass) => expect move.start == :won_ball and move.chain[0] == pass.taken_by
     }
   }
 }

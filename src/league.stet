@@ -10,18 +10,8 @@ pub data Fixture { home: ClubId, away: ClubId } where home != away
 
 pub fn Fixture.has(self, club: ClubId) -> Bool { @home == club or @away == club }
 
-pub type Schedule = List<Fixture> where it.size == matches_per_season, is_double_round_robin(it)
-
-fn is_double_round_robin(fixtures: [Fixture]) -> Bool {
-  every home in 0..club_count {
-    every away in 0..club_count {
-      home == away or fixtures.count(fixture => fixture.home == home and fixture.away == away) == 1
-    }
-  }
-}
-
 // The circle method: one club stays put and the rest rotate. The second half mirrors the first.
-fn draw_fixtures(shift: ClubId) -> Schedule {
+fn draw_fixtures(shift: ClubId) -> List<Fixture> {
   rotating = club_count - 1
   var fixtures = List<Fixture>()
   for week in 0..weeks_per_season {
@@ -48,24 +38,35 @@ fn draw_fixtures(shift: ClubId) -> Schedule {
   fixtures
 }
 
-// Several orders of play, so that one season doesn't repeat the last. The build checks each one.
+// Several orders of play, so that one season doesn't repeat the last.
 pub type Draw = Int where 0 <= it < club_count
-const draws: List<Schedule> = List.filled_by(club_count, shift => draw_fixtures(shift))
+const draws: List<List<Fixture>> = List.filled_by(club_count, shift => draw_fixtures(shift))
+
+fn is_double_round_robin(fixtures: [Fixture]) -> Bool {
+  every home in 0..club_count {
+    every away in 0..club_count {
+      home == away or fixtures.count(fixture => fixture.home == home and fixture.away == away) == 1
+    }
+  }
+}
+
+// The build works this out for all of the draws.
+const is_every_draw_fair: Bool =
+  draws.all(draw => draw.size == matches_per_season and is_double_round_robin(draw))
+
+pub proof fn clubs_meet_home_and_away() { claim is_every_draw_fair }
 
 // A match that has been played.
 pub data Match { fixture: Fixture, record: Record }
 
-pub type Season { pub readonly fixtures: Schedule, pub readonly matches: List<Match> = [] }
+pub type Season { draw: Draw, pub readonly matches: List<Match> = [] }
   // The matches are the fixtures, in their order, with none left out or played twice.
   claim @matches.size <= matches_per_season
-  claim every at, played in @matches { played.fixture == @fixtures[at] }
+  claim every at, played in @matches { played.fixture == draws[@draw][at] }
 
-pub fn Season.new(draw: Draw) -> Season { Season { fixtures: draws[draw] } }
+pub fn Season.new(draw: Draw) -> Season { Season { draw } }
 
-pub proof fn clubs_meet_home_and_away(season: Season, home: ClubId, away: ClubId) {
-  require home != away
-  claim season.fixtures.count(fixture => fixture.home == home and fixture.away == away) == 1
-}
+pub fn Season.fixtures(self) -> [Fixture] { draws[@draw] }
 
 pub fn Season.weeks_played(self) -> Size { @matches.size / matches_per_week }
 
@@ -75,7 +76,7 @@ pub fn Season.is_over(self) -> Bool { @matches.size == matches_per_season }
 pub fn Season.fixtures_in(self, week: Size) -> [Fixture] {
   require week < weeks_per_season
 
-  @fixtures[week * matches_per_week..(week + 1) * matches_per_week]
+  @fixtures()[week * matches_per_week..(week + 1) * matches_per_week]
 }
 
 pub fn Season.matches_in(self, week: Size) -> [Match] {
@@ -87,7 +88,7 @@ pub fn Season.matches_in(self, week: Size) -> [Match] {
 pub fn Season.next_fixture(self) -> Fixture {
   require not @is_over()
 
-  @fixtures[@matches.size]
+  @fixtures()[@matches.size]
 }
 
 // Enters the result of the next fixture.

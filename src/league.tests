@@ -11,6 +11,7 @@ fn record_of(home_goals: Size, away_goals: Size) -> Record {
     start: :won_ball,
     chain: [6, 9],
     reached: :box,
+    rapport: 0,
     ending: :goal,
   }
 

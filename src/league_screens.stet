@@ -35,7 +35,7 @@ pub fn results(matches: [Match]) -> Text {
 // Our own matches, played and to come.
 pub fn fixtures(world: World) -> Text {
   var lines = List<List<Text>>()
-  for at, fixture in world.season.fixtures {
+  for at, fixture in world.season.fixtures() {
     if not fixture.has(our_club) { continue }
     middle = if world.season.matches.get(at) is some(played) { score(played) } else { " v" }
     lines.push(["Week {lines.size + 1}", club_name(fixture.home), middle, club_name(fixture.away)])

@@ -100,6 +100,8 @@ pub fn Knowledge.fill_gaps(self, lineup: Lineup, squad: [PlayerId]) -> Lineup {
 
 // Makes one change after another, for as long as a change helps.
 pub fn Knowledge.improve(self, lineup: Lineup, squad: [PlayerId]) -> Lineup {
+  claim every player in result.players { squad.has(player) }
+
   var best = @fill_gaps(lineup, squad), best_merit = @merit(best)
   loop {
     merit_before = best_merit

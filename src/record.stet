@@ -2,7 +2,7 @@
 import ./formation { Slot }
 import ./lineup { Lineup }
 import ./player { PlayerId }
-import ./understanding { Pair }
+import ./understanding { Level, Pair }
 
 pub type Side = home | away
 
@@ -15,11 +15,10 @@ pub type Zone = own_third | midfield | final_third | box
 
 pub type Start = kickoff | goal_kick | from_keeper | won_ball
 
-pub type Ending =
-  | goal
-  | saved
-  | wide
-  | cut_out(Slot)  // A pass was intercepted by this opponent.
+// `meant_for` is a teammate of the passer, and `taken_by` is an opponent.
+pub data Interception { meant_for: Slot, taken_by: Slot }
+
+pub type Ending = goal | saved | wide | cut_out(Interception)
 
 // One side's unbroken spell with the ball.
 pub data Move {
@@ -28,6 +27,7 @@ pub data Move {
   start: Start,
   chain: List<Slot>,  // Who had the ball, in order. Each step is a completed pass.
   reached: Zone,
+  rapport: Level,  // How well the two in the last pass, completed or not, knew each other that day.
   ending: Ending,
 }
   where chain.size >= 1,
@@ -35,8 +35,6 @@ pub data Move {
     ending is :cut_out(_) or chain.size >= 2
 
 pub fn Move.is_shot(self) -> Bool { @ending is not :cut_out(_) }
-
-pub fn Move.pass_count(self) -> Size { @chain.size - 1 }
 
 // The players who had the ball in this move, in order.
 pub fn Move.players(self, lineup: Lineup) -> List<PlayerId> {

@@ -1,7 +1,7 @@
 import ./samples { ids }
 
 fn move_by(side: Side, take chain: List<Slot>, ending: Ending) -> Move {
-  Move { minute: 1, side, start: :won_ball, chain, reached: :box, ending }
+  Move { minute: 1, side, start: :won_ball, chain, reached: :box, rapport: 0, ending }
 }
 
 fn sample_record() -> Record {
@@ -10,7 +10,7 @@ fn sample_record() -> Record {
     away: Lineup { formation: :four_four_two, players: ids(20, 31) },
     moves: [
       move_by(:home, [6, 9, 6], :goal),
-      move_by(:away, [9], :cut_out(7)),
+      move_by(:away, [9], :cut_out(Interception { meant_for: 10, taken_by: 7 })),
       move_by(:home, [7, 10], :saved),
       move_by(:away, [0, 2], :wide),
     ],

@@ -37,6 +37,10 @@ pub fn World.dice(edit self) -> Rng {
 
 pub fn World.player(self, id: PlayerId) -> read Player { @players[Int(id)] }
 
+pub fn World.pair_name(self, pair: Pair) -> Text {
+  "{@player(pair.low).surname} & {@player(pair.high).surname}"
+}
+
 pub fn World.knowledge(self) -> Knowledge {
   Knowledge { players: @players, understanding: @understanding }
 }
@@ -68,7 +72,7 @@ pub fn World.team_sheet(self, club: ClubId) -> Lineup {
 }
 
 pub fn World.set_lineup(edit self, club: ClubId, take lineup: Lineup) {
-  require lineup.players.all(id => @player(id).club == club)
+  proved require lineup.players.all(id => @player(id).club == club)
 
   @clubs[club].lineup = lineup
 }
