@@ -3,15 +3,22 @@ import printf
 import ./career { Career, winter_break_after }
 import ./club { ClubId, club_count, club_name, our_club }
 import ./commentary
-import ./layout { columns, ordinal, paragraph }
+import ./layout { columns, listed, paragraph }
 import ./league { Match, weeks_per_season }
 import ./league_screens
+import ./player { PlayerId }
+import ./team_screens
+import ./world { World }
 
 table Verb | operands: Str   | max_operands: Size | summary: Str {
   play     | "[WEEKS]"       | 1                  | "train, and play the next match or several"
   report   | "[WEEK] [CLUB]" | 3                  | "a match report"
   moves    | "[WEEK] [CLUB]" | 3                  | "every move of a match, pass by pass"
   next     | ""              | 0                  | "go on to the next season"
+  lineup   | "[CLUB]"        | 2                  | "the team for the next match"
+  partners | "[CLUB]"        | 2                  | "the partnerships that it depends on"
+  squad    | "[CLUB]"        | 2                  | "all of a club's players"
+  player   | "NAME"          | 1                  | "one player, and who they know"
   table    | "[SEASON]"      | 1                  | "the league table"
   fixtures | ""              | 0                  | "our matches this season"
   results  | "[WEEK]"        | 1                  | "all the scores of a week"
@@ -50,6 +57,14 @@ fn obey(edit career: Career, verb: Verb, operands: [Text]) -> Text {
     :report => commentary.report(career.world, chosen_match(career, operands))
     :moves => commentary.every_move(career.world, chosen_match(career, operands))
     :next => next_season(edit career)
+    :lineup => team_screens.lineup(career.world, chosen_club(operands))
+    :partners => team_screens.partners(career.world, chosen_club(operands))
+    :squad => team_screens.squad(career.world, chosen_club(operands))
+    :player => {
+      [name] = operands else fail usage(verb)
+      (id, club) = chosen_player(career.world, name)
+      team_screens.player(career.world, id, club)
+    }
     :table => table(career, number(operands, "season", career.season_number()))
     :fixtures => league_screens.fixtures(career.world)
     :results => results(career, played_week(career, operands))
@@ -80,6 +95,24 @@ fn chosen_club(words: [Text]) -> ClubId {
   }
 
   fail refuse("There's no club called `{name}`. The `table` lists them.")
+}
+
+// A player is named by the start of their surname. Our own players are tried first.
+fn chosen_player(world: World, name: Str) -> (PlayerId, ClubId) {
+  var found = List<(PlayerId, ClubId)>()
+  for club in 0..club_count {
+    for id in world.squad(club) {
+      if world.player(id).surname.lower_ascii().starts_with(name) { found.push((id, club)) }
+    }
+  }
+
+  if found.any(((_, club)) => club == our_club) { found.retain(((_, club)) => club == our_club) }
+  if found.is_empty() {
+    fail refuse("Nobody in the league is called `{name}`. Use a surname.")
+  }
+
+  if found.size == 1 { return found[0] }
+  fail refuse("`{name}` fits {listed(found.map(((id, _)) => world.player(id).surname))}.")
 }
 
 fn chosen_match(career: Career, operands: [Text]) -> Match {

@@ -41,3 +41,24 @@ test "any match of the season can be read again" {
   expect_refusal(career, "report 3", "from 1 to 2")
   expect_refusal(career, "moves 1 arsenal", "no club called `arsenal`")
 }
+
+test "a player is named by enough of their surname" {
+  var career = copy fresh
+  expect say(edit career, "player DHILLON").contains("Dhillon, midfielder, Nether Wallop. Age 33")
+  expect say(edit career, "player dh") == say(edit career, "player dhillon")
+  expect_refusal(career, "player h", "`h` fits Hayes, ")
+  expect_refusal(career, "player pele", "Nobody in the league is called `pele`")
+  expect_refusal(career, "player", "Write it as `player NAME`.")
+}
+
+test "the screens show that the side depends on its central midfield" {
+  var career = copy fresh
+  partners = say(edit career, "partners")
+  expect partners.count(" & ") == 25
+  expect [6, 7].any(id => partners.contains("leans most on {career.world.players[id].full_name()}"))
+  for id in career.world.squad(3) {
+    surname = career.world.player(id).surname
+    expect say(edit career, "lineup mill").contains(surname)
+    expect say(edit career, "squad mill end").contains(surname)
+  }
+}

@@ -36,6 +36,10 @@ pub fn signed(number: Int) -> Text {
   if number > 0 { "+{number}" } else { "{number}" }
 }
 
+// Draws a percentage in ten steps.
+pub fn bar(percent: Size) -> Text { "#".repeat((percent + 5) / 10).pad_end(10, '.') }
+
+expect bar(0) == ".........." and bar(64) == "######...." and bar(99) == "##########"
 expect [1, 2, 3, 8, 12, 22].map(n => ordinal(n)) == ["1st", "2nd", "3rd", "8th", "12th", "22nd"]
 expect listed([]) == "" and listed(["a"]) == "a" and listed(["a", "b", "c"]) == "a, b and c"
 expect columns("lr", [["a", "1"], ["bb", "22"]]) == "  a    1\n  bb  22\n"
