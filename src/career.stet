@@ -1,7 +1,7 @@
 // The manager's five seasons: the order of each week and year, and what the rival clubs decide.
-import ./club { ClubId, club_count, our_club }
+import ./club { ClubId, TrainingPlan, club_count, our_club }
 import ./league { Row, matches_per_week, weeks_per_season }
-import ./player { PlayerId }
+import ./lineup { Lineup }
 import ./understanding { Level, Pair }
 import ./world { SummerNews, World }
 
@@ -35,18 +35,23 @@ pub fn Career.season_number(self) -> Size { @past_tables.size + 1 }
 
 pub fn Career.is_over(self) -> Bool { @season_number() == season_count and @world.season.is_over() }
 
+pub fn Career.set_lineup(edit self, take lineup: Lineup) { @world.set_lineup(our_club, lineup) }
+
+pub fn Career.set_training(edit self, take plan: TrainingPlan) {
+  @world.set_training(our_club, plan)
+}
+
 // A training session of ours, with the pair's understanding on either side of it.
 pub data Session { pair: Pair, before: Level, after: Level }
 
-pub data WeekNews { sessions: List<Session>, dropped_out: List<PlayerId> }
-
-pub fn Career.play_week(edit self) -> WeekNews {
+// Plays a week, and returns the sessions that our club held in it.
+pub fn Career.play_week(edit self) -> List<Session> {
   require not @world.season.is_over()
 
   run_week(edit @world)
 }
 
-fn run_week(edit world: World) -> WeekNews {
+fn run_week(edit world: World) -> List<Session> {
   for club in rivals() {
     coach_training(edit world, club)
     _ = world.train(club)
@@ -56,10 +61,11 @@ fn run_week(edit world: World) -> WeekNews {
   for _ in 0..matches_per_week { world.play_fixture() }
   if world.season.weeks_played() == winter_break_after or world.season.is_over() {
     world.end_absences()
-    return WeekNews { sessions, dropped_out: [] }
+  } else {
+    world.update_absences()
   }
 
-  WeekNews { sessions, dropped_out: world.update_absences() }
+  sessions
 }
 
 fn rivals() -> List<ClubId> { List.filled_by(club_count - 1, at => our_club + 1 + at) }

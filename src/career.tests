@@ -1,3 +1,5 @@
+import ./player { PlayerId }
+
 fn play_out_season(edit career: Career) {
   while not career.world.season.is_over() { _ = career.play_week() }
 }

@@ -1,37 +1,38 @@
 // Turns a line from the manager into an answer.
 import printf
 import ./career { Career, winter_break_after }
-import ./club { ClubId, club_count, club_name, our_club }
+import ./club { ClubId, our_club }
 import ./commentary
-import ./layout { columns, listed, paragraph }
+import ./layout { columns, paragraph }
 import ./league { Match, weeks_per_season }
 import ./league_screens
-import ./player { PlayerId }
+import ./operands { Refusal, chosen_club, chosen_player, number, refuse }
+import ./orders
 import ./team_screens
-import ./world { World }
 
-table Verb | operands: Str   | max_operands: Size | summary: Str {
-  play     | "[WEEKS]"       | 1                  | "train, and play the next match or several"
-  report   | "[WEEK] [CLUB]" | 3                  | "a match report"
-  moves    | "[WEEK] [CLUB]" | 3                  | "every move of a match, pass by pass"
-  next     | ""              | 0                  | "go on to the next season"
-  lineup   | "[CLUB]"        | 2                  | "the team for the next match"
-  partners | "[CLUB]"        | 2                  | "the partnerships that it depends on"
-  squad    | "[CLUB]"        | 2                  | "all of a club's players"
-  player   | "NAME"          | 1                  | "one player, and who they know"
-  table    | "[SEASON]"      | 1                  | "the league table"
-  fixtures | ""              | 0                  | "our matches this season"
-  results  | "[WEEK]"        | 1                  | "all the scores of a week"
-  help     | ""              | 0                  | "this list"
-  quit     | ""              | 0                  | "leave the game"
+table Verb  | operands: Str   | max_operands: Size | summary: Str {
+  play      | "[WEEKS]"       | 1                  | "train, and play the next match or several"
+  report    | "[WEEK] [CLUB]" | 3                  | "a match report"
+  moves     | "[WEEK] [CLUB]" | 3                  | "every move of a match, pass by pass"
+  next      | ""              | 0                  | "go on to the next season"
+  lineup    | "[CLUB]"        | 2                  | "the team for the next match"
+  partners  | "[CLUB]"        | 2                  | "the partnerships that it depends on"
+  squad     | "[CLUB]"        | 2                  | "all of a club's players"
+  player    | "NAME"          | 1                  | "one player, and who they know"
+  swap      | "NAME NAME"     | 2                  | "bring a player in for another, or switch two"
+  formation | "SHAPE"         | 1                  | "play 4-4-2, 4-3-3, 3-5-2 or 5-3-2"
+  auto      | ""              | 0                  | "pick the team that's strongest today"
+  train     | "[NAME NAME]"   | 2                  | "pair two for weekly training, or see the plan"
+  untrain   | "[NAME]"        | 1                  | "end a player's sessions, or everyone's"
+  coach     | ""              | 0                  | "set the team's three weakest pairs to train"
+  table     | "[SEASON]"      | 1                  | "the league table"
+  fixtures  | ""              | 0                  | "our matches this season"
+  results   | "[WEEK]"        | 1                  | "all the scores of a week"
+  help      | ""              | 0                  | "this list"
+  quit      | ""              | 0                  | "leave the game"
 }
 
 pub type Reply = show(Text) | quit
-
-// Why an order can't be carried out.
-data Refusal { reason: Text }
-
-fn refuse(take reason: Text) -> Refusal { Refusal { reason } }
 
 pub fn respond(edit career: Career, line: Str) -> Reply {
   words = printf.replace_control_chars(line.replace("\t", " "))
@@ -65,6 +66,19 @@ fn obey(edit career: Career, verb: Verb, operands: [Text]) -> Text {
       (id, club) = chosen_player(career.world, name)
       team_screens.player(career.world, id, club)
     }
+    :swap => {
+      [first, second] = operands else fail usage(verb)
+      orders.swap_players(edit career, first, second)
+    }
+    :formation => orders.change_formation(edit career, operands.first() else "")
+    :auto => orders.pick_strongest(edit career)
+    :train => match operands {
+      [] => orders.training_plan(career.world)
+      [first, second] => orders.train(edit career, first, second)
+      else => fail usage(verb)
+    }
+    :untrain => orders.untrain(edit career, operands.first())
+    :coach => orders.train_weakest(edit career)
     :table => table(career, number(operands, "season", career.season_number()))
     :fixtures => league_screens.fixtures(career.world)
     :results => results(career, played_week(career, operands))
@@ -72,47 +86,11 @@ fn obey(edit career: Career, verb: Verb, operands: [Text]) -> Text {
   }
 }
 
-// Reads an optional operand that counts from 1.
-fn number(operands: [Text], what: Str, highest: Size) -> Size? {
-  word = try operands.first()
-  if word.to_int() is some(number) and 1 <= number <= highest { return number }
-  fail refuse("The {what} must be a number from 1 to {highest}.")
-}
-
 // The week that the operand names, or else the latest. The result counts from 0.
 fn played_week(career: Career, operands: [Text]) -> Size {
   played = career.world.season.weeks_played()
   if played == 0 { fail refuse("Nothing has been played yet this season.") }
   (number(operands, "week", played) else played) - 1
-}
-
-// A club is named by the start of its name, and is ours if there's none.
-fn chosen_club(words: [Text]) -> ClubId {
-  if words.is_empty() { return our_club }
-  name = words.join(" ")
-  for club in 0..club_count {
-    if club_name(club).lower_ascii().starts_with(name) { return club }
-  }
-
-  fail refuse("There's no club called `{name}`. The `table` lists them.")
-}
-
-// A player is named by the start of their surname. Our own players are tried first.
-fn chosen_player(world: World, name: Str) -> (PlayerId, ClubId) {
-  var found = List<(PlayerId, ClubId)>()
-  for club in 0..club_count {
-    for id in world.squad(club) {
-      if world.player(id).surname.lower_ascii().starts_with(name) { found.push((id, club)) }
-    }
-  }
-
-  if found.any(((_, club)) => club == our_club) { found.retain(((_, club)) => club == our_club) }
-  if found.is_empty() {
-    fail refuse("Nobody in the league is called `{name}`. Use a surname.")
-  }
-
-  if found.size == 1 { return found[0] }
-  fail refuse("`{name}` fits {listed(found.map(((id, _)) => world.player(id).surname))}.")
 }
 
 fn chosen_match(career: Career, operands: [Text]) -> Match {
@@ -137,9 +115,10 @@ fn play(edit career: Career, weeks: Size) -> Text {
   if career.world.season.is_over() { fail refuse(league_screens.status(career)) }
   var parts = List<Text>()
   for _ in 0..weeks {
-    _ = career.play_week()
+    sessions = career.play_week()
     season = career.world.season
     week = season.weeks_played() - 1
+    parts.push(league_screens.training(career.world, sessions))
     parts.push(commentary.report(career.world, match_of(career, week, our_club)))
     parts.push(results(career, week))
     if season.is_over() or season.weeks_played() == winter_break_after { break }
@@ -151,7 +130,7 @@ fn play(edit career: Career, weeks: Size) -> Text {
     parts.push(league_screens.table(career.world.season.table()))
   }
 
-  parts.push(league_screens.status(career))
+  parts.push(team_screens.stand_ins(career.world, our_club) + league_screens.status(career))
   parts.join("\n")
 }
 

@@ -1,3 +1,5 @@
+import ./understanding { Pair }
+
 const fresh: Career = Career(1)
 
 fn say(edit career: Career, line: Str) -> Text {
@@ -61,4 +63,52 @@ test "the screens show that the side depends on its central midfield" {
     expect say(edit career, "lineup mill").contains(surname)
     expect say(edit career, "squad mill end").contains(surname)
   }
+}
+
+// Our founders are numbered by their first places, with the bench from 11 on.
+fn name(id: Size) -> Text { fresh.world.players[id].surname }
+
+test "the manager picks the lineup, and it's the one that plays" {
+  var career = copy fresh
+  expect say(edit career, "swap {name(6)} {name(13)}").contains("{name(13)} comes in for {name(6)}")
+  expect say(edit career, "swap {name(1)} {name(2)}").contains("changes places with")
+  _ = say(edit career, "play")
+  played = match_of(career, 0, our_club)
+  lineup = played.record.lineup(if played.fixture.home == our_club { :home } else { :away })
+  expect lineup.players[6] == 13 and lineup.players[1] == 2 and lineup.players[2] == 1
+
+  _ = say(edit career, "auto")
+  expect career.world.clubs[our_club].lineup.players.has(6)
+}
+
+test "a new formation keeps the same eleven" {
+  var career = copy fresh
+  _ = say(edit career, "formation {each("3-5-2", "352")}")
+  lineup = career.world.clubs[our_club].lineup
+  expect lineup.formation == :three_five_two
+  expect lineup.players.sorted() == fresh.world.clubs[our_club].lineup.players.sorted()
+}
+
+test "impossible lineups are refused" {
+  expect_refusal(fresh, "swap {name(6)} {name(6)}", "two different players")
+  expect_refusal(fresh, "swap {name(12)} {name(13)}", "Neither is in the first-choice eleven")
+  rival = name(Int(fresh.world.squad(1)[0]))
+  expect_refusal(fresh, "swap {name(6)} {rival}", "plays for Grange Park")
+  expect_refusal(fresh, "formation 2-3-5", "4-4-2, 4-3-3, 3-5-2 and 5-3-2")
+}
+
+test "a training plan holds three pairs, and repeats each week" {
+  var career = copy fresh
+  for partner in [1, 2, 3] { _ = say(edit career, "train {name(13)} {name(partner)}") }
+  expect_refusal(career, "train {name(1)} {name(13)}", "already train together")
+  expect_refusal(career, "train {name(4)} {name(13)}", "only 3 pairs a week")
+  expect_refusal(career, "train {name(4)} {name(4)}", "It takes two")
+  expect say(edit career, "untrain {name(3)}").contains("2 of 3")
+
+  pair = Pair(1, 13)
+  expect say(edit career, "play 2").count("{name(1)} & {name(13)} ") >= 2
+  expect career.world.understanding.bond(pair).sessions
+    == fresh.world.understanding.bond(pair).sessions + 2
+  expect say(edit career, "untrain").contains("0 of 3")
+  expect say(edit career, "coach").contains("3 of 3")
 }

@@ -1,5 +1,5 @@
 // Tables, fixtures, and the news of each week and each summer.
-import ./career { Career, season_count }
+import ./career { Career, Session, season_count }
 import ./club { club_name, our_club }
 import ./layout { columns, listed, ordinal, paragraph, signed }
 import ./league { Match, Row, weeks_per_season }
@@ -30,6 +30,12 @@ pub fn results(matches: [Match]) -> Text {
     ]
     line
   }))
+}
+
+pub fn training(world: World, sessions: [Session]) -> Text {
+  if sessions.is_empty() { return "Nobody trained this week. Try `train` or `coach`.\n" }
+  gains = sessions.map(each => "{world.pair_name(each.pair)} {each.before} to {each.after}")
+  paragraph(gains.join(", "), "Training: ")
 }
 
 // Our own matches, played and to come.

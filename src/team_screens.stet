@@ -29,7 +29,7 @@ pub fn strength(world: World, lineup: Lineup) -> Text {
 }
 
 // Draws the team attacking up the screen, with the understanding between those side by side.
-fn pitch(world: World, lineup: Lineup) -> Text {
+pub fn pitch(world: World, lineup: Lineup) -> Text {
   var text = ""
   for role in Role.all.reversed() {
     var line = ""

@@ -72,8 +72,7 @@ pub fn World.team_sheet(self, club: ClubId) -> Lineup {
 }
 
 pub fn World.set_lineup(edit self, club: ClubId, take lineup: Lineup) {
-  proved require lineup.players.all(id => @player(id).club == club)
-
+  if lineup.players.any(id => @player(id).club != club) { panic("a club picks its own players") }
   @clubs[club].lineup = lineup
 }
 
@@ -142,9 +141,9 @@ pub fn World.play_fixture(edit self) {
 const absence_chance = 0.035
 
 // Brings each absence a week nearer its end, and starts new ones, though never so many that a club
-// is short. Returns the players who have just dropped out.
-pub fn World.update_absences(edit self) -> List<PlayerId> {
-  var rng = @dice(), dropped_out = List<PlayerId>()
+// is short.
+pub fn World.update_absences(edit self) {
+  var rng = @dice()
   for edit player in @players {
     if player.absence is some(absence) {
       player.absence = if absence.weeks > 1 {
@@ -160,11 +159,8 @@ pub fn World.update_absences(edit self) -> List<PlayerId> {
       if not rng.chance(absence_chance) or @available(club).size <= team_size { continue }
       excuse = Excuse.all[rng.below(Excuse.all.size)]
       @players[Int(id)].absence = Absence { excuse, weeks: rng.between(1, excuse.longest_weeks) }
-      dropped_out.push(id)
     }
   }
-
-  dropped_out
 }
 
 // Everyone is back after a break in the season.

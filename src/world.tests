@@ -35,9 +35,10 @@ test "absences run out, and never leave a club short" {
   }
 
   for _ in 0..299 {
-    _ = world.update_absences()
+    world.update_absences()
     expect world.available(0).size == 11
   }
 
-  expect world.update_absences().has(0) or world.player(0).absence is none
+  world.update_absences()
+  expect world.player(0).absence is none
 }

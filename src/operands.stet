@@ -1,0 +1,53 @@
+// Reads the numbers and names in a command.
+import ./club { ClubId, club_count, club_name, our_club }
+import ./layout { listed }
+import ./player { PlayerId }
+import ./world { World }
+
+// Why an order can't be carried out.
+pub data Refusal { reason: Text }
+
+pub fn refuse(take reason: Text) -> Refusal { Refusal { reason } }
+
+// Reads an optional operand that counts from 1.
+pub fn number(operands: [Text], what: Str, highest: Size) -> Size? {
+  word = try operands.first()
+  if word.to_int() is some(number) and 1 <= number <= highest { return number }
+  fail refuse("The {what} must be a number from 1 to {highest}.")
+}
+
+// A club is named by the start of its name, and is ours if there's none.
+pub fn chosen_club(words: [Text]) -> ClubId {
+  if words.is_empty() { return our_club }
+  name = words.join(" ")
+  for club in 0..club_count {
+    if club_name(club).lower_ascii().starts_with(name) { return club }
+  }
+
+  fail refuse("There's no club called `{name}`. The `table` lists them.")
+}
+
+// A player is named by the start of their surname. Our own players are tried first.
+pub fn chosen_player(world: World, name: Str) -> (PlayerId, ClubId) {
+  var found = List<(PlayerId, ClubId)>()
+  for club in 0..club_count {
+    for id in world.squad(club) {
+      if world.player(id).surname.lower_ascii().starts_with(name) { found.push((id, club)) }
+    }
+  }
+
+  if found.any(((_, club)) => club == our_club) { found.retain(((_, club)) => club == our_club) }
+  if found.is_empty() {
+    fail refuse("Nobody in the league is called `{name}`. Use a surname.")
+  }
+
+  if found.size == 1 { return found[0] }
+  fail refuse("`{name}` fits {listed(found.map(((id, _)) => world.player(id).surname))}.")
+}
+
+pub fn our_player(world: World, name: Str) -> PlayerId {
+  (id, club) = chosen_player(world, name)
+  player = world.player(id)
+  if player.club != our_club { fail refuse("{player.surname} plays for {club_name(club)}.") }
+  id
+}

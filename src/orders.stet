@@ -1,0 +1,107 @@
+// The manager's orders about the lineup and training.
+import ./career { Career }
+import ./club { our_club, sessions_per_week }
+import ./formation { Formation }
+import ./layout { listed, paragraph }
+import ./lineup { Lineup }
+import ./operands { our_player, refuse }
+import ./team_screens
+import ./understanding { Pair }
+import ./world { World }
+
+// Makes this the first choice, and says what that does to the side.
+fn adopt(edit career: Career, lineup: Lineup) -> Text {
+  before = career.world.knowledge().rate(career.world.clubs[our_club].lineup).total()
+  career.set_lineup(lineup)
+  after = team_screens.strength(career.world, lineup)
+  "Strength with everyone fit: {before.to_fixed(1)} becomes {after}\n"
+    + team_screens.stand_ins(career.world, our_club)
+}
+
+pub fn swap_players(edit career: Career, first_name: Str, second_name: Str) -> Text {
+  first = our_player(career.world, first_name)
+  second = our_player(career.world, second_name)
+  if first == second { fail refuse("Name two different players.") }
+  lineup = career.world.clubs[our_club].lineup
+  (moved, slot) = match (lineup.slot_of(first), lineup.slot_of(second)) {
+    (_, some(slot)) => (first, slot)
+    (some(slot), none) => (second, slot)
+    (none, none) => fail refuse(both_on_bench(career.world))
+  }
+
+  name = career.world.player(moved).surname
+  other = career.world.player(lineup.players[slot]).surname
+  change = if lineup.players.has(moved) { "changes places with" } else { "comes in for" }
+  "{name} {change} {other}.\n" + adopt(edit career, lineup.placing(moved, slot))
+}
+
+fn both_on_bench(world: World) -> Text {
+  reason = "Neither is in the first-choice eleven."
+  if team_screens.stand_ins(world, our_club).is_empty() { return reason }
+  "{reason} To choose a stand-in, swap them with the absent player."
+}
+
+// Keeps the same eleven, and puts them where they fit the new shape best.
+pub fn change_formation(edit career: Career, title: Str) -> Text {
+  formation = Formation.all.first_where(
+    each => each.title == title or each.title.replace("-", "") == title
+  ) else fail refuse("The formations are {listed(Formation.all.map(each => copy each.title))}.")
+  players = career.world.clubs[our_club].lineup.players
+  eleven = career.world.squad(our_club).filter(id => players.has(id))
+  lineup = career.world.knowledge().improve(Lineup { formation, players }, eleven)
+  change = adopt(edit career, lineup)
+  "{team_screens.pitch(career.world, lineup)}\n{change}"
+}
+
+// Absent players are considered too, so that they don't lose their places for good.
+pub fn pick_strongest(edit career: Career) -> Text {
+  current = career.world.clubs[our_club].lineup
+  lineup = career.world.knowledge().improve(current, career.world.squad(our_club))
+  if lineup == current { return "Your assistant wouldn't change a thing.\n" }
+  change = adopt(edit career, lineup)
+  "{team_screens.pitch(career.world, lineup)}\n{change}"
+}
+
+pub fn training_plan(world: World) -> Text {
+  plan = world.clubs[our_club].training
+  heading = "Training: {plan.size} of {sessions_per_week} weekly sessions in use"
+  if plan.is_empty() {
+    return paragraph("{heading}. Try `train NAME NAME`, or `coach`.")
+  }
+
+  "{heading}\n{team_screens.partnerships(world, plan)}"
+}
+
+pub fn train(edit career: Career, first_name: Str, second_name: Str) -> Text {
+  first = our_player(career.world, first_name)
+  second = our_player(career.world, second_name)
+  if first == second { fail refuse("It takes two to train.") }
+  plan = career.world.clubs[our_club].training
+  pair = Pair(first, second)
+  if plan.has(pair) {
+    fail refuse("{career.world.pair_name(pair)} already train together.")
+  }
+
+  if plan.size == sessions_per_week {
+    fail refuse("There's time for only {sessions_per_week} pairs a week. Use `untrain` first.")
+  }
+
+  career.set_training(plan + [pair])
+  training_plan(career.world)
+}
+
+pub fn untrain(edit career: Career, name: Str?) -> Text {
+  var plan = List<Pair>()
+  if name is some(given) {
+    id = our_player(career.world, given)
+    plan = career.world.clubs[our_club].training.filter(pair => not pair.has(id))
+  }
+
+  career.set_training(plan)
+  training_plan(career.world)
+}
+
+pub fn train_weakest(edit career: Career) -> Text {
+  career.set_training(career.world.weakest_pairs(our_club))
+  training_plan(career.world)
+}
