@@ -1,12 +1,12 @@
 // The manager's five seasons: the order of each week and year, and what the rival clubs decide.
 import ./club { ClubId, TrainingPlan, club_count, our_club }
-import ./league { Row, matches_per_week, weeks_per_season }
+import ./league { Row, matches_per_week }
 import ./lineup { Lineup }
+import ./player { PlayerId }
 import ./understanding { Level, Pair }
-import ./world { SummerNews, World }
+import ./world { Deal, SummerNews, World, largest_squad }
 
 pub const season_count = 5
-pub const winter_break_after = weeks_per_season / 2
 
 // These are played in full before the manager arrives, so that the understanding which the league
 // starts with was earned like any other.
@@ -41,6 +41,16 @@ pub fn Career.set_training(edit self, take plan: TrainingPlan) {
   @world.set_training(our_club, plan)
 }
 
+// The richest rival with room in its squad will pay one of our players' value.
+pub fn Career.best_offer(self, player: PlayerId) -> Deal {
+  buyer = rivals()
+      .max_by(club => (@world.squad_size(club) < largest_squad, @world.clubs[club].funds))
+    else panic("we have rivals")
+  Deal { player, seller: our_club, buyer, fee: @world.player(player).value() }
+}
+
+pub fn Career.transfer(edit self, deal: Deal) { @world.transfer(deal) }
+
 // A training session of ours, with the pair's understanding on either side of it.
 pub data Session { pair: Pair, before: Level, after: Level }
 
@@ -59,7 +69,7 @@ fn run_week(edit world: World) -> List<Session> {
 
   sessions = train_our_club(edit world)
   for _ in 0..matches_per_week { world.play_fixture() }
-  if world.season.weeks_played() == winter_break_after or world.season.is_over() {
+  if world.season.is_window_open() or world.season.is_over() {
     world.end_absences()
   } else {
     world.update_absences()
@@ -68,7 +78,7 @@ fn run_week(edit world: World) -> List<Session> {
   sessions
 }
 
-fn rivals() -> List<ClubId> { List.filled_by(club_count - 1, at => our_club + 1 + at) }
+pub fn rivals() -> List<ClubId> { List.filled_by(club_count - 1, at => our_club + 1 + at) }
 
 fn coach_training(edit world: World, club: ClubId) {
   world.set_training(club, world.weakest_pairs(club))

@@ -1,5 +1,3 @@
-import ./player { PlayerId }
-
 fn play_out_season(edit career: Career) {
   while not career.world.season.is_over() { _ = career.play_week() }
 }

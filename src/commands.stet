@@ -1,11 +1,12 @@
 // Turns a line from the manager into an answer.
 import printf
-import ./career { Career, winter_break_after }
+import ./career { Career }
 import ./club { ClubId, our_club }
 import ./commentary
 import ./layout { columns, paragraph }
 import ./league { Match, weeks_per_season }
 import ./league_screens
+import ./market
 import ./operands { Refusal, chosen_club, chosen_player, number, refuse }
 import ./orders
 import ./team_screens
@@ -25,6 +26,9 @@ table Verb  | operands: Str   | max_operands: Size | summary: Str {
   train     | "[NAME NAME]"   | 2                  | "pair two for weekly training, or see the plan"
   untrain   | "[NAME]"        | 1                  | "end a player's sessions, or everyone's"
   coach     | ""              | 0                  | "set the team's three weakest pairs to train"
+  market    | "[ROLE]"        | 1                  | "players we can afford"
+  buy       | "NAME [yes]"    | 2                  | "ask about a player, or with `yes` sign them"
+  sell      | "NAME [yes]"    | 2                  | "see the offer and the damage, or with `yes` sell"
   table     | "[SEASON]"      | 1                  | "the league table"
   fixtures  | ""              | 0                  | "our matches this season"
   results   | "[WEEK]"        | 1                  | "all the scores of a week"
@@ -79,6 +83,13 @@ fn obey(edit career: Career, verb: Verb, operands: [Text]) -> Text {
     }
     :untrain => orders.untrain(edit career, operands.first())
     :coach => orders.train_weakest(edit career)
+    :market => market.listings(career.world, operands.first())
+    :buy | :sell => {
+      is_confirmed = operands is [_, "yes"]
+      if operands.size != 1 and not is_confirmed { fail usage(verb) }
+      if verb == :buy { return market.buy(edit career, operands[0], is_confirmed) }
+      market.sell(edit career, operands[0], is_confirmed)
+    }
     :table => table(career, number(operands, "season", career.season_number()))
     :fixtures => league_screens.fixtures(career.world)
     :results => results(career, played_week(career, operands))
@@ -121,7 +132,7 @@ fn play(edit career: Career, weeks: Size) -> Text {
     parts.push(league_screens.training(career.world, sessions))
     parts.push(commentary.report(career.world, match_of(career, week, our_club)))
     parts.push(results(career, week))
-    if season.is_over() or season.weeks_played() == winter_break_after { break }
+    if season.is_over() or season.is_window_open() { break }
   }
 
   if career.world.season.is_over() {

@@ -112,3 +112,26 @@ test "a training plan holds three pairs, and repeats each week" {
   expect say(edit career, "untrain").contains("0 of 3")
   expect say(edit career, "coach").contains("3 of 3")
 }
+
+test "a sale shows its damage first, and happens only on a yes" {
+  var career = copy fresh
+  expect_refusal(career, "sell {name(6)}", "That tears up partnerships with")
+  expect_refusal(career, "sell {name(6)} no", "Write it as `sell NAME [yes]`.")
+  expect say(edit career, "sell {name(6)} yes").starts_with("Done")
+  expect career.world.player(6).club != our_club
+  expect career.world.clubs[our_club].funds == 600 + fresh.world.player(6).value()
+  expect_refusal(career, "buy {name(6)} yes", "already moved once")
+}
+
+test "whoever the market lists can be bought at that price" {
+  var career = copy fresh
+  [_, surname, _, _, _, talent, price, ..] =
+    say(edit career, "market fw").lines()[2].words().list() else panic("a listing has nine columns")
+  expect_refusal(career, "buy {surname}", "talent {talent}) from")
+  expect say(edit career, "buy {surname} yes").starts_with("Done")
+  expect price == "£{600 - career.world.clubs[our_club].funds}"
+  expect_refusal(career, "buy {surname}", "already ours")
+
+  _ = say(edit career, "play")
+  expect_refusal(career, each("market", "sell {name(6)} yes"), "before week 1 and before week 8")
+}

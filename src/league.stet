@@ -3,6 +3,7 @@ import ./club { ClubId, club_count }
 import ./record { Record }
 
 pub const weeks_per_season = 14
+pub const winter_break_after = weeks_per_season / 2
 pub const matches_per_week = 4
 const matches_per_season = weeks_per_season * matches_per_week
 
@@ -71,6 +72,11 @@ pub fn Season.fixtures(self) -> [Fixture] { draws[@draw] }
 pub fn Season.weeks_played(self) -> Size { @matches.size / matches_per_week }
 
 pub fn Season.is_over(self) -> Bool { @matches.size == matches_per_season }
+
+// Players can be transferred before the season and in its winter break.
+pub fn Season.is_window_open(self) -> Bool {
+  @matches.size == 0 or @matches.size == winter_break_after * matches_per_week
+}
 
 // Weeks are counted from 0.
 pub fn Season.fixtures_in(self, week: Size) -> [Fixture] {

@@ -3,6 +3,7 @@ import ./career { Career, Session, season_count }
 import ./club { club_name, our_club }
 import ./layout { columns, listed, ordinal, paragraph, signed }
 import ./league { Match, Row, weeks_per_season }
+import ./market
 import ./world { Change, SummerNews, World }
 
 pub fn table(rows: [Row]) -> Text {
@@ -69,7 +70,13 @@ pub fn status(career: Career) -> Text {
 
   place = if week > 0 { " ({ordinal(season.position(rival))})" } else { "" }
   date = "Season {career.season_number()} of {season_count}, week {week + 1} of {weeks_per_season}"
-  "{date}: {venue} {club_name(rival)}{place}.\n"
+  window = if season.is_window_open() {
+    "The transfer window is open. {market.finances(career.world)}\n"
+  } else {
+    ""
+  }
+
+  "{window}{date}: {venue} {club_name(rival)}{place}.\n"
 }
 
 pub fn season_review(career: Career) -> Text {

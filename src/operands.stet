@@ -27,8 +27,9 @@ pub fn chosen_club(words: [Text]) -> ClubId {
   fail refuse("There's no club called `{name}`. The `table` lists them.")
 }
 
-// A player is named by the start of their surname. Our own players are tried first.
-pub fn chosen_player(world: World, name: Str) -> (PlayerId, ClubId) {
+// A player is named by the start of their surname. If that fits several, it means one of ours,
+// or with `prefers_ours: false` one of the others.
+pub fn chosen_player(world: World, name: Str, prefers_ours: Bool = true) -> (PlayerId, ClubId) {
   var found = List<(PlayerId, ClubId)>()
   for club in 0..club_count {
     for id in world.squad(club) {
@@ -36,7 +37,8 @@ pub fn chosen_player(world: World, name: Str) -> (PlayerId, ClubId) {
     }
   }
 
-  if found.any(((_, club)) => club == our_club) { found.retain(((_, club)) => club == our_club) }
+  preferred = found.filter(((_, club)) => (club == our_club) == prefers_ours)
+  if not preferred.is_empty() { found = preferred }
   if found.is_empty() {
     fail refuse("Nobody in the league is called `{name}`. Use a surname.")
   }

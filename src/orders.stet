@@ -86,6 +86,7 @@ pub fn train(edit career: Career, first_name: Str, second_name: Str) -> Text {
     fail refuse("There's time for only {sessions_per_week} pairs a week. Use `untrain` first.")
   }
 
+  // allow(slow-guard): a plan has three pairs at most
   career.set_training(plan + [pair])
   training_plan(career.world)
 }

@@ -32,6 +32,7 @@ pub data Player {
   age: Size,
   club: ClubId? = none,  // This is none once they've left the game.
   absence: Absence? = none,
+  has_moved: Bool = false,  // Whether they've changed club this season.
 }
 
 pub fn Player.full_name(self) -> Text { "{@first_name} {@surname}" }
@@ -39,6 +40,16 @@ pub fn Player.full_name(self) -> Text { "{@first_name} {@surname}" }
 pub const last_playing_age = 35
 
 pub fn Player.is_in_last_season(self) -> Bool { @age >= last_playing_age }
+
+// What a buyer pays, in pounds. The market sees talent and age, and is blind to understanding.
+pub fn Player.value(self) -> Size { (@talent * @talent * age_rate(@age)).round_up(5) }
+
+table age_rate(age: Size) -> Size {
+  0..=23  => 11
+  24..=29 => 9
+  30..=32 => 5
+  else    => 2
+}
 
 // What's left of the player's talent in this role. Each line of the team away from their own costs
 // two points, and going into or out of goal costs all of it.

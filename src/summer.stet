@@ -53,6 +53,7 @@ fn grow_older(edit player: Player, edit rng: Rng) -> Change? {
   }
 
   player.age += 1
+  player.has_moved = false
   if not rng.chance(change_chance) { return none }
   if player.age <= oldest_to_improve {
     player.talent = try Talent.of(player.talent + 1)
@@ -72,7 +73,7 @@ fn World.promote_youth(edit self, club: ClubId) -> List<PlayerId> {
   var rng = @dice(), promoted = List<PlayerId>()
   loop {
     has_keeper = @count_in_role(club, :keeper) > 0
-    if has_keeper and @squad(club).size >= usual_squad_size { return promoted }
+    if has_keeper and @squad_size(club) >= usual_squad_size { return promoted }
     scarcest = Role.all.min_by(role => @count_in_role(club, role) - usual_count(role))
       else panic("there are four roles")
     role = if has_keeper { scarcest } else { :keeper }

@@ -1,5 +1,5 @@
 // A club's players, its lineup, and the partnerships that it depends on.
-import ./club { ClubId, club_name }
+import ./club { ClubId, club_name, our_club }
 import ./formation { Slot, team_size }
 import ./layout { bar, columns, listed, paragraph, screen_width }
 import ./lineup { Lineup }
@@ -20,6 +20,10 @@ fn remarks(player: Player) -> Text {
   if player.absence is some(absence) { remarks.push("out {absence.weeks.with_noun("week")}") }
   if player.is_in_last_season() { remarks.push("last season") }
   remarks.join(", ")
+}
+
+pub fn introduce(player: Player) -> Text {
+  "{player.full_name()} ({player.role.code}, age {player.age}, talent {player.talent})"
 }
 
 pub fn strength(world: World, lineup: Lineup) -> Text {
@@ -49,7 +53,7 @@ pub fn pitch(world: World, lineup: Lineup) -> Text {
 }
 
 // The player's neighbors, from the best known to the least.
-fn neighbors(world: World, lineup: Lineup, slot: Slot) -> List<Text> {
+pub fn neighbors(world: World, lineup: Lineup, slot: Slot) -> List<Text> {
   id = lineup.players[slot]
   others = lineup.formation.neighbors(slot).map(other => lineup.players[other])
   others
@@ -109,7 +113,8 @@ pub fn lineup(world: World, club: ClubId) -> Text {
 
 pub fn squad(world: World, club: ClubId) -> Text {
   lineup = world.clubs[club].lineup
-  var rows: List<List<Text>> = [["", "Player", "Age", "Talent", "Hole", ""]]
+  price_title = if club == our_club { "Value" } else { "Price" }
+  var rows: List<List<Text>> = [["", "Player", "Age", "Talent", "Hole", price_title, ""]]
   for id in world.squad(club).sorted_by(id => Int(world.player(id).role)) {
     player = world.player(id)
     hole = if lineup.slot_of(id) is some(slot) {
@@ -124,11 +129,12 @@ pub fn squad(world: World, club: ClubId) -> Text {
       "{player.age}",
       "{player.talent}",
       hole,
+      "£{if club == our_club { player.value() } else { world.asking_price(id, club) }}",
       remarks(player),
     ])
   }
 
-  "{club_name(club)}\n{columns("llrrrl", rows)}"
+  "{club_name(club)}, with £{world.clubs[club].funds} in the bank\n{columns("llrrrrl", rows)}"
 }
 
 fn pair_table(world: World, pairs: [Pair], name: fn(Pair) -> Text) -> Text {
@@ -165,7 +171,7 @@ pub fn linchpin(world: World, lineup: Lineup) -> Text {
   slot = List.filled_by(team_size, slot => knowledge.hole(lineup, slot)).find_max_by(hole => hole)
     else panic("a lineup has players")
   player = world.player(lineup.players[slot])
-  who = "{player.full_name()} (age {player.age}, talent {player.talent})"
+  who = introduce(player)
   cost = knowledge.hole(lineup, slot).to_fixed(1)
   paragraph(
     "The side leans most on {who}. A stranger as talented would cost it {cost} of its strength."

@@ -1,6 +1,6 @@
 // The league's players and clubs, and each thing that can happen to them. The calendar that decides
 // when it happens is in career.stet.
-part founding, summer
+part founding, summer, transfers
 
 import random { Rng }
 import ./club { Club, ClubId, TrainingPlan, club_count, our_club, sessions_per_week, village }

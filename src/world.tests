@@ -42,3 +42,38 @@ test "absences run out, and never leave a club short" {
   world.update_absences()
   expect world.player(0).absence is none
 }
+
+fn deal(player: PlayerId, seller: ClubId, buyer: ClubId, fee: Size = 0) -> Deal {
+  Deal { player, seller, buyer, fee }
+}
+
+test "a transfer leaves a hole, and the pair's understanding waits for a reunion" {
+  var world = World(1)
+  for _ in 0..28 { world.play_fixture() }
+  world.set_training(0, [Pair(6, 7), Pair(1, 2)])
+  level = world.understanding.level(6, 7)
+  before = world.knowledge().rate(world.clubs[0].lineup).understanding
+
+  world.transfer(deal(6, 0, 1, 100))
+  expect world.clubs[0].funds == 700 and world.clubs[1].funds == 1100
+  expect world.clubs[0].training == [Pair(1, 2)] and not world.clubs[0].lineup.players.has(6)
+  expect world.knowledge().rate(world.clubs[0].lineup).understanding < before
+  expect world.clubs[1].lineup.players.all(id => world.understanding.level(6, id) == 0)
+
+  world.transfer(deal(7, 0, 1))
+  expect level > 0 and world.understanding.level(6, 7) == level
+}
+
+test "each obstacle stops a transfer" {
+  var world = World(1)
+  expect world.transfer(deal(16, 1, 0, 601)) fails :too_dear
+  expect world.transfer(deal(16, 2, 0)) fails :not_theirs
+  world.transfer(deal(16, 1, 0, 600))
+  expect world.transfer(deal(16, 0, 2)) fails :already_moved
+  expect world.transfer(deal(27, 1, 2)) fails :last_keeper
+  world.transfer(deal(17, 1, 0))
+  expect world.transfer(deal(18, 1, 2)) fails :squad_too_small
+  expect world.transfer(deal(33, 2, 0)) fails :squad_full
+  world.play_fixture()
+  expect world.transfer(deal(33, 2, 3)) fails :window_shut
+}

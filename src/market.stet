@@ -1,0 +1,146 @@
+// The manager's buying and selling. Each deal is described first, and done only on a `yes`.
+import ./career { Career, rivals }
+import ./club { club_name, our_club }
+import ./layout { columns, listed, paragraph }
+import ./league { winter_break_after }
+import ./operands { chosen_player, our_player, refuse }
+import ./player { PlayerId, Role }
+import ./team_screens
+import ./world { Deal, Obstacle, World, largest_squad, smallest_squad }
+
+const listings_shown = 15
+
+const window_times = "Transfers are made before week 1 and before week {winter_break_after + 1}."
+
+fn explain(world: World, deal: Deal, obstacle: Obstacle) -> Text {
+  name = world.player(deal.player).surname
+  seller = club_name(deal.seller)
+  buyer = club_name(deal.buyer)
+  match obstacle {
+    :window_shut => window_times
+    :not_theirs => "{name} doesn't play for {seller}."
+    :already_moved => "{name} has already moved once this season."
+    :squad_too_small => "{seller} can't go below {smallest_squad} players."
+    :last_keeper => "{name} is the only keeper at {seller}."
+    :squad_full => "{buyer} can't have more than {largest_squad} players."
+    :too_dear => "{name} costs £{deal.fee}, and {buyer} have £{world.clubs[deal.buyer].funds}."
+  }
+}
+
+pub fn finances(world: World) -> Text {
+  "We have £{world.clubs[our_club].funds} and {world.squad_size(our_club)} players."
+}
+
+// Who this player knows best at a club, and how well.
+fn best_friend(world: World, id: PlayerId, squad: [PlayerId]) -> Text {
+  known = squad.filter(other => other != id and world.understanding.level(id, other) > 0)
+  friend = known.max_by(other => world.understanding.level(id, other)) else return "nobody"
+  "{world.player(friend).surname} {world.understanding.level(id, friend)}"
+}
+
+pub fn listings(world: World, role_word: Str?) -> Text {
+  role = role_word.map(word => {
+    Role.all.first_where(each => each.code.lower_ascii() == word or each.title.starts_with(word))
+      else fail refuse("The roles are GK, DF, MF and FW.")
+  })
+
+  if not world.season.is_window_open() { fail refuse("{window_times} {finances(world)}") }
+  deals = rivals()
+    .flat_map(club => world.squad(club).map(id => world.purchase(id, club, our_club)))
+    .filter(deal => world.obstacle(deal) is none)
+    .filter(deal => role is none or world.player(deal.player).role == role)
+    .sorted_by(deal => (-world.player(deal.player).talent, deal.fee))
+  if deals.is_empty() { return "{finances(world)} There's nobody we can sign.\n" }
+  var rows: List<List<Text>> = [
+    ["", "Player", "Club", "Age", "Talent", "Price", "Knows there", "Knows here"],
+  ]
+  for deal in deals.first_items(listings_shown) {
+    player = world.player(deal.player)
+    rows.push([
+      player.role.code,
+      player.surname,
+      club_name(deal.seller),
+      "{player.age}",
+      "{player.talent}",
+      "£{deal.fee}",
+      best_friend(world, deal.player, world.squad(deal.seller)),
+      best_friend(world, deal.player, world.squad(our_club)),
+    ])
+  }
+
+  "{finances(world)} The most talented that we can afford:\n{columns("lllrrrll", rows)}"
+}
+
+fn check(world: World, deal: Deal) {
+  if world.obstacle(deal) is some(obstacle) { fail refuse(explain(world, deal, obstacle)) }
+}
+
+// Shows the deal's terms and what follows from it, and then makes it or says how to.
+fn conclude(edit career: Career, deal: Deal, is_confirmed: Bool, consequences: Str) -> Text {
+  claim is_confirmed or identical(career, old career)
+
+  player = career.world.player(deal.player)
+  (verb, other) = if deal.buyer == our_club {
+    ("buy", "from {club_name(deal.seller)}")
+  } else {
+    ("sell", "to {club_name(deal.buyer)}")
+  }
+
+  terms = "{team_screens.introduce(player)} {other} for £{deal.fee}"
+  if not is_confirmed {
+    how = "Type `{verb} {player.surname.lower_ascii()} yes` to go ahead."
+    return paragraph("We can {verb} {terms}. {consequences}") + "{how}\n"
+  }
+
+  career.transfer(deal) catch _ { panic("the deal was checked") }
+  paragraph("Done: we {verb} {terms}. {consequences}") + "{finances(career.world)}\n"
+}
+
+pub fn buy(edit career: Career, name: Str, is_confirmed: Bool) -> Text {
+  (id, seller) = chosen_player(career.world, name, prefers_ours: false)
+  if seller == our_club {
+    fail refuse("{career.world.player(id).surname} is already ours.")
+  }
+
+  deal = career.world.purchase(id, seller, our_club)
+  check(career.world, deal)
+  conclude(edit career, deal, is_confirmed, prospects(career.world, id))
+}
+
+// What would happen to the side if this player came in for the one in their role who's missed
+// least.
+fn prospects(world: World, id: PlayerId) -> Text {
+  lineup = world.clubs[our_club].lineup
+  knowledge = world.knowledge()
+  slot = lineup.formation.line(world.player(id).role)
+      .max_by(slot => knowledge.rate(lineup.placing(id, slot)).total())
+    else panic("every line has players")
+  before = knowledge.rate(lineup).total().to_fixed(1)
+  after = knowledge.rate(lineup.placing(id, slot)).total().to_fixed(1)
+  rival = world.player(lineup.players[slot])
+  "{world.player(id).surname} knows {best_friend(world, id, world.squad(our_club))} here, and starts on the bench."
+    + " In place of {rival.surname} (talent {rival.talent}), our strength of {before} would be {after}."
+}
+
+pub fn sell(edit career: Career, name: Str, is_confirmed: Bool) -> Text {
+  deal = career.best_offer(our_player(career.world, name))
+  check(career.world, deal)
+  conclude(edit career, deal, is_confirmed, damage(career.world, deal))
+}
+
+// The partnerships that a sale tears up.
+fn damage(world: World, deal: Deal) -> Text {
+  lineup = world.clubs[our_club].lineup
+  slot = lineup.slot_of(deal.player) else {
+    friend = best_friend(world, deal.player, world.squad(our_club))
+    return "The first team is untouched. {world.player(deal.player).surname} knows {friend} here."
+  }
+
+  var after = copy world
+  after.transfer(deal) catch _ { panic("the deal was checked") }
+  mended = after.clubs[our_club].lineup
+  before = world.knowledge().rate(lineup).total().to_fixed(1)
+  "That tears up partnerships with {listed(team_screens.neighbors(world, lineup, slot))}."
+    + " With {world.player(mended.players[slot]).surname} stepping in, our strength goes from {before}"
+    + " to {world.knowledge().rate(mended).total().to_fixed(1)}."
+}

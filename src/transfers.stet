@@ -1,0 +1,80 @@
+// Prices, and the one way that a player changes club.
+part of world
+
+pub const smallest_squad = 14
+pub const largest_squad = 18
+
+pub data Deal { player: PlayerId, seller: ClubId, buyer: ClubId, fee: Size } where seller != buyer
+
+pub type Obstacle =
+  | window_shut
+  | not_theirs
+  | already_moved
+  | squad_too_small
+  | last_keeper
+  | squad_full
+  | too_dear
+
+pub fn World.obstacle(self, deal: Deal) -> Obstacle? {
+  player = @player(deal.player)
+  if not @season.is_window_open() { return :window_shut }
+  if player.club != deal.seller { return :not_theirs }
+  if player.has_moved { return :already_moved }
+  if @squad_size(deal.seller) <= smallest_squad { return :squad_too_small }
+  if player.role == :keeper and @count_in_role(deal.seller, :keeper) == 1 { return :last_keeper }
+  if @squad_size(deal.buyer) >= largest_squad { return :squad_full }
+  if @clubs[deal.buyer].funds < deal.fee { return :too_dear }
+  none
+}
+
+pub fn World.squad_size(self, club: ClubId) -> Size {
+  @players.count(player => player.club == club)
+}
+
+// The seller's best substitute takes the player's place, and the player joins the buyer's bench.
+pub fn World.transfer(edit self, deal: Deal) {
+  claim fails == ((old self).obstacle(deal) is not none)
+  claim if fails { identical(self, old self) }
+  claim if succeeds {
+    @clubs[deal.buyer].funds == (old @clubs)[deal.buyer].funds - deal.fee
+      and @clubs[deal.seller].funds == (old @clubs)[deal.seller].funds + deal.fee
+      and @players[Int(deal.player)].club == deal.buyer
+  }
+
+  // Nobody else is moved or charged, and no club overspends or is stripped of its players.
+  claim every club in 0..club_count {
+    club == deal.buyer or club == deal.seller or @clubs[club].funds == (old @clubs)[club].funds
+  }
+
+  claim every at, was in old @players { at == Int(deal.player) or @players[at] == was }
+  claim if succeeds { deal.fee <= (old @clubs)[deal.buyer].funds }
+  claim if succeeds { @players.count(player => player.club == deal.seller) >= 14 }
+
+  if @obstacle(deal) is some(obstacle) { fail obstacle }
+  @players[Int(deal.player)].club = deal.buyer
+  @players[Int(deal.player)].has_moved = true
+  @clubs[deal.buyer].funds -= deal.fee
+  @clubs[deal.seller].funds += deal.fee
+  @mend_plans(deal.seller)
+}
+
+// How far the club's rating would fall with a stranger in this player's place.
+pub fn World.hole_left_by(self, id: PlayerId, club: ClubId) -> F64 {
+  lineup = @clubs[club].lineup
+  slot = lineup.slot_of(id) else return 0.0
+  @knowledge().hole(lineup, slot)
+}
+
+const pounds_per_hole_point = 15.0
+
+// A club wants a quarter more than a player's value, and to be paid for the hole as well.
+pub fn World.asking_price(self, id: PlayerId, club: ClubId) -> Size {
+  price = 1.25 * F64(@player(id).value()) + pounds_per_hole_point * @hole_left_by(id, club)
+  5 * ((price / 5.0).ceil().to_int() else panic("a price is a few thousand at most"))
+}
+
+pub fn World.purchase(self, id: PlayerId, seller: ClubId, buyer: ClubId) -> Deal {
+  require seller != buyer
+
+  Deal { player: id, seller, buyer, fee: @asking_price(id, seller) }
+}
