@@ -1,10 +1,11 @@
-// The manager's five seasons: the order of each week and year, and what the rival clubs decide.
-import ./club { ClubId, TrainingPlan, club_count, our_club }
+// The manager's five seasons: the order of things in each week and each year.
+import ./club { ClubId, TrainingPlan, club_count, our_club, village }
 import ./league { Row, matches_per_week }
 import ./lineup { Lineup }
 import ./player { PlayerId }
+import ./rivals
 import ./understanding { Level, Pair }
-import ./world { Deal, SummerNews, World, largest_squad }
+import ./world { Deal, SummerNews, World }
 
 pub const season_count = 5
 
@@ -12,22 +13,21 @@ pub const season_count = 5
 // starts with was earned like any other.
 const earlier_seasons = 3
 
-pub type Career { pub readonly world: World, pub readonly past_tables: List<List<Row>> = [] }
-  where past_tables.size < season_count
+pub type Career {
+  pub readonly world: World,
+  pub readonly past_tables: List<List<Row>> = [],
+  pub readonly rival_deals: List<Deal> = [],  // Those of the latest window.
+  bid: Deal? = none,
+} where past_tables.size < season_count
 
 pub fn Career.new(seed: Int) -> Career {
-  var world = World(seed)
-  for year in 0..earlier_seasons {
-    while not world.season.is_over() {
-      coach_training(edit world, our_club)
-      _ = run_week(edit world)
-    }
-
-    _ = world.pass_summer(year + 1)
+  var career = Career { world: World(seed) }
+  for year in 1..=earlier_seasons {
+    while not career.world.season.is_over() { _ = career.play_week() }
+    _ = career.turn_year(year)
   }
 
-  world.set_training(our_club, [])
-  Career { world }
+  career
 }
 
 // Seasons are numbered from 1.
@@ -41,12 +41,15 @@ pub fn Career.set_training(edit self, take plan: TrainingPlan) {
   @world.set_training(our_club, plan)
 }
 
-// The richest rival with room in its squad will pay one of our players' value.
+// A rival's bid for one of our players, for as long as it could go through.
+pub fn Career.open_bid(self) -> Deal? {
+  bid = try @bid
+  if @world.obstacle(bid) is none { bid } else { none }
+}
+
 pub fn Career.best_offer(self, player: PlayerId) -> Deal {
-  buyer = rivals()
-      .max_by(club => (@world.squad_size(club) < largest_squad, @world.clubs[club].funds))
-    else panic("we have rivals")
-  Deal { player, seller: our_club, buyer, fee: @world.player(player).value() }
+  if @open_bid() is some(bid) and bid.player == player { return bid }
+  rivals.standing_offer(@world, player)
 }
 
 pub fn Career.transfer(edit self, deal: Deal) { @world.transfer(deal) }
@@ -58,52 +61,56 @@ pub data Session { pair: Pair, before: Level, after: Level }
 pub fn Career.play_week(edit self) -> List<Session> {
   require not @world.season.is_over()
 
-  run_week(edit @world)
-}
-
-fn run_week(edit world: World) -> List<Session> {
-  for club in rivals() {
-    coach_training(edit world, club)
-    _ = world.train(club)
-  }
-
-  sessions = train_our_club(edit world)
-  for _ in 0..matches_per_week { world.play_fixture() }
-  if world.season.is_window_open() or world.season.is_over() {
-    world.end_absences()
+  rivals.train(edit @world)
+  sessions = @train_our_club()
+  for _ in 0..matches_per_week { @world.play_fixture() }
+  if @world.season.is_over() {
+    @world.end_absences()
+  } else if @world.season.is_window_open() {
+    @world.end_absences()
+    @open_window()
   } else {
-    world.update_absences()
+    @world.update_absences()
   }
 
   sessions
 }
 
-pub fn rivals() -> List<ClubId> { List.filled_by(club_count - 1, at => our_club + 1 + at) }
-
-fn coach_training(edit world: World, club: ClubId) {
-  world.set_training(club, world.weakest_pairs(club))
-}
-
-fn train_our_club(edit world: World) -> List<Session> {
-  before =
-    Map.of(world.clubs[our_club].training, pair => (pair, world.understanding.bond(pair).level()))
-  present = world.train(our_club)
+fn Career.train_our_club(edit self) -> List<Session> {
+  plan = @world.clubs[our_club].training
+  before = Map.of(plan, pair => (pair, @world.understanding.bond(pair).level()))
+  present = @world.train(our_club)
   present.map(pair => Session {
     pair,
     before: before[pair],
-    after: world.understanding.bond(pair).level(),
+    after: @world.understanding.bond(pair).level(),
   })
+}
+
+fn Career.open_window(edit self) {
+  @rival_deals = rivals.trade(edit @world)
+  @bid = rivals.bid(edit @world)
+}
+
+const prize_per_place = 20
+
+// What a club earns from a season, at the gate and in prize money.
+pub fn income(club: ClubId, position: Size) -> Size {
+  village(club).funds / 2 + prize_per_place * (club_count - position)
 }
 
 pub fn Career.start_next_season(edit self) -> List<SummerNews> {
   require @world.season.is_over() and not @is_over()
 
   @past_tables.push(@world.season.table())
-  news = @world.pass_summer(earlier_seasons + @past_tables.size)
-  for club in rivals() {
-    best = @world.knowledge().improve(@world.clubs[club].lineup, @world.squad(club))
-    @world.set_lineup(club, best)
-  }
+  @world.pay(our_club, income(our_club, @world.season.position(our_club)))
+  @turn_year(earlier_seasons + @past_tables.size)
+}
 
+fn Career.turn_year(edit self, years_played: Size) -> List<SummerNews> {
+  for club in rivals.all() { @world.pay(club, income(club, @world.season.position(club))) }
+  news = @world.pass_summer(years_played)
+  rivals.pick_teams(edit @world)
+  @open_window()
   news
 }

@@ -31,18 +31,54 @@ test "in summer the oldest retire, and the youth team fills the squads" {
   for at, was in before {
     club = was.club else continue
     retired = news.has(SummerNews { player: PlayerId(at), club, change: :retired })
-    expect retired == (was.age == 35) and retired == (world.players[at].club is none)
+    expect retired == (was.age == 35)
+    if retired { expect world.players[at].club is none }
+    if club == our_club and not retired { expect world.players[at].club == club }
     expect retired or world.players[at].age == was.age + 1
     expect (world.players[at].talent - was.talent).abs() <= 1
   }
 
   expect news.any(item => item.change == :retired)
   for club in 0..8 {
-    expect world.squad(club).size >= 16 and world.count_in_role(club, :keeper) >= 1
+    traded = career.rival_deals.count(deal => deal.seller == club)
+    expect world.squad(club).size + traded >= 16 and world.count_in_role(club, :keeper) >= 1
     expect world.clubs[club].lineup.players.all(id => world.player(id).club == club)
   }
 }
 
 test "the same seed gives the same league" {
   expect Career(3) == Career(3) and Career(3).world.players != Career(4).world.players
+}
+
+test "rivals trade among themselves, and money changes hands but isn't made, in the winter" {
+  var deals = 0
+  for seed in 1..=4 {
+    var career = Career(seed)
+    money = career.world.clubs.sum(club => club.funds)
+    ours = career.world.squad(our_club)
+    for _ in 0..7 { _ = career.play_week() }
+    expect career.world.clubs.sum(club => club.funds) == money
+      and career.world.squad(our_club) == ours
+    for deal in career.rival_deals { expect career.world.player(deal.player).club == deal.buyer }
+    deals += career.rival_deals.size
+  }
+
+  expect deals > 0
+}
+
+test "a bid beats the standing offer, and lapses when the window shuts" {
+  var career = Career(1)
+  bid = career.open_bid() else panic("a rival can afford one of our starters")
+  expect career.best_offer(bid.player) == bid and bid.fee > career.world.player(bid.player).value()
+  _ = career.play_week()
+  expect career.open_bid() is none
+}
+
+test "the season's income arrives in the summer" {
+  var career = Career(1)
+  expect career.world.clubs[our_club].funds == 600
+  play_out_season(edit career)
+  position = career.world.season.position(our_club)
+  _ = career.start_next_season()
+  expect career.world.clubs[our_club].funds == 600 + 300 + 20 * (8 - position)
 }

@@ -11,15 +11,17 @@ pub type ClubId = Int where 0 <= it < club_count
 pub const our_club: ClubId = 0
 
 // What never changes about a club. `talent` is its founders' average, and `funds` is in pounds.
-pub table Village | title: Str      | talent: Talent | funds: Size | formation: Formation {
-  nether          | "Nether Wallop" | 5              | 600         | :four_four_two
-  grange          | "Grange Park"   | 7              | 1200        | :four_three_three
-  abbots          | "Abbots Leigh"  | 6              | 500         | :four_four_two
-  mill            | "Mill End"      | 5              | 400         | :three_five_two
-  stoke           | "Stoke Parva"   | 6              | 500         | :five_three_two
-  fen             | "Fen Drayton"   | 4              | 300         | :four_four_two
-  cold            | "Cold Ashby"    | 5              | 400         | :four_three_three
-  piddle          | "Piddle Hinton" | 4              | 300         | :five_three_two
+// `appetite` is the percentage of windows in which it looks for a signing.
+pub table Village | title: Str | talent: Talent | funds: Size | appetite: Size
+    | formation: Formation {
+  nether | "Nether Wallop" | 5 | 600  | 0  | :four_four_two
+  grange | "Grange Park"   | 7 | 1200 | 90 | :four_three_three
+  abbots | "Abbots Leigh"  | 6 | 500  | 25 | :four_four_two
+  mill   | "Mill End"      | 5 | 400  | 50 | :three_five_two
+  stoke  | "Stoke Parva"   | 6 | 500  | 35 | :five_three_two
+  fen    | "Fen Drayton"   | 4 | 300  | 35 | :four_four_two
+  cold   | "Cold Ashby"    | 5 | 400  | 10 | :four_three_three
+  piddle | "Piddle Hinton" | 4 | 300  | 50 | :five_three_two
 }
 
 pub fn village(club: ClubId) -> Village { Village.all[club] }

@@ -43,13 +43,20 @@ pub fn respond(edit career: Career, line: Str) -> Reply {
     .lower_ascii()
     .words()
     .map(word => copy word)
-  first = words.first() else return :show(league_screens.status(career))
+  first = words.first() else return :show(briefing(career))
   verb =
     Verb.from_name(first) else return :show(paragraph("There's no command `{first}`. Try `help`."))
   operands = words[1..]
   if operands.size > verb.max_operands { return :show(paragraph(usage(verb).reason)) }
   if verb == :quit { return :quit }
   :show(obey(edit career, verb, operands) catch refusal { paragraph(refusal.reason) })
+}
+
+// What the manager should know before the next match.
+fn briefing(career: Career) -> Text {
+  market.news(career)
+    + team_screens.stand_ins(career.world, our_club)
+    + league_screens.status(career)
 }
 
 fn usage(verb: Verb) -> Refusal {
@@ -141,7 +148,7 @@ fn play(edit career: Career, weeks: Size) -> Text {
     parts.push(league_screens.table(career.world.season.table()))
   }
 
-  parts.push(team_screens.stand_ins(career.world, our_club) + league_screens.status(career))
+  parts.push(briefing(career))
   parts.join("\n")
 }
 
@@ -149,7 +156,7 @@ fn next_season(edit career: Career) -> Text {
   if career.is_over() { fail refuse(league_screens.status(career)) }
   if not career.world.season.is_over() { fail refuse("The season isn't over. Type `play`.") }
   news = career.start_next_season()
-  "{league_screens.summer(career.world, news)}\n{league_screens.status(career)}"
+  "{league_screens.summer(career.world, news)}\n{briefing(career)}"
 }
 
 fn table(career: Career, chosen: Size?) -> Text {
@@ -168,5 +175,5 @@ fn results(career: Career, week: Size) -> Text {
 }
 
 pub fn welcome(career: Career) -> Text {
-  "ELEVEN WHO KNOW EACH OTHER (league {career.world.seed})\n\n{league_screens.status(career)}"
+  "ELEVEN WHO KNOW EACH OTHER (league {career.world.seed})\n\n{briefing(career)}"
 }

@@ -1,9 +1,8 @@
 // Tables, fixtures, and the news of each week and each summer.
-import ./career { Career, Session, season_count }
+import ./career { Career, Session, income, season_count }
 import ./club { club_name, our_club }
 import ./layout { columns, listed, ordinal, paragraph, signed }
 import ./league { Match, Row, weeks_per_season }
-import ./market
 import ./world { Change, SummerNews, World }
 
 pub fn table(rows: [Row]) -> Text {
@@ -70,13 +69,7 @@ pub fn status(career: Career) -> Text {
 
   place = if week > 0 { " ({ordinal(season.position(rival))})" } else { "" }
   date = "Season {career.season_number()} of {season_count}, week {week + 1} of {weeks_per_season}"
-  window = if season.is_window_open() {
-    "The transfer window is open. {market.finances(career.world)}\n"
-  } else {
-    ""
-  }
-
-  "{window}{date}: {venue} {club_name(rival)}{place}.\n"
+  "{date}: {venue} {club_name(rival)}{place}.\n"
 }
 
 pub fn season_review(career: Career) -> Text {
@@ -88,7 +81,13 @@ pub fn season_review(career: Career) -> Text {
     "{club_name(rows[0].club)} are champions. We finish {ordinal(position)}."
   }
 
-  "Final table, season {career.season_number()}\n{table(rows)}\n{paragraph(verdict)}"
+  takings = if career.is_over() {
+    ""
+  } else {
+    " The season has brought in £{income(our_club, position)}."
+  }
+
+  "Final table, season {career.season_number()}\n{table(rows)}\n{paragraph(verdict + takings)}"
 }
 
 table change_label(change: Change) -> Str {

@@ -1,10 +1,11 @@
 // The manager's buying and selling. Each deal is described first, and done only on a `yes`.
-import ./career { Career, rivals }
+import ./career { Career }
 import ./club { club_name, our_club }
 import ./layout { columns, listed, paragraph }
 import ./league { winter_break_after }
 import ./operands { chosen_player, our_player, refuse }
 import ./player { PlayerId, Role }
+import ./rivals
 import ./team_screens
 import ./world { Deal, Obstacle, World, largest_squad, smallest_squad }
 
@@ -31,6 +32,30 @@ pub fn finances(world: World) -> Text {
   "We have £{world.clubs[our_club].funds} and {world.squad_size(our_club)} players."
 }
 
+// What has happened in the window that's open, if one is.
+pub fn news(career: Career) -> Text {
+  world = career.world
+  if not world.season.is_window_open() { return "" }
+  var text = "The transfer window is open. {finances(world)}\n"
+  for deal in career.rival_deals {
+    who = team_screens.introduce(world.player(deal.player))
+    text.add(
+      paragraph(
+        "{club_name(deal.buyer)} sign {who} from {club_name(deal.seller)} for £{deal.fee}.",
+        "  - ",
+      )
+    )
+  }
+
+  if career.open_bid() is some(bid) {
+    player = world.player(bid.player)
+    offer = "{club_name(bid.buyer)} bid £{bid.fee} for our {team_screens.introduce(player)}."
+    text.add(paragraph("{offer} See `sell {player.surname.lower_ascii()}`.", "  - "))
+  }
+
+  text + "\n"
+}
+
 // Who this player knows best at a club, and how well.
 fn best_friend(world: World, id: PlayerId, squad: [PlayerId]) -> Text {
   known = squad.filter(other => other != id and world.understanding.level(id, other) > 0)
@@ -45,7 +70,7 @@ pub fn listings(world: World, role_word: Str?) -> Text {
   })
 
   if not world.season.is_window_open() { fail refuse("{window_times} {finances(world)}") }
-  deals = rivals()
+  deals = rivals.all()
     .flat_map(club => world.squad(club).map(id => world.purchase(id, club, our_club)))
     .filter(deal => world.obstacle(deal) is none)
     .filter(deal => role is none or world.player(deal.player).role == role)

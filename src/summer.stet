@@ -27,6 +27,7 @@ pub fn World.pass_summer(edit self, draw: Draw) -> List<SummerNews> {
   var news = @age_players()
   for club in 0..club_count {
     for player in @promote_youth(club) { news.push(SummerNews { player, club, change: :promoted }) }
+    if club != our_club { @release_reserves(club) }
     @mend_plans(club)
   }
 
@@ -78,6 +79,17 @@ fn World.promote_youth(edit self, club: ClubId) -> List<PlayerId> {
       else panic("there are four roles")
     role = if has_keeper { scarcest } else { :keeper }
     promoted.push(recruit(edit @players, club, role, rng.between(2, 5), youth_age, edit rng))
+  }
+}
+
+// A rival lets its least valuable outfield reserves go, which leaves it room to buy.
+fn World.release_reserves(edit self, club: ClubId) {
+  reserves = @squad(club)
+    .filter(id => not @clubs[club].lineup.players.has(id) and @player(id).role != :keeper)
+    .sorted_by(id => @player(id).value())
+  for id in reserves {
+    if @squad_size(club) <= usual_squad_size { return }
+    @players[Int(id)].club = none
   }
 }
 

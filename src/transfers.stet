@@ -22,7 +22,7 @@ pub fn World.obstacle(self, deal: Deal) -> Obstacle? {
   if player.has_moved { return :already_moved }
   if @squad_size(deal.seller) <= smallest_squad { return :squad_too_small }
   if player.role == :keeper and @count_in_role(deal.seller, :keeper) == 1 { return :last_keeper }
-  if @squad_size(deal.buyer) >= largest_squad { return :squad_full }
+  if not @has_room(deal.buyer) { return :squad_full }
   if @clubs[deal.buyer].funds < deal.fee { return :too_dear }
   none
 }
@@ -30,6 +30,10 @@ pub fn World.obstacle(self, deal: Deal) -> Obstacle? {
 pub fn World.squad_size(self, club: ClubId) -> Size {
   @players.count(player => player.club == club)
 }
+
+pub fn World.has_room(self, club: ClubId) -> Bool { @squad_size(club) < largest_squad }
+
+pub fn World.pay(edit self, club: ClubId, income: Size) { @clubs[club].funds += income }
 
 // The seller's best substitute takes the player's place, and the player joins the buyer's bench.
 pub fn World.transfer(edit self, deal: Deal) {

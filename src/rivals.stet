@@ -1,0 +1,77 @@
+// How the other seven clubs are run. They keep to the same rules as the manager.
+import ./club { ClubId, club_count, our_club, village }
+import ./formation { Slot }
+import ./player { PlayerId }
+import ./world { Deal, World }
+
+pub fn all() -> List<ClubId> { List.filled_by(club_count - 1, at => our_club + 1 + at) }
+
+pub fn train(edit world: World) {
+  for club in all() {
+    world.set_training(club, world.weakest_pairs(club))
+    _ = world.train(club)
+  }
+}
+
+pub fn pick_teams(edit world: World) {
+  for club in all() {
+    world.set_lineup(club, world.knowledge().improve(world.clubs[club].lineup, world.squad(club)))
+  }
+}
+
+const oldest_signing = 30
+const smallest_upgrade = 2
+
+// The place of the least talented starter in this player's role, and how much more the player has.
+fn upgrade(world: World, club: ClubId, id: PlayerId) -> (Slot, Int) {
+  lineup = world.clubs[club].lineup
+  knowledge = world.knowledge()
+  slot = lineup.formation.line(world.player(id).role)
+      .min_by(slot => knowledge.talent_at(lineup, slot))
+    else panic("every line has players")
+  (slot, world.player(id).talent - knowledge.talent_at(lineup, slot))
+}
+
+// Rivals buy from each other on talent alone, and put the new signing straight into the team.
+pub fn trade(edit world: World) -> List<Deal> {
+  var rng = world.dice(), done = List<Deal>(), buyers = all()
+  rng.shuffle(edit buyers)
+  for buyer in buyers {
+    if rng.below(100) >= village(buyer).appetite { continue }
+    deal = all()
+        .filter(seller => seller != buyer)
+        .flat_map(seller => world.squad(seller).map(id => world.purchase(id, seller, buyer)))
+        .filter(
+          deal => world.obstacle(deal) is none and world.player(deal.player).age <= oldest_signing
+        )
+        .max_by(deal => upgrade(world, buyer, deal.player).1)
+      else continue
+    (slot, gain) = upgrade(world, buyer, deal.player)
+    if gain < smallest_upgrade { continue }
+    world.transfer(deal) catch _ { panic("the deal was checked") }
+    world.set_lineup(buyer, world.clubs[buyer].lineup.placing(deal.player, slot))
+    done.push(deal)
+  }
+
+  done
+}
+
+// One of them offers over the odds for one of our starters, if any can afford to.
+pub fn bid(edit world: World) -> Deal? {
+  var rng = world.dice()
+  bids = all()
+    .flat_map(
+      buyer => world.clubs[our_club].lineup.players.map(id => world.purchase(id, our_club, buyer))
+    )
+    .filter(
+      deal => world.obstacle(deal) is none and not world.player(deal.player).is_in_last_season()
+    )
+  rng.choice(bids)
+}
+
+// The richest with room in its squad will always pay a player's bare value.
+pub fn standing_offer(world: World, player: PlayerId) -> Deal {
+  buyer = all().max_by(club => (world.has_room(club), world.clubs[club].funds))
+    else panic("we have rivals")
+  Deal { player, seller: our_club, buyer, fee: world.player(player).value() }
+}
