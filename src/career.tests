@@ -18,7 +18,7 @@ test "the manager inherits a mediocre veteran whom the side leans on" {
   world = Career(each(1..=5)).world
   lineup = world.clubs[our_club].lineup
   veteran = world.player(lineup.players[6])
-  expect veteran.age == 33 and veteran.talent <= 3
+  expect veteran.age == 33 and veteran.talent <= 4
   expect world.knowledge().hole(lineup, 6) > world.knowledge().rate(lineup).understanding / 5.0
 }
 

@@ -15,10 +15,10 @@ pub const our_club: ClubId = 0
 pub table Village | title: Str | talent: Talent | funds: Size | appetite: Size
     | formation: Formation {
   nether | "Nether Wallop" | 5 | 600  | 0  | :four_four_two
-  grange | "Grange Park"   | 7 | 1200 | 90 | :four_three_three
+  grange | "Grange Park"   | 6 | 1200 | 90 | :four_three_three
   abbots | "Abbots Leigh"  | 6 | 500  | 25 | :four_four_two
   mill   | "Mill End"      | 5 | 400  | 50 | :three_five_two
-  stoke  | "Stoke Parva"   | 6 | 500  | 35 | :five_three_two
+  stoke  | "Stoke Parva"   | 5 | 500  | 35 | :five_three_two
   fen    | "Fen Drayton"   | 4 | 300  | 35 | :four_four_two
   cold   | "Cold Ashby"    | 5 | 400  | 10 | :four_three_three
   piddle | "Piddle Hinton" | 4 | 300  | 50 | :five_three_two

@@ -1,6 +1,7 @@
 import ./understanding { Pair }
+import ./world { World }
 
-const fresh: Career = Career(1)
+fn fresh() -> Career { Career(1) }
 
 fn say(edit career: Career, line: Str) -> Text {
   :show(text) = respond(edit career, line) else panic("the game was left")
@@ -15,17 +16,21 @@ fn expect_refusal(career: Career, line: Str, reason: Str) {
 }
 
 test "mistakes are explained" {
-  expect_refusal(fresh, "dance", "no command `dance`")
-  expect_refusal(fresh, "\u{1b}[2J", "no command `\u{fffd}[2j`")
-  expect_refusal(fresh, "play 1 2", "Write it as `play [WEEKS]`.")
-  expect_refusal(fresh, "play {each("0", "-1", "15", "x", "99999999999999999999")}", "from 1 to 14")
-  expect_refusal(fresh, "table 2", "from 1 to 1")
-  expect_refusal(fresh, "results", "Nothing has been played")
-  expect_refusal(fresh, "next", "The season isn't over")
+  expect_refusal(fresh(), "dance", "no command `dance`")
+  expect_refusal(fresh(), "\u{1b}[2J", "no command `\u{fffd}[2j`")
+  expect_refusal(fresh(), "play 1 2", "Write it as `play [WEEKS]`.")
+  expect_refusal(
+    fresh(),
+    "play {each("0", "-1", "15", "x", "99999999999999999999")}",
+    "from 1 to 14",
+  )
+  expect_refusal(fresh(), "table 2", "from 1 to 1")
+  expect_refusal(fresh(), "results", "Nothing has been played")
+  expect_refusal(fresh(), "next", "The season isn't over")
 }
 
 test "playing stops at the winter break and at the end of the season" {
-  var career = copy fresh
+  var career = fresh()
   expect say(edit career, "  PLAY\t14 ").contains("week 8 of 14")
   expect say(edit career, "play 14").contains("Final table, season 1")
   expect_refusal(career, "play", "Type `next`")
@@ -35,7 +40,7 @@ test "playing stops at the winter break and at the end of the season" {
 }
 
 test "any match of the season can be read again" {
-  var career = copy fresh
+  var career = fresh()
   live = say(edit career, "play 2")
   expect live.contains(say(edit career, "report 1")) and live.contains(say(edit career, "report"))
   expect say(edit career, "report 1 grange park").lines()[0].contains("Grange Park")
@@ -45,7 +50,7 @@ test "any match of the season can be read again" {
 }
 
 test "a player is named by enough of their surname" {
-  var career = copy fresh
+  var career = fresh()
   expect say(edit career, "player DHILLON").contains("Dhillon, midfielder, Nether Wallop. Age 33")
   expect say(edit career, "player dh") == say(edit career, "player dhillon")
   expect_refusal(career, "player h", "`h` fits Hayes, ")
@@ -54,7 +59,7 @@ test "a player is named by enough of their surname" {
 }
 
 test "the screens show that the side depends on its central midfield" {
-  var career = copy fresh
+  var career = fresh()
   partners = say(edit career, "partners")
   expect partners.count(" & ") == 25
   expect [6, 7].any(id => partners.contains("leans most on {career.world.players[id].full_name()}"))
@@ -66,10 +71,10 @@ test "the screens show that the side depends on its central midfield" {
 }
 
 // Our founders are numbered by their first places, with the bench from 11 on.
-fn name(id: Size) -> Text { fresh.world.players[id].surname }
+fn name(id: Size) -> Text { World(1).players[id].surname }
 
 test "the manager picks the lineup, and it's the one that plays" {
-  var career = copy fresh
+  var career = fresh()
   expect say(edit career, "swap {name(6)} {name(13)}").contains("{name(13)} comes in for {name(6)}")
   expect say(edit career, "swap {name(1)} {name(2)}").contains("changes places with")
   _ = say(edit career, "play")
@@ -82,23 +87,23 @@ test "the manager picks the lineup, and it's the one that plays" {
 }
 
 test "a new formation keeps the same eleven" {
-  var career = copy fresh
+  var career = fresh()
   _ = say(edit career, "formation {each("3-5-2", "352")}")
   lineup = career.world.clubs[our_club].lineup
   expect lineup.formation == :three_five_two
-  expect lineup.players.sorted() == fresh.world.clubs[our_club].lineup.players.sorted()
+  expect lineup.players.sorted() == fresh().world.clubs[our_club].lineup.players.sorted()
 }
 
 test "impossible lineups are refused" {
-  expect_refusal(fresh, "swap {name(6)} {name(6)}", "two different players")
-  expect_refusal(fresh, "swap {name(12)} {name(13)}", "Neither is in the first-choice eleven")
-  rival = name(Int(fresh.world.squad(1)[0]))
-  expect_refusal(fresh, "swap {name(6)} {rival}", "plays for Grange Park")
-  expect_refusal(fresh, "formation 2-3-5", "4-4-2, 4-3-3, 3-5-2 and 5-3-2")
+  expect_refusal(fresh(), "swap {name(6)} {name(6)}", "two different players")
+  expect_refusal(fresh(), "swap {name(12)} {name(13)}", "Neither is in the first-choice eleven")
+  rival = name(Int(fresh().world.squad(1)[0]))
+  expect_refusal(fresh(), "swap {name(6)} {rival}", "plays for Grange Park")
+  expect_refusal(fresh(), "formation 2-3-5", "4-4-2, 4-3-3, 3-5-2 and 5-3-2")
 }
 
 test "a training plan holds three pairs, and repeats each week" {
-  var career = copy fresh
+  var career = fresh()
   for partner in [1, 2, 3] { _ = say(edit career, "train {name(13)} {name(partner)}") }
   expect_refusal(career, "train {name(1)} {name(13)}", "already train together")
   expect_refusal(career, "train {name(4)} {name(13)}", "only 3 pairs a week")
@@ -108,23 +113,23 @@ test "a training plan holds three pairs, and repeats each week" {
   pair = Pair(1, 13)
   expect say(edit career, "play 2").count("{name(1)} & {name(13)} ") >= 2
   expect career.world.understanding.bond(pair).sessions
-    == fresh.world.understanding.bond(pair).sessions + 2
+    == fresh().world.understanding.bond(pair).sessions + 2
   expect say(edit career, "untrain").contains("0 of 3")
   expect say(edit career, "coach").contains("3 of 3")
 }
 
 test "a sale shows its damage first, and happens only on a yes" {
-  var career = copy fresh
+  var career = fresh()
   expect_refusal(career, "sell {name(6)}", "That tears up partnerships with")
   expect_refusal(career, "sell {name(6)} no", "Write it as `sell NAME [yes]`.")
   expect say(edit career, "sell {name(6)} yes").starts_with("Done")
   expect career.world.player(6).club != our_club
-  expect career.world.clubs[our_club].funds == 600 + fresh.world.player(6).value()
+  expect career.world.clubs[our_club].funds == 600 + fresh().world.player(6).value()
   expect_refusal(career, "buy {name(6)} yes", "already moved once")
 }
 
 test "whoever the market lists can be bought at that price" {
-  var career = copy fresh
+  var career = fresh()
   [_, surname, _, _, _, talent, price, ..] =
     say(edit career, "market fw").lines()[2].words().list() else panic("a listing has nine columns")
   expect_refusal(career, "buy {surname}", "talent {talent}) from")

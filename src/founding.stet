@@ -18,7 +18,7 @@ pub fn World.new(seed: Int) -> World {
     var starters = List<PlayerId>()
     for slot in 0..team_size {
       (talent, age) = if club == our_club and slot == stalwart_slot {
-        (3, 30)
+        (4, 30)
       } else {
         (home.talent + rng.between(-2, 2), rng.between(21, 33))
       }

@@ -2,7 +2,7 @@
 part of world
 
 const oldest_to_improve = 23
-const youngest_to_decline = 31
+const youngest_to_decline = 32
 const change_chance = 0.4
 const youth_age = 17
 
