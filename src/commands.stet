@@ -9,7 +9,9 @@ import ./league_screens
 import ./market
 import ./operands { Refusal, chosen_club, chosen_player, number, refuse }
 import ./orders
+import ./story
 import ./team_screens
+import ./understanding { passes_per_session }
 
 table Verb  | operands: Str   | max_operands: Size | summary: Str {
   play      | "[WEEKS]"       | 1                  | "train, and play the next match or several"
@@ -121,11 +123,27 @@ fn match_of(career: Career, week: Size, club: ClubId) -> Match {
     else panic("every club plays every week")
 }
 
+const glossary: List<(Text, Text)> = [
+  ("Names", "Any start of a surname or a club's name will do."),
+  (
+    "Talent",
+    "From 1 to 10, and less out of position. A point of it is worth 4 of understanding to each of a player's pairs.",
+  ),
+  (
+    "Understanding",
+    "From 0 to 99. Only neighbors in the formation pass to each other. A training session is worth {passes_per_session} passes.",
+  ),
+  ("Strength", "Talent plus understanding, averaged over the team's neighbors."),
+  ("Hole", "The strength that's lost if a stranger takes that place."),
+]
+
 fn help() -> Text {
-  columns("ll", Verb.all.map(verb => {
+  verbs = columns("ll", Verb.all.map(verb => {
     line: List<Text> = ["{verb.name} {verb.operands}", verb.summary]
     line
   }))
+
+  verbs + "\n" + glossary.map(((term, meaning)) => paragraph(meaning, term.pad_end(15))).join("")
 }
 
 // Stops early at the winter break or the end of the season, when there are decisions to make.
@@ -144,6 +162,7 @@ fn play(edit career: Career, weeks: Size) -> Text {
 
   if career.world.season.is_over() {
     parts.push(league_screens.season_review(career))
+    if career.is_over() { parts.push(story.ending(career)) }
   } else {
     parts.push(league_screens.table(career.world.season.table()))
   }
@@ -155,8 +174,10 @@ fn play(edit career: Career, weeks: Size) -> Text {
 fn next_season(edit career: Career) -> Text {
   if career.is_over() { fail refuse(league_screens.status(career)) }
   if not career.world.season.is_over() { fail refuse("The season isn't over. Type `play`.") }
+  lineup_before = career.world.clubs[our_club].lineup
   news = career.start_next_season()
-  "{league_screens.summer(career.world, news)}\n{briefing(career)}"
+  changes = team_screens.successors(career.world, lineup_before)
+  "{league_screens.summer(career.world, news)}{changes}\n{briefing(career)}"
 }
 
 fn table(career: Career, chosen: Size?) -> Text {
@@ -175,5 +196,6 @@ fn results(career: Career, week: Size) -> Text {
 }
 
 pub fn welcome(career: Career) -> Text {
-  "ELEVEN WHO KNOW EACH OTHER (league {career.world.seed})\n\n{briefing(career)}"
+  title = "ELEVEN WHO KNOW EACH OTHER (league {career.world.seed})\n"
+  [title, story.opening(career), briefing(career)].join("\n")
 }

@@ -140,3 +140,30 @@ test "whoever the market lists can be bought at that price" {
   _ = say(edit career, "play")
   expect_refusal(career, each("market", "sell {name(6)} yes"), "before week 1 and before week 8")
 }
+
+test "the career ends with a verdict after five seasons, and can still be looked at" {
+  var career = fresh(), last = ""
+  for _ in 0..5 {
+    expect not last.contains("Your 5 seasons")
+    for line in ["next", "play 7", "play 7"] { last = say(edit career, line) }
+  }
+
+  expect last.contains("Your 5 seasons") and last.contains("The partnerships that you leave behind")
+  expect_refusal(career, each("play", "next"), "Your five seasons are up")
+  expect_refusal(
+    career,
+    "sell {career.world.player(career.world.squad(0)[0]).surname} yes",
+    "week 1",
+  )
+  expect say(edit career, "report 14").contains("Nether Wallop")
+}
+
+test "the summer says who takes a retired player's place" {
+  var career = fresh(), summers = ""
+  for _ in 0..3 {
+    for line in ["play 7", "play 7"] { _ = say(edit career, line) }
+    summers.add(say(edit career, "next").replace("\n", " "))
+  }
+
+  expect summers.contains("comes in for {name(6)}")
+}

@@ -78,6 +78,21 @@ pub fn stand_ins(world: World, club: ClubId) -> Text {
   text
 }
 
+// Says who has taken the place of each player who has left our lineup.
+pub fn successors(world: World, before: Lineup) -> Text {
+  now = world.clubs[our_club].lineup
+  var changes = List<Text>()
+  for slot, id in now.players {
+    was = before.players[slot]
+    if id != was {
+      changes.push("{world.player(id).surname} comes in for {world.player(was).surname}")
+    }
+  }
+
+  team = if changes.is_empty() { "The team is unchanged." } else { "{listed(changes)}." }
+  paragraph("{team} Strength is now {strength(world, now)}.")
+}
+
 pub fn lineup(world: World, club: ClubId) -> Text {
   sheet = world.team_sheet(club)
   var rows: List<List<Text>> = [["", "Player", "Talent", "Hole", "Knows best", "Knows least", ""]]
