@@ -1,4 +1,5 @@
 // The manager's five seasons: the order of things in each week and each year.
+import bytes { Bytes }
 import ./club { ClubId, TrainingPlan, club_count, our_club, village }
 import ./league { Row, matches_per_week }
 import ./lineup { Lineup }
@@ -19,6 +20,8 @@ pub type Career {
   pub readonly rival_deals: List<Deal> = [],  // Those of the latest window.
   bid: Deal? = none,
 } where past_tables.size < season_count
+
+pub Career is Bytes { is_saved = true }
 
 pub fn Career.new(seed: Int) -> Career {
   var career = Career { world: World(seed) }

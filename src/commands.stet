@@ -195,7 +195,16 @@ fn results(career: Career, week: Size) -> Text {
   "Results, week {week + 1}\n{league_screens.results(career.world.season.matches_in(week))}"
 }
 
-pub fn welcome(career: Career) -> Text {
-  title = "ELEVEN WHO KNOW EACH OTHER (league {career.world.seed})\n"
-  [title, story.opening(career), briefing(career)].join("\n")
+fn title(career: Career) -> Text { "ELEVEN WHO KNOW EACH OTHER (league {career.world.seed})\n" }
+
+pub fn welcome(career: Career, is_saved: Bool) -> Text {
+  warning = if is_saved {
+    ""
+  } else {
+    "This game won't be kept. To keep one, start it with --save FILE.\n"
+  }
+
+  [title(career), story.opening(career) + warning, briefing(career)].join("\n")
 }
+
+pub fn welcome_back(career: Career) -> Text { "{title(career)}\n{briefing(career)}" }

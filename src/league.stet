@@ -1,4 +1,5 @@
 // A season's fixtures and results, and the table that follows from them.
+import bytes { Bytes }
 import ./club { ClubId, club_count }
 import ./record { Record }
 
@@ -64,6 +65,8 @@ pub type Season { draw: Draw, pub readonly matches: List<Match> = [] }
   // The matches are the fixtures, in their order, with none left out or played twice.
   claim @matches.size <= matches_per_season
   claim every at, played in @matches { played.fixture == draws[@draw][at] }
+
+pub Season is Bytes
 
 pub fn Season.new(draw: Draw) -> Season { Season { draw } }
 

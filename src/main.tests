@@ -1,5 +1,7 @@
 // These tests run the real main on a simulated machine.
-import server/scenarios { run_command }
+import server/scenarios {
+  becomes_true, check_all_or_nothing, read_file, run_command, start_command, write_file,
+}
 
 fn with_tool(scene: fn()) { scenarios.run(main, autostart: false, scene) }
 
@@ -13,4 +15,43 @@ test "the game ends at `quit`, or when the input does" with scenarios {
 
 test "a bad option is refused" with scenarios {
   with_tool(() => { expect run_command("--seed x").exit_code == 2 })
+}
+
+test "a saved game goes on just as an unbroken one would" with scenarios {
+  with_tool(() => {
+    unbroken = run_command("--seed 1", input: "coach\nplay 7\nplay 2\n").stdout
+    expect run_command("--seed 1 --save game", input: "coach\nplay 7\n").exit_code == 0
+    resumed = run_command("--save game", input: "play 2\n").stdout
+    (_, some(matches)) = resumed.cut_text("Training:") else panic("no week was played")
+    expect resumed.contains("week 8 of 14") and unbroken.ends_with(matches)
+    expect run_command("--seed 2 --save game").stderr.contains("holds league 1")
+  })
+}
+
+test "a file that isn't a saved game is left alone" with scenarios {
+  with_tool(() => {
+    write_file("diary", "Dear diary")
+    refused = run_command("--save diary", input: "play\n")
+    expect refused.exit_code == 1 and refused.stderr.contains("isn't a saved game")
+    expect read_file("diary") == "Dear diary"
+  })
+}
+
+test "of two runs on one file, the later to save stops, and undoes nothing" with scenarios {
+  with_tool(() => {
+    _ = run_command("--seed 1 --save game")
+    slow = start_command("--save game")
+    expect becomes_true(1s, () => slow.stdout().contains("week 1 of 14"))
+    _ = run_command("--save game", input: "play 2\n")
+    slow.type_text("play\n")
+    expect slow.wait_for_exit(1m) == 1 and slow.stderr().contains("changed")
+    expect run_command("--save game").stdout.contains("week 3 of 14")
+  })
+}
+
+test "whatever fails, the saved game is the old one or the new one" with scenarios {
+  with_tool(() => {
+    _ = run_command("--seed 1 --save game")
+    check_all_or_nothing("--save game", input: "play\n", reads: ["--save game"])
+  })
 }

@@ -1,5 +1,6 @@
 // What each pair of players has learned about each other. This module alone can change it, and
 // offers just two ways: completed passes and training sessions.
+import bytes { Bytes }
 import ./player { PlayerId }
 
 // Two different players, in a fixed order so that a pair has only one spelling.
@@ -37,6 +38,8 @@ pub proof fn practice_never_hurts(before: Bond, after: Bond) {
 }
 
 pub type Understanding { bonds: Map<Pair, Bond> = Map() }
+
+pub Understanding is Bytes
 
 pub fn Understanding.new() -> Understanding {
   claim every pair: Pair { result.bond(pair) == Bond {} }

@@ -2,6 +2,7 @@
 // when it happens is in career.stet.
 part founding, summer, transfers
 
+import bytes { Bytes }
 import random { Rng }
 import ./club { Club, ClubId, TrainingPlan, club_count, our_club, sessions_per_week, village }
 import ./engine
@@ -28,6 +29,8 @@ pub type World {
         and @understanding.bond(pair).sessions >= (old @understanding).bond(pair).sessions
     }
   }
+
+pub World is Bytes
 
 // Each event has its own generator, so that the whole world follows from the seed and the orders.
 pub fn World.dice(edit self) -> Rng {
