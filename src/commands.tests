@@ -167,3 +167,10 @@ test "the summer says who takes a retired player's place" {
 
   expect summers.contains("comes in for {name(6)}")
 }
+
+test "any command answers, whatever its operands" (lines: List<(Verb, Text)>) {
+  var career = fresh()
+  for (verb, operands) in lines.first_items(20) {
+    expect respond(edit career, "{verb.name} {operands}") != :show("")
+  }
+}

@@ -14,7 +14,7 @@ fn adopt(edit career: Career, lineup: Lineup) -> Text {
   before = career.world.knowledge().rate(career.world.clubs[our_club].lineup).total()
   career.set_lineup(lineup)
   after = team_screens.strength(career.world, lineup)
-  "Strength with everyone fit: {before.to_fixed(1)} becomes {after}\n"
+  "First-choice strength: {before.to_fixed(1)} becomes {after}\n"
     + team_screens.stand_ins(career.world, our_club)
 }
 

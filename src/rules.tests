@@ -1,0 +1,112 @@
+// Gives the game arbitrary orders, and checks the rules in NOTES.md after each one.
+import random { Rng }
+import ./career { Career }
+import ./commands
+import ./understanding { Pair }
+import ./world { World }
+
+fn anyone_at(world: World, club: Int, edit rng: Rng) -> Text {
+  squad = world.players.filter(player => player.club == club)
+  squad[rng.below(squad.size)].surname
+}
+
+// Most orders in an open window are deals, so that the limits on squads and money are reached.
+fn any_order(world: World, edit rng: Rng) -> Text {
+  ours = anyone_at(world, 0, edit rng)
+  other = anyone_at(world, 0, edit rng)
+  theirs = anyone_at(world, 1 + rng.below(7), edit rng)
+  club = ["", "grange", "mill", "piddle"][rng.below(4)]
+  if world.season.is_window_open() and rng.chance(0.85) {
+    deals = [
+      "buy {theirs} yes",
+      "buy {theirs} yes",
+      "sell {ours} yes",
+      "buy {theirs}",
+      "sell {ours}",
+    ]
+    return deals[rng.below(deals.size)]
+  }
+
+  match rng.below(20) {
+    0 | 1 => "swap {ours} {other}"
+    2 | 3 => "train {ours} {other}"
+    4 => "untrain {ours}"
+    5 => "formation {["442", "433", "352", "532"][rng.below(4)]}"
+    6 => ["auto", "coach", "next", "market", "help", "", "fixtures"][rng.below(7)]
+    7 => "{["lineup", "partners", "squad", "moves"][rng.below(4)]} {club}"
+    8 => "player {if rng.chance(0.5) { ours } else { theirs }}"
+    9 => "next"
+    else => "play"
+  }
+}
+
+// Counts the passes in the matches since `before`, straight from their chains.
+fn new_passes(before: World, after: World) -> Map<Pair, Int> {
+  var passes = Map<Pair, Int>()
+  for at in before.season.matches.size..after.season.matches.size {
+    played = after.season.matches[at]
+    for move in played.record.moves {
+      (lineup, club) = match move.side {
+        :home => (played.record.home, played.fixture.home)
+        :away => (played.record.away, played.fixture.away)
+      }
+
+      players = move.chain.map(slot => lineup.players[slot])
+      for id in players {
+        expect before.players[Int(id)].club == club and before.players[Int(id)].absence is none
+      }
+
+      for step in 1..players.size { passes.increment(Pair(players[step - 1], players[step])) }
+    }
+  }
+
+  passes
+}
+
+fn check_understanding(before: World, after: World) {
+  passes = new_passes(before, after)
+  for pair in before.understanding.pairs() + after.understanding.pairs() + passes.keys() {
+    was = before.understanding.bond(pair)
+    now = after.understanding.bond(pair)
+    expect now.passes == was.passes + (passes.get(pair) else 0)
+    if now.sessions == was.sessions { continue }
+    expect now.sessions == was.sessions + 1 and not passes.is_empty()
+    (one, other) = (before.players[Int(pair.low)], before.players[Int(pair.high)])
+    expect one.club == other.club and one.club is not none
+    expect one.absence is none and other.absence is none
+    if one.club == 0 { expect before.clubs[0].training.has(pair) }
+  }
+}
+
+fn check_clubs(world: World) {
+  for id, club in world.clubs {
+    squad = world.players.filter(player => player.club == id)
+    expect 14 <= squad.size <= 18 and squad.any(player => player.role == :keeper)
+    expect squad.count(player => player.absence is none) >= 11
+    expect club.lineup.players.all(player => world.players[Int(player)].club == id)
+    for pair in club.training {
+      expect world.players[Int(pair.low)].club == id and world.players[Int(pair.high)].club == id
+    }
+  }
+
+  playing = world.players.filter(player => player.club is not none)
+  expect Set.of(playing.map(player => player.surname)).size == playing.size
+}
+
+test "the rules hold through a whole career of arbitrary orders" {
+  set_time_limit(120s)
+  seed = each(1..=4)
+  var career = Career(seed), rng = random.new(seed)
+  while not career.is_over() {
+    before = copy career
+    order = any_order(career.world, edit rng)
+    :show(text) = commands.respond(edit career, order) else panic("nobody said to quit")
+    for line in text.lines() { expect line.char_count() <= 80 }
+    check_understanding(before.world, career.world)
+    check_clubs(career.world)
+    if career.season_number() == before.season_number() {
+      expect career.world.clubs.sum(club => club.funds)
+        == before.world.clubs.sum(club => club.funds)
+    }
+  }
+}
