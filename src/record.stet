@@ -67,8 +67,14 @@ pub spec fn Record.had_together(self, pair: Pair) -> Bool {
     or (@away.players.has(pair.low) and @away.players.has(pair.high))
 }
 
+spec fn passes_in(move: Move, lineup: Lineup) -> [Pair] {
+  range_list(1, move.chain.size)
+    .map(at => Pair(lineup.players[move.chain[at - 1]], lineup.players[move.chain[at]]))
+}
+
 // The two players of each completed pass.
 pub fn Record.passes(self) -> List<Pair> {
+  claim result == @moves.flat_map(move => passes_in(move, @lineup(move.side)))
   claim result.size == @moves.sum(move => move.chain.size - 1)
   claim every pair in result { @had_together(pair) }
 
