@@ -207,4 +207,7 @@ pub fn welcome(career: Career, is_saved: Bool) -> Text {
   [title(career), story.opening(career) + warning, briefing(career)].join("\n")
 }
 
-pub fn welcome_back(career: Career) -> Text { "{title(career)}\n{briefing(career)}" }
+pub fn welcome_back(career: Career) -> Text {
+  ending = if career.is_over() { story.ending(career) + "\n" } else { "" }
+  "{title(career)}\n{ending}{briefing(career)}"
+}

@@ -155,6 +155,7 @@ test "the career ends with a verdict after five seasons, and can still be looked
     "sell {career.world.player(career.world.squad(0)[0]).surname} yes",
     "week 1",
   )
+  expect welcome_back(career).contains("Your 5 seasons")
   expect say(edit career, "report 14").contains("Nether Wallop")
 }
 
@@ -173,4 +174,11 @@ test "any command answers, whatever its operands" (lines: List<(Verb, Text)>) {
   for (verb, operands) in lines.first_items(20) {
     expect respond(edit career, "{verb.name} {operands}") != :show("")
   }
+}
+
+test "a buyer is warned of a player's last season" {
+  career = fresh()
+  veteran = career.world.players.first_where(player => player.age == 35 and player.club == 2)
+    else panic("Abbots Leigh have a player of 35")
+  expect_refusal(career, "buy {veteran.surname}", "retires after this season")
 }

@@ -129,7 +129,14 @@ pub fn buy(edit career: Career, name: Str, is_confirmed: Bool) -> Text {
 
   deal = career.world.purchase(id, seller, our_club)
   check(career.world, deal)
-  conclude(edit career, deal, is_confirmed, prospects(career.world, id))
+  player = career.world.player(id)
+  warning = if player.is_in_last_season() {
+    " {player.surname} retires after this season."
+  } else {
+    ""
+  }
+
+  conclude(edit career, deal, is_confirmed, prospects(career.world, id) + warning)
 }
 
 // What would happen to the side if this player came in for the one in their role who's missed
