@@ -1,7 +1,10 @@
 # Notes
 
 ## Open questions
-None yet.
+- SPEC.md doesn't mention saving. Five seasons is more than one sitting, so there's an optional
+  `--save FILE`. Without it the program touches no file. Is that wanted?
+- "Play together" is taken to mean completing passes to each other. Two who share a pitch and
+  exchange none gain nothing.
 
 ## Rules that must always hold
 1. Understanding belongs to one pair of players. It grows only when those two pass to each other in
@@ -13,3 +16,34 @@ None yet.
 6. No club spends money that it doesn't have, or is left unable to field eleven different players of
    its own.
 7. Understanding matters more than talent: poor players who know each other beat good strangers.
+
+## Other rules that a player would notice
+- The league has eight clubs. A win is 3 points and a draw 1. Clubs that are level on points, goal
+  difference and goals scored stay in a fixed order, with ours first.
+- Three seasons are played unseen before the manager arrives, and all of the starting understanding
+  comes from those. Our side always has a central midfielder of 33 with talent 4 at most.
+- Understanding is 100 × n / (n + 100), rounded down, where n is a pair's passes plus 12 for each
+  session. It applies from the next match, and is still there if the pair is reunited at another club.
+- Only neighbors in the formation pass to each other, and they favor those they know. Understanding
+  also helps them to defend, and makes a shot better for the pass that set it up.
+- Out of position, a player loses 2 talent for each line, down to 1. Going into or out of goal leaves 1.
+- Up to three pairs train before each match, and a player may be in several. The plan stands until
+  it's changed. `coach` sets it once, and nobody trains without one.
+- A player may be absent for up to three weeks, but never so many that a club has fewer than eleven.
+  The best substitute stands in until they're back. The winter break and the summer end all absences.
+- Transfers are made before week 1 and before week 8, and `play` stops there. A player moves once a
+  season at most. Squads stay between 14 and 18, and no club sells its last keeper.
+- A player's value goes by talent and age. A rival asks a quarter more, plus £15 for each point of
+  the hole. The richest rival with room pays bare value for one of ours, if it has the money. In each
+  window one rival that can afford to bids the full asking price for one of our starters.
+- A signing starts on the bench. The best substitute takes the place of a player who leaves, and that
+  player's training sessions are dropped.
+- We start with £600, and each summer get £300 plus £20 for each club that finished below us. There
+  are no wages, and the manager can't be sacked.
+- Players may gain a point of talent each summer up to 23, may lose one from 32, and retire after
+  their season at 35. Youths of 17 fill a squad to 16, and one joins any squad that has no keeper.
+- Rivals train their three weakest pairs, buy from each other on talent alone, and each summer pick
+  their teams again and release reserves above 16 players.
+- Reports are kept for the current season, and final tables for all five.
+- The exit code is 2 for a wrong option, including a `--seed` that isn't the saved game's. It's 1 if
+  the save file can't be read or written, or another run has changed it.
