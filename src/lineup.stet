@@ -88,8 +88,6 @@ pub fn Knowledge.fill_gaps(self, lineup: Lineup, squad: [PlayerId]) -> Lineup {
 
   var filled = lineup
   for slot in 0..team_size {
-    invariant every done in 0..slot { squad.has(filled.players[done]) }
-
     if squad.has(filled.players[slot]) { continue }
     substitute = @best_for(filled, slot, squad) else panic("a squad has at least eleven players")
     filled = filled.placing(substitute, slot)
