@@ -122,6 +122,8 @@ fn conclude(edit career: Career, deal: Deal, is_confirmed: Bool, consequences: S
 }
 
 pub fn buy(edit career: Career, name: Str, is_confirmed: Bool) -> Text {
+  claim is_confirmed or identical(career, old career)
+
   (id, seller) = chosen_player(career.world, name, prefers_ours: false)
   if seller == our_club {
     fail refuse("{career.world.player(id).surname} is already ours.")
@@ -155,6 +157,8 @@ fn prospects(world: World, id: PlayerId) -> Text {
 }
 
 pub fn sell(edit career: Career, name: Str, is_confirmed: Bool) -> Text {
+  claim is_confirmed or identical(career, old career)
+
   deal = career.best_offer(our_player(career.world, name))
   check(career.world, deal)
   conclude(edit career, deal, is_confirmed, damage(career.world, deal))

@@ -60,6 +60,10 @@ pub fn World.squad(self, club: ClubId) -> List<PlayerId> {
 }
 
 pub fn World.can_play_for(self, id: PlayerId, club: ClubId) -> Bool {
+  claim if result {
+    @players[Int(id)].club == club and @players[Int(id)].absence is none
+  }
+
   @players.get(Int(id)) is some(player) and player.club == club and player.absence is none
 }
 
