@@ -182,3 +182,61 @@ test "a buyer is warned of a player's last season" {
     else panic("Abbots Leigh have a player of 35")
   expect_refusal(career, "buy {veteran.surname}", "retires after this season")
 }
+
+fn after_orders(seed: Int, lines: [Str]) -> Career {
+  var career = Career(seed)
+  for line in lines { _ = say(edit career, line) }
+  career
+}
+
+// The answer, with one space between its words.
+fn flowing(edit career: Career, line: Str) -> Text {
+  say(edit career, line).words().list().join(" ")
+}
+
+// Week 2 of league 17, where one more week of training would make Mason a better stand-in than
+// Oakes.
+fn with_mason_in_training() -> Career {
+  after_orders(17, ["train mason alcock", "train mason wells", "train mason brook", "play"])
+}
+
+test "the stand-in who is announced plays, though a reserve overtakes them in training" {
+  var career = with_mason_in_training()
+  shown = flowing(edit career, "lineup")
+  expect shown.contains("Mason (DF 5) Grant put their back out (2 weeks), so Oakes stands in.")
+
+  week = flowing(edit career, "play")
+  moves = flowing(edit career, "moves")
+  expect moves.contains("Oakes") and not moves.contains("Mason")
+  expect week.contains("Brook & Mason 10 to 19 Piddle Hinton 2-2 Nether Wallop")
+  expect week.contains("Nether Wallop: 9 shots, 167 of 215 passes.")
+  expect flowing(edit career, "player oakes").contains("Brook 10 0 9")
+  mason = flowing(edit career, "player mason")
+  expect mason.count(" 0 2 19 ") == 3 and mason.count("#.") == 3
+}
+
+test "a reserve in training stays on the bench when several weeks are played at once" {
+  var career = after_orders(4, ["train bains mason", "train bains dunn", "play 2"])
+  expect say(edit career, "report").contains("Piddle Hinton 1-0 Nether Wallop")
+  expect flowing(edit career, "player adeyemi").contains("Garner 10 0 9")
+  bains = flowing(edit career, "player bains")
+  expect bains.count(" 0 2 19 ") == 2 and bains.count("#.") == 2
+}
+
+test "a rival fields the stand-in whom its lineup shows" {
+  var career = after_orders(1920, ["play"])
+  expect flowing(edit career, "lineup cold").contains("so Roach stands in")
+  _ = say(edit career, "play")
+  expect say(edit career, "player lane").contains("Hasn't played or trained with anyone yet.")
+  expect flowing(edit career, "player roach").contains("Abbott 22 1 25")
+  expect say(edit career, "report cold").contains("Grange Park 2-2 Cold Ashby")
+}
+
+test "a swap overrules the stand-in" {
+  var career = with_mason_in_training()
+  expect say(edit career, "swap mason grant").contains("Mason comes in for Grant.")
+  _ = say(edit career, "play")
+  moves = say(edit career, "moves")
+  expect moves.contains("Mason") and not moves.contains("Oakes")
+  expect flowing(edit career, "player oakes").contains("Brook 3 0 2")
+}

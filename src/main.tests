@@ -28,6 +28,16 @@ test "a saved game goes on just as an unbroken one would" with scenarios {
   })
 }
 
+test "the stand-in who was announced before a save plays after it" with scenarios {
+  with_tool(() => {
+    orders = "train mason alcock\ntrain mason wells\ntrain mason brook\nplay\n"
+    expect run_command("--seed 17 --save club", input: orders).stdout.contains("Oakes stands in")
+    resumed = run_command("--save club", input: "play\nplayer oakes\n").stdout
+    expect resumed.contains("(2 weeks), so Oakes stands in")
+    expect resumed.contains("Brook               10         0  9")
+  })
+}
+
 test "a file that isn't a saved game is left alone" with scenarios {
   with_tool(() => {
     write_file("diary", "Dear diary")
