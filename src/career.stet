@@ -64,6 +64,22 @@ pub data Session { pair: Pair, before: Level, after: Level }
 pub fn Career.play_week(edit self) -> List<Session> {
   require not @world.season.is_over()
 
+  // Each match of the week is played by the two teams that stood before it, place for place.
+  claim @world.season.matches.size == old @world.season.matches.size + matches_per_week
+  claim every played in @world.season.matches[old @world.season.matches.size..] {
+    played.record.home == (old @world).team_sheet(played.fixture.home)
+      and played.record.away == (old @world).team_sheet(played.fixture.away)
+  }
+
+  // A player who was in none of those teams gains no passes.
+  claim every pair: Pair {
+    @world.understanding.bond(pair).passes == (old @world).understanding.bond(pair).passes
+      or any club in 0..club_count {
+        (old @world).team_sheet(club).players.has(pair.low)
+          and (old @world).team_sheet(club).players.has(pair.high)
+      }
+  }
+
   rivals.train(edit @world)
   sessions = @train_our_club()
   for _ in 0..matches_per_week { @world.play_fixture() }

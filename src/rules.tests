@@ -1,9 +1,16 @@
 // Gives the game arbitrary orders, and checks the rules in NOTES.md after each one.
 import random { Rng }
 import ./career { Career }
+import ./club { club_name }
 import ./commands
+import ./player { Role }
 import ./understanding { Pair }
 import ./world { World }
+
+fn say(edit career: Career, line: Str) -> Text {
+  :show(text) = commands.respond(edit career, line) else panic("nobody said to quit")
+  text
+}
 
 fn anyone_at(world: World, club: Int, edit rng: Rng) -> Text {
   squad = world.players.filter(player => player.club == club)
@@ -78,6 +85,27 @@ fn check_understanding(before: World, after: World) {
   }
 }
 
+// The rows of the club's `lineup` screen, such as "GK Wolfe", in their order.
+fn places_shown(take career: Career, club: Int) -> List<Text> {
+  say(edit career, "lineup {club_name(club)}").lines().filter_map(line => {
+    [code, surname, ..] = line.words().list() else return none
+    if Role.all.any(role => role.code == code) { "{code} {surname}" } else { none }
+  })
+}
+
+// Any match since `before` was played by those whom `lineup` showed then, each in the place shown.
+fn check_teams(before: Career, after: World) {
+  for at in before.world.season.matches.size..after.season.matches.size {
+    played = after.season.matches[at]
+    sides = [(played.fixture.home, played.record.home), (played.fixture.away, played.record.away)]
+    for (club, team) in sides {
+      expect places_shown(before, club) == List.filled_by(11, slot => {
+        "{team.formation.role(slot).code} {after.player(team.players[slot]).surname}"
+      })
+    }
+  }
+}
+
 fn check_clubs(world: World) {
   for id, club in world.clubs {
     squad = world.players.filter(player => player.club == id)
@@ -100,13 +128,36 @@ test "the rules hold through a whole career of arbitrary orders" {
   while not career.is_over() {
     before = copy career
     order = any_order(career.world, edit rng)
-    :show(text) = commands.respond(edit career, order) else panic("nobody said to quit")
-    for line in text.lines() { expect line.char_count() <= 80 }
+    for line in say(edit career, order).lines() { expect line.char_count() <= 80 }
+    check_teams(before, career.world)
     check_understanding(before.world, career.world)
     check_clubs(career.world)
     if career.season_number() == before.season_number() {
       expect career.world.clubs.sum(club => club.funds)
         == before.world.clubs.sum(club => club.funds)
     }
+  }
+}
+
+// Trains one of our reserves with three of the team, which makes them a better stand-in each week.
+fn train_a_reserve(edit career: Career, edit rng: Rng) {
+  var team = copy career.world.clubs[0].lineup.players
+  reserves = career.world.squad(0).filter(id => not team.has(id))
+  reserve = reserves[rng.below(reserves.size)]
+  rng.shuffle(edit team)
+  career.set_training(team.first_items(3).map(id => Pair(reserve, id)))
+}
+
+test "the teams that are shown play, through careers with a reserve in training" {
+  set_time_limit(120s)
+  seed = each(1..=8)
+  var career = Career(seed), rng = random.new(seed)
+  while not career.is_over() {
+    if career.world.season.is_over() { _ = say(edit career, "next") }
+    if career.world.season.is_window_open() { train_a_reserve(edit career, edit rng) }
+    before = copy career
+    _ = say(edit career, "play")
+    check_teams(before, career.world)
+    check_understanding(before.world, career.world)
   }
 }
