@@ -80,9 +80,19 @@ pub fn Career.play_week(edit self) -> List<Session> {
       }
   }
 
+  // The teams are named first, since training can change who would be the best stand-in.
+  sheets = @world.team_sheets()
   rivals.train(edit @world)
   sessions = @train_our_club()
-  for _ in 0..matches_per_week { @world.play_fixture() }
+  for _ in 0..matches_per_week {
+    invariant every pair: Pair {
+      @world.understanding.bond(pair).passes == (old @world).understanding.bond(pair).passes
+        or any sheet in sheets { sheet.players.has(pair.low) and sheet.players.has(pair.high) }
+    }
+
+    @world.play_fixture(sheets)
+  }
+
   if @world.season.is_over() {
     @world.end_absences()
   } else if @world.season.is_window_open() {

@@ -78,6 +78,11 @@ pub fn World.team_sheet(self, club: ClubId) -> Lineup {
   @knowledge().fill_gaps(@clubs[club].lineup, @available(club))
 }
 
+// Every club's team sheet, indexed by ClubId.
+pub fn World.team_sheets(self) -> List<Lineup> {
+  List.filled_by(club_count, club => @team_sheet(club))
+}
+
 pub fn World.set_lineup(edit self, club: ClubId, take lineup: Lineup) {
   if lineup.players.any(id => @player(id).club != club) { panic("a club picks its own players") }
   @clubs[club].lineup = lineup
@@ -115,8 +120,14 @@ pub fn World.train(edit self, club: ClubId) -> List<Pair> {
   present
 }
 
-pub fn World.play_fixture(edit self) {
+// Plays the next match between the teams that its clubs have named. `sheets` is indexed by ClubId.
+pub fn World.play_fixture(edit self, sheets: [Lineup]) {
   require not @season.is_over()
+  proved require sheets.size == club_count
+  proved require every club, sheet in sheets {
+    every id in sheet.players { @can_play_for(id, club) }
+  }
+
   claim @season.matches.size == old @season.matches.size + 1
   claim @season.matches[..@season.matches.size - 1] == old @season.matches
   claim @season.matches.last() is some(played)
@@ -138,9 +149,7 @@ pub fn World.play_fixture(edit self) {
 
   fixture = @season.next_fixture()
   var rng = @dice()
-  home = @team_sheet(fixture.home)
-  away = @team_sheet(fixture.away)
-  record = engine.play_match(@knowledge(), home, away, edit rng)
+  record = engine.play_match(@knowledge(), sheets[fixture.home], sheets[fixture.away], edit rng)
   @understanding.add_passes(record.passes())
   @season.enter(record)
 }

@@ -6,7 +6,7 @@ test "each club is founded with sixteen players, who have different surnames" (s
 
 test "a match teaches those who passed to each other, and not the bench" {
   var world = World(1)
-  world.play_fixture()
+  world.play_fixture(world.team_sheets())
   played = world.season.matches[0]
   pairs = world.understanding.pairs()
   expect pairs.sum(pair => world.understanding.bond(pair).passes)
@@ -22,7 +22,7 @@ test "an absent player misses training and the match, but keeps their place" {
   expect world.train(0) == [Pair(7, 13)]
   expect world.understanding.pairs() == [Pair(7, 13)]
 
-  world.play_fixture()
+  world.play_fixture(world.team_sheets())
   expect world.season.matches[0].record.home.players[6] is 13 | 14
   world.end_absences()
   expect world.team_sheet(0).players[6] == 6
@@ -49,7 +49,7 @@ fn deal(player: PlayerId, seller: ClubId, buyer: ClubId, fee: Size = 0) -> Deal 
 
 test "a transfer leaves a hole, and the pair's understanding waits for a reunion" {
   var world = World(1)
-  for _ in 0..28 { world.play_fixture() }
+  for _ in 0..28 { world.play_fixture(world.team_sheets()) }
   world.set_training(0, [Pair(6, 7), Pair(1, 2)])
   level = world.understanding.level(6, 7)
   before = world.knowledge().rate(world.clubs[0].lineup).understanding
@@ -74,6 +74,6 @@ test "each obstacle stops a transfer" {
   world.transfer(deal(17, 1, 0))
   expect world.transfer(deal(18, 1, 2)) fails :squad_too_small
   expect world.transfer(deal(33, 2, 0)) fails :squad_full
-  world.play_fixture()
+  world.play_fixture(world.team_sheets())
   expect world.transfer(deal(33, 2, 3)) fails :window_shut
 }
