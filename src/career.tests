@@ -1,3 +1,5 @@
+import ./understanding { Bond }
+
 fn play_out_season(edit career: Career) {
   while not career.world.season.is_over() { _ = career.play_week() }
 }
@@ -81,4 +83,30 @@ test "the season's income arrives in the summer" {
   position = career.world.season.position(our_club)
   _ = career.start_next_season()
   expect career.world.clubs[our_club].funds == 600 + 300 + 20 * (8 - position)
+}
+
+test "a week's training counts in that week's matches" {
+  var career = Career(1), trained_clubs = Set<ClubId>()
+  for _ in 0..7 {
+    career.set_training(career.world.weakest_pairs(our_club))
+    before = copy career.world.understanding
+    _ = career.play_week()
+    season = career.world.season
+    for played in season.matches_in(season.weeks_played() - 1) {
+      for shot in played.record.moves.filter(move => move.is_shot()) {
+        [.., passer, shooter] =
+          shot.players(played.record.lineup(shot.side)) else panic("a shot follows a pass")
+        was = before.bond(Pair(passer, shooter))
+        sessions = career.world.understanding.bond(Pair(passer, shooter)).sessions
+        expect shot.rapport == Bond { ..was, sessions }.level()
+        if shot.rapport > was.level() {
+          trained_clubs.add(
+            if shot.side == :home { played.fixture.home } else { played.fixture.away }
+          )
+        }
+      }
+    }
+  }
+
+  expect trained_clubs.has(our_club) and trained_clubs.size > 1
 }

@@ -240,3 +240,21 @@ test "a swap overrules the stand-in" {
   expect moves.contains("Mason") and not moves.contains("Oakes")
   expect flowing(edit career, "player oakes").contains("Brook 3 0 2")
 }
+
+test "a stand-in is chosen afresh each week, so training can win the place for the next" {
+  var career = after_orders(17, ["train shah brook", "train shah kowal", "train shah russell"])
+  expect say(edit career, "play")
+    .contains("Grant put their back out (2 weeks), so Oakes stands in.")
+  expect say(edit career, "play").contains("Grant put their back out (1 week), so Shah stands in.")
+  expect not say(edit career, "moves").contains("Shah")
+  _ = say(edit career, "play")
+  expect say(edit career, "moves").contains("Shah")
+}
+
+test "`play 7` is seven single weeks" {
+  var at_once = after_orders(4, ["train bains mason", "train bains dunn"])
+  var singly = copy at_once
+  _ = say(edit at_once, "play 7")
+  for _ in 0..7 { _ = say(edit singly, "play") }
+  expect at_once == singly
+}
