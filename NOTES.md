@@ -1,10 +1,7 @@
 # Notes
 
 ## Open questions
-- SPEC.md doesn't mention saving. Five seasons is more than one sitting, so there's an optional
-  `--save FILE`. Without it the program touches no file. Is that wanted?
-- "Play together" is taken to mean completing passes to each other. Two who share a pitch and
-  exchange none gain nothing.
+None.
 
 ## Rules that must always hold
 1. Understanding belongs to one pair of players. It grows only when those two pass to each other in
@@ -16,6 +13,9 @@
 6. No club spends money that it doesn't have, or is left unable to field eleven different players of
    its own.
 7. Understanding matters more than talent: poor players who know each other beat good strangers.
+8. The team that's shown for a club's next match is the team that plays it, each in the place shown,
+   unless the manager gives an order that changes it.
+9. A player who was shown on the bench gains no passes that week.
 
 ## Other rules that a player would notice
 - The league has eight clubs. A win is 3 points and a draw 1. Clubs that are level on points, goal
@@ -24,13 +24,22 @@
   comes from those. Our side always has a central midfielder of 33 with talent 4 at most.
 - Understanding is 100 × n / (n + 100), rounded down, where n is a pair's passes plus 12 for each
   session. It applies from the next match, and is still there if the pair is reunited at another club.
+- Playing together means completing passes to each other. Two who share a pitch and exchange none
+  gain nothing.
 - Only neighbors in the formation pass to each other, and they favor those they know. Understanding
   also helps them to defend, and makes a shot better for the pass that set it up.
 - Out of position, a player loses 2 talent for each line, down to 1. Going into or out of goal leaves 1.
 - Up to three pairs train before each match, and a player may be in several. The plan stands until
   it's changed. `coach` sets it once, and nobody trains without one.
 - A player may be absent for up to three weeks, but never so many that a club has fewer than eleven.
-  The best substitute stands in until they're back. The winter break and the summer end all absences.
+  The winter break and the summer end all absences.
+- The best substitute stands in for an absent player, unless `swap` puts another in that place.
+  Stand-ins are chosen afresh for each week, before its training. So a session counts in that week's
+  match, but can't win a place until the next. The unseen seasons are played the same way.
+- `next` is an order that can change any club's team, through retirements and the rivals' summer
+  picks and deals.
+- `play 7` gives the same matches as seven single `play`s, and stopping and resuming a saved game
+  changes nothing. Without `--save` the program touches no file.
 - Transfers are made before week 1 and before week 8, and `play` stops there. A player moves once a
   season at most. Squads stay between 14 and 18, and no club sells its last keeper.
 - A player's value goes by talent and age. A rival asks a quarter more, plus £15 for each point of

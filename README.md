@@ -38,6 +38,9 @@ neighbors, and start before the veteran whom they'll replace retires.
 - Nothing else, such as a transfer or a summer, changes a pair's passes or sessions. They never fall,
   and more of them never means less understanding.
 - Those who take the field for a club are its own players, and none of them is absent.
+- Each match is played by the two teams that stood before that week's training, stand-ins included,
+  with everyone in the same place. A player who was in no team gains no passes that week. That
+  `lineup` prints those teams is only tested.
 - Each season's fixtures have every club at home to every other exactly once, and results are entered
   in that order, with none skipped or repeated.
 - The table has each club once, with the wins, draws, losses and goals of the recorded moves, in
@@ -56,6 +59,8 @@ neighbors, and start before the veteran whom they'll replace retires.
 - The ball is accounted for from each move to the next, and the reports show every goal's chain.
 - Poor players who know each other beat good strangers, and over a career a patient manager does
   better than one who keeps dealing.
+- A week's training counts in that week's match, stand-ins are chosen afresh for each week, and
+  `play 7` is the same as seven single weeks.
 - Every club plays once a week, and can always field a team, through whole careers of arbitrary
   orders.
 - A saved game resumes exactly, and survives a crash or a second run on the same file. A damaged one
