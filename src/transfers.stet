@@ -15,7 +15,30 @@ pub type Obstacle =
   | squad_full
   | too_dear
 
+// The rules of the market, stated apart from the code that applies them.
+spec fn World.is_barred_by(self, deal: Deal, obstacle: Obstacle) -> Bool {
+  player = @players.get(Int(deal.player)) else return obstacle == :not_theirs
+  match obstacle {
+    // A week has four matches, and the windows are before week 1 and before week 8.
+    :window_shut => @season.matches.size != 0 and @season.matches.size != 7 * 4
+    :not_theirs => player.club != deal.seller
+    :already_moved => player.has_moved
+    :squad_too_small => @players.count(each => each.club == deal.seller) - 1 < 14
+    :last_keeper => player.role == :keeper and not any at, other in @players {
+      at != Int(deal.player) and other.club == deal.seller and other.role == :keeper
+    }
+    :squad_full => @players.count(each => each.club == deal.buyer) + 1 > 18
+    :too_dear => @clubs[deal.buyer].funds - deal.fee < 0
+  }
+}
+
 pub fn World.obstacle(self, deal: Deal) -> Obstacle? {
+  // A deal is refused only for a reason that's true, and allowed only if there's none.
+  claim if result is some(obstacle) { @is_barred_by(deal, obstacle) }
+  claim if result is none {
+    every obstacle: Obstacle { not @is_barred_by(deal, obstacle) }
+  }
+
   player = @player(deal.player)
   if not @season.is_window_open() { return :window_shut }
   if player.club != deal.seller { return :not_theirs }

@@ -29,6 +29,10 @@ pub type World {
         and @understanding.bond(pair).sessions >= (old @understanding).bond(pair).sessions
     }
   }
+  // Money is spent only on transfers.
+  claim every method except [transfer] {
+    every club in 0..club_count { @clubs[club].funds >= (old @clubs)[club].funds }
+  }
 
 pub World is Bytes
 
