@@ -1,3 +1,4 @@
+import ./squads
 import ./understanding { Bond }
 
 fn play_out_season(edit career: Career) {
@@ -43,7 +44,8 @@ test "in summer the oldest retire, and the youth team fills the squads" {
   expect news.any(item => item.change == :retired)
   for club in 0..8 {
     traded = career.rival_deals.count(deal => deal.seller == club)
-    expect world.squad(club).size + traded >= 16 and world.count_in_role(club, :keeper) >= 1
+    expect world.squad(club).size + traded >= 16
+      and squads.count_in_role(world.players, club, :keeper) >= 1
     expect world.clubs[club].lineup.players.all(id => world.player(id).club == club)
   }
 }

@@ -83,7 +83,7 @@ pub fn Knowledge.best_for(self, lineup: Lineup, slot: Slot, squad: [PlayerId]) -
 }
 
 // Fills the place of each player who isn't in the squad, and leaves the others where they are.
-pub fn Knowledge.fill_gaps(self, lineup: Lineup, squad: [PlayerId]) -> Lineup {
+pub fn Knowledge.fill_gaps(self, take lineup: Lineup, squad: [PlayerId]) -> Lineup {
   claim every player in result.players { squad.has(player) }
 
   var filled = lineup

@@ -24,20 +24,26 @@ pub fn World.pass_summer(edit self, draw: Draw) -> List<SummerNews> {
   require @season.is_over()
 
   @end_absences()
-  var news = @age_players()
+  var aging_dice = @dice(), youth_dice = List.filled_by(club_count, _ => @dice())
+
+  // Squads are short until the youths arrive, so these steps get parts of the World and not itself.
+  var news = age_players(edit @players, edit aging_dice)
   for club in 0..club_count {
-    for player in @promote_youth(club) { news.push(SummerNews { player, club, change: :promoted }) }
-    if club != our_club { @release_reserves(club) }
-    @mend_plans(club)
+    for player in promote_youth(edit @players, club, edit youth_dice[club]) {
+      news.push(SummerNews { player, club, change: :promoted })
+    }
+
+    if club != our_club { release_reserves(edit @players, club, @clubs[club].lineup) }
+    mend_plans(edit @clubs[club], club, @players, @understanding)
   }
 
   @season = Season(draw)
   news
 }
 
-fn World.age_players(edit self) -> List<SummerNews> {
-  var rng = @dice(), news = List<SummerNews>()
-  for at, edit player in @players {
+fn age_players(edit players: List<Player>, edit rng: Rng) -> List<SummerNews> {
+  var news = List<SummerNews>()
+  for at, edit player in players {
     club = player.club else continue
     if grow_older(edit player, edit rng) is some(change) {
       news.push(SummerNews { player: PlayerId(at), club, change })
@@ -66,38 +72,33 @@ fn grow_older(edit player: Player, edit rng: Rng) -> Change? {
   :declined
 }
 
-pub fn World.count_in_role(self, club: ClubId, role: Role) -> Size {
-  @players.count(player => player.club == club and player.role == role)
-}
-
-fn World.promote_youth(edit self, club: ClubId) -> List<PlayerId> {
-  var rng = @dice(), promoted = List<PlayerId>()
+fn promote_youth(edit players: List<Player>, club: ClubId, edit rng: Rng) -> List<PlayerId> {
+  var promoted = List<PlayerId>()
   loop {
-    has_keeper = @count_in_role(club, :keeper) > 0
-    if has_keeper and @squad_size(club) >= usual_squad_size { return promoted }
-    scarcest = Role.all.min_by(role => @count_in_role(club, role) - usual_count(role))
-      else panic("there are four roles")
+    has_keeper = squads.count_in_role(players, club, :keeper) > 0
+    if has_keeper and squads.size(players, club) >= usual_squad_size { return promoted }
+    scarcest = Role.all.min_by(
+      role => squads.count_in_role(players, club, role) - usual_count(role)
+    ) else panic("there are four roles")
     role = if has_keeper { scarcest } else { :keeper }
-    promoted.push(recruit(edit @players, club, role, rng.between(2, 5), youth_age, edit rng))
+    promoted.push(recruit(edit players, club, role, rng.between(2, 5), youth_age, edit rng))
   }
 }
 
 // A rival lets its least valuable outfield reserves go, which leaves it room to buy.
-fn World.release_reserves(edit self, club: ClubId) {
-  reserves = @squad(club)
-    .filter(id => not @clubs[club].lineup.players.has(id) and @player(id).role != :keeper)
-    .sorted_by(id => @player(id).value())
+fn release_reserves(edit players: List<Player>, club: ClubId, lineup: Lineup) {
+  reserves = squads.members(players, club)
+    .filter(id => not lineup.players.has(id) and players[Int(id)].role != :keeper)
+    .sorted_by(id => players[Int(id)].value())
   for id in reserves {
-    if @squad_size(club) <= usual_squad_size { return }
-    @players[Int(id)].club = none
+    if squads.size(players, club) <= usual_squad_size { return }
+    players[Int(id)].club = none
   }
 }
 
 // Takes those who have left the club out of its lineup and its training plan.
-fn World.mend_plans(edit self, club: ClubId) {
-  squad = @squad(club)
-  lineup = @knowledge().fill_gaps(@clubs[club].lineup, squad)
-  training = @clubs[club].training.filter(pair => squad.has(pair.low) and squad.has(pair.high))
-  @clubs[club].lineup = lineup
-  @clubs[club].training = training
+fn mend_plans(edit plans: Club, club: ClubId, players: [Player], understanding: Understanding) {
+  squad = squads.members(players, club)
+  plans.lineup = Knowledge { players, understanding }.fill_gaps(plans.lineup, squad)
+  plans.training = plans.training.filter(pair => squad.has(pair.low) and squad.has(pair.high))
 }

@@ -44,15 +44,16 @@ pub fn World.obstacle(self, deal: Deal) -> Obstacle? {
   if player.club != deal.seller { return :not_theirs }
   if player.has_moved { return :already_moved }
   if @squad_size(deal.seller) <= smallest_squad { return :squad_too_small }
-  if player.role == :keeper and @count_in_role(deal.seller, :keeper) == 1 { return :last_keeper }
+  if player.role == :keeper and squads.count_in_role(@players, deal.seller, :keeper) == 1 {
+    return :last_keeper
+  }
+
   if not @has_room(deal.buyer) { return :squad_full }
   if @clubs[deal.buyer].funds < deal.fee { return :too_dear }
   none
 }
 
-pub fn World.squad_size(self, club: ClubId) -> Size {
-  @players.count(player => player.club == club)
-}
+pub fn World.squad_size(self, club: ClubId) -> Size { squads.size(@players, club) }
 
 pub fn World.has_room(self, club: ClubId) -> Bool { @squad_size(club) < largest_squad }
 
@@ -82,7 +83,7 @@ pub fn World.transfer(edit self, deal: Deal) {
   @players[Int(deal.player)].has_moved = true
   @clubs[deal.buyer].funds -= deal.fee
   @clubs[deal.seller].funds += deal.fee
-  @mend_plans(deal.seller)
+  mend_plans(edit @clubs[deal.seller], deal.seller, @players, @understanding)
 }
 
 // How far the club's rating would fall with a stranger in this player's place.

@@ -11,6 +11,7 @@ import ./league { Draw, Match, Season }
 import ./lineup { Knowledge, Lineup }
 import ./names
 import ./player { Absence, Excuse, Player, PlayerId, Role, Talent }
+import ./squads
 import ./understanding { Pair, Understanding }
 
 pub type World {
@@ -27,6 +28,17 @@ pub type World {
     every pair: Pair {
       @understanding.bond(pair).passes >= (old @understanding).bond(pair).passes
         and @understanding.bond(pair).sessions >= (old @understanding).bond(pair).sessions
+    }
+  }
+  // Between summers, a player changes club only in a window, and only once.
+  claim every method except [pass_summer] {
+    @players.size == old @players.size and every at, was in old @players {
+      now = @players[at]
+      if now.club == was.club {
+        now.has_moved == was.has_moved
+      } else {
+        now.has_moved and not was.has_moved and old @season.matches.size is 0 | 28
+      }
     }
   }
   // Money is spent only on transfers.
@@ -52,16 +64,7 @@ pub fn World.knowledge(self) -> Knowledge {
   Knowledge { players: @players, understanding: @understanding }
 }
 
-pub fn World.squad(self, club: ClubId) -> List<PlayerId> {
-  claim every id in result { Int(id) < @players.size and @players[Int(id)].club == club }
-
-  var squad = List<PlayerId>()
-  for at, player in @players {
-    if player.club == club { squad.push(PlayerId(at)) }
-  }
-
-  squad
-}
+pub fn World.squad(self, club: ClubId) -> List<PlayerId> { squads.members(@players, club) }
 
 pub fn World.can_play_for(self, id: PlayerId, club: ClubId) -> Bool {
   claim if result {
