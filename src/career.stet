@@ -5,6 +5,7 @@ import ./league { Row, matches_per_week }
 import ./lineup { Lineup }
 import ./player { PlayerId }
 import ./rivals
+import ./squads
 import ./understanding { Level, Pair }
 import ./world { Deal, SummerNews, World }
 
@@ -20,6 +21,8 @@ pub type Career {
   pub readonly rival_deals: List<Deal> = [],  // Those of the latest window.
   bid: Deal? = none,
 } where past_tables.size < season_count
+  // Nobody is absent in a window, so that a sale can't leave a club short.
+  claim if @world.season.is_window_open() { squads.are_all_fit(@world.players) }
 
 pub Career is Bytes { is_saved = true }
 
@@ -41,6 +44,11 @@ pub fn Career.is_over(self) -> Bool { @season_number() == season_count and @worl
 pub fn Career.set_lineup(edit self, take lineup: Lineup) { @world.set_lineup(our_club, lineup) }
 
 pub fn Career.set_training(edit self, take plan: TrainingPlan) {
+  proved require every pair in plan {
+    squads.has(@world.players, our_club, pair.low)
+      and squads.has(@world.players, our_club, pair.high)
+  }
+
   @world.set_training(our_club, plan)
 }
 
@@ -117,6 +125,8 @@ fn Career.train_our_club(edit self) -> List<Session> {
 }
 
 fn Career.open_window(edit self) {
+  proved require @world.season.is_window_open()
+
   @rival_deals = rivals.trade(edit @world)
   @bid = rivals.bid(edit @world)
 }

@@ -161,11 +161,12 @@ pub fn sell(edit career: Career, name: Str, is_confirmed: Bool) -> Text {
 
   deal = career.best_offer(our_player(career.world, name))
   check(career.world, deal)
-  conclude(edit career, deal, is_confirmed, damage(career.world, deal))
+  conclude(edit career, deal, is_confirmed, damage(career, deal))
 }
 
 // The partnerships that a sale tears up.
-fn damage(world: World, deal: Deal) -> Text {
+fn damage(career: Career, deal: Deal) -> Text {
+  world = career.world
   lineup = world.clubs[our_club].lineup
   slot = lineup.slot_of(deal.player) else {
     friend = best_friend(world, deal.player, world.squad(our_club))

@@ -2,11 +2,17 @@
 import ./club { ClubId, club_count, our_club, village }
 import ./formation { Slot }
 import ./player { PlayerId }
+import ./squads
+import ./understanding { Pair }
 import ./world { Deal, World }
 
 pub fn all() -> List<ClubId> { List.filled_by(club_count - 1, at => our_club + 1 + at) }
 
 pub fn train(edit world: World) {
+  claim every pair: Pair {
+    world.understanding.bond(pair).passes == (old world).understanding.bond(pair).passes
+  }
+
   for club in all() {
     world.set_training(club, world.weakest_pairs(club))
     _ = world.train(club)
@@ -34,6 +40,9 @@ fn upgrade(world: World, club: ClubId, id: PlayerId) -> (Slot, Int) {
 
 // Rivals buy from each other on talent alone, and put the new signing straight into the team.
 pub fn trade(edit world: World) -> List<Deal> {
+  proved require squads.are_all_fit(world.players)
+  claim squads.are_all_fit(world.players)
+
   var rng = world.dice(), done = List<Deal>(), buyers = all()
   rng.shuffle(edit buyers)
   for buyer in buyers {

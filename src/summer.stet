@@ -22,13 +22,24 @@ pub data SummerNews { player: PlayerId, club: ClubId, change: Change }
 
 pub fn World.pass_summer(edit self, draw: Draw) -> List<SummerNews> {
   require @season.is_over()
+  claim squads.are_all_fit(@players) and @season.matches.is_empty()
 
   @end_absences()
   var aging_dice = @dice(), youth_dice = List.filled_by(club_count, _ => @dice())
 
   // Squads are short until the youths arrive, so these steps get parts of the World and not itself.
+  spec before = @players
   var news = age_players(edit @players, edit aging_dice)
+  prove every club in 0..club_count { has_room_for_a_keeper(@players, club) } by {
+    aging_leaves_room(before, @players, club)
+  }
+
   for club in 0..club_count {
+    invariant squads.are_all_fit(@players)
+    invariant every done in 0..club { squads.is_legal(@players, done) }
+    invariant every done in 0..club { names_own_players(@clubs[done], done, @players) }
+    invariant every waiting in club..club_count { has_room_for_a_keeper(@players, waiting) }
+
     for player in promote_youth(edit @players, club, edit youth_dice[club]) {
       news.push(SummerNews { player, club, change: :promoted })
     }
@@ -41,7 +52,32 @@ pub fn World.pass_summer(edit self, draw: Draw) -> List<SummerNews> {
   news
 }
 
+// A squad can be full only if it has its keeper already.
+spec fn has_room_for_a_keeper(players: [Player], club: Int) -> Bool {
+  squads.head_count(players, club) <= 18
+    and squads.head_count(players, club) - squads.keeper_count(players, club) <= 17
+}
+
+// Nobody joins a club by getting older.
+spec fn is_aged(was: Player, now: Player) -> Bool {
+  now.role == was.role and now.absence == was.absence and (now.club == was.club or now.club is none)
+}
+
+proof fn aging_leaves_room(before: [Player], after: [Player], club: Int) {
+  require after.size == before.size, every at, was in before { is_aged(was, after[at]) }
+  claim squads.head_count(after, club) <= squads.head_count(before, club)
+  claim squads.head_count(after, club) - squads.keeper_count(after, club)
+    <= squads.head_count(before, club) - squads.keeper_count(before, club)
+
+  if before.size > 0 {
+    aging_leaves_room(before[..before.size - 1], after[..before.size - 1], club)
+  }
+}
+
 fn age_players(edit players: List<Player>, edit rng: Rng) -> List<SummerNews> {
+  claim players.size == old players.size
+  claim every at, was in old players { is_aged(was, players[at]) }
+
   var news = List<SummerNews>()
   for at, edit player in players {
     club = player.club else continue
@@ -73,8 +109,15 @@ fn grow_older(edit player: Player, edit rng: Rng) -> Change? {
 }
 
 fn promote_youth(edit players: List<Player>, club: ClubId, edit rng: Rng) -> List<PlayerId> {
+  proved require has_room_for_a_keeper(players, club) and squads.are_all_fit(players)
+  claim squads.is_legal(players, club) and squads.are_all_fit(players)
+  claim squads.spares_others(old players, players, club)
+
   var promoted = List<PlayerId>()
   loop {
+    invariant has_room_for_a_keeper(players, club) and squads.are_all_fit(players)
+    invariant squads.spares_others(old players, players, club)
+
     has_keeper = squads.count_in_role(players, club, :keeper) > 0
     if has_keeper and squads.size(players, club) >= usual_squad_size { return promoted }
     scarcest = Role.all.min_by(
@@ -87,10 +130,22 @@ fn promote_youth(edit players: List<Player>, club: ClubId, edit rng: Rng) -> Lis
 
 // A rival lets its least valuable outfield reserves go, which leaves it room to buy.
 fn release_reserves(edit players: List<Player>, club: ClubId, lineup: Lineup) {
+  proved require squads.is_legal(players, club) and squads.are_all_fit(players)
+  claim squads.is_legal(players, club) and squads.are_all_fit(players)
+  claim squads.spares_others(old players, players, club)
+
   reserves = squads.members(players, club)
     .filter(id => not lineup.players.has(id) and players[Int(id)].role != :keeper)
     .sorted_by(id => players[Int(id)].value())
   for id in reserves {
+    invariant squads.is_legal(players, club) and squads.are_all_fit(players)
+    invariant squads.spares_others(old players, players, club)
+    invariant every each in reserves {
+      Int(each) < players.size
+        and players[Int(each)].role != :keeper
+        and (players[Int(each)].club == club or players[Int(each)].club is none)
+    }
+
     if squads.size(players, club) <= usual_squad_size { return }
     players[Int(id)].club = none
   }
@@ -98,6 +153,8 @@ fn release_reserves(edit players: List<Player>, club: ClubId, lineup: Lineup) {
 
 // Takes those who have left the club out of its lineup and its training plan.
 fn mend_plans(edit plans: Club, club: ClubId, players: [Player], understanding: Understanding) {
+  claim names_own_players(plans, club, players) and plans.funds == old plans.funds
+
   squad = squads.members(players, club)
   plans.lineup = Knowledge { players, understanding }.fill_gaps(plans.lineup, squad)
   plans.training = plans.training.filter(pair => squad.has(pair.low) and squad.has(pair.high))

@@ -61,6 +61,7 @@ pub fn World.pay(edit self, club: ClubId, income: Size) { @clubs[club].funds += 
 
 // The seller's best substitute takes the player's place, and the player joins the buyer's bench.
 pub fn World.transfer(edit self, deal: Deal) {
+  proved require if @season.is_window_open() { squads.are_all_fit(@players) }
   claim fails == ((old self).obstacle(deal) is not none)
   claim if fails { identical(self, old self) }
   claim if succeeds {

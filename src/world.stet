@@ -22,6 +22,10 @@ pub type World {
   pub readonly understanding: Understanding,
   pub readonly season: Season,
 } where clubs.size == club_count
+  // Every club has a legal squad with eleven fit players, and its plans name only its own.
+  claim every club in 0..club_count { squads.is_legal(@players, club) }
+  claim every club in 0..club_count { squads.fit_count(@players, club) >= 11 }
+  claim every club, plans in @clubs { names_own_players(plans, club, @players) }
   // Understanding changes only on the pitch and the training ground, and never falls.
   claim every method except [play_fixture, train] { identical(@understanding, old @understanding) }
   claim every method {
@@ -47,6 +51,13 @@ pub type World {
   }
 
 pub World is Bytes
+
+pub spec fn names_own_players(plans: Club, club: Int, players: [Player]) -> Bool {
+  (every id in plans.lineup.players { squads.has(players, club, id) })
+    and every pair in plans.training {
+      squads.has(players, club, pair.low) and squads.has(players, club, pair.high)
+    }
+}
 
 // Each event has its own generator, so that the whole world follows from the seed and the orders.
 pub fn World.dice(edit self) -> Rng {
@@ -75,6 +86,8 @@ pub fn World.can_play_for(self, id: PlayerId, club: ClubId) -> Bool {
 }
 
 pub fn World.available(self, club: ClubId) -> List<PlayerId> {
+  claim result.size == squads.fit_count(@players, club)
+
   @squad(club).filter(id => @can_play_for(id, club))
 }
 
@@ -96,6 +109,10 @@ pub fn World.set_lineup(edit self, club: ClubId, take lineup: Lineup) {
 }
 
 pub fn World.set_training(edit self, club: ClubId, take plan: TrainingPlan) {
+  proved require every pair in plan {
+    squads.has(@players, club, pair.low) and squads.has(@players, club, pair.high)
+  }
+
   @clubs[club].training = plan
 }
 
@@ -188,5 +205,7 @@ pub fn World.update_absences(edit self) {
 
 // Everyone is back after a break in the season.
 pub fn World.end_absences(edit self) {
+  claim squads.are_all_fit(@players)
+
   for edit player in @players { player.absence = none }
 }
