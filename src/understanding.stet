@@ -28,8 +28,12 @@ pub type Level = Int where 0 <= it <= 99
 
 // It rises quickly at first, and then more and more slowly.
 pub fn Bond.level(self) -> Level {
+  claim result == 100 * (@passes + 12 * @sessions) / (@passes + 12 * @sessions + 100)
+  claim never panics
+
+  // Working from what the pair lacks avoids a product that could overflow.
   practice = @passes + passes_per_session * @sessions
-  100 * practice / (practice + halfway)
+  100 - (100 * halfway).ceil_div(practice + halfway)
 }
 
 pub proof fn practice_never_hurts(before: Bond, after: Bond) {

@@ -19,4 +19,5 @@ test "a training session is worth twelve passes" {
 
 test "understanding grows more and more slowly" {
   expect [0, 25, 100, 400, 1_000_000].map(passes => Bond { passes }.level()) == [0, 20, 50, 80, 99]
+  expect Bond { passes: 1 << 56, sessions: 1 << 56 }.level() == 99
 }
