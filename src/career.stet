@@ -41,7 +41,11 @@ pub fn Career.season_number(self) -> Size { @past_tables.size + 1 }
 
 pub fn Career.is_over(self) -> Bool { @season_number() == season_count and @world.season.is_over() }
 
-pub fn Career.set_lineup(edit self, take lineup: Lineup) { @world.set_lineup(our_club, lineup) }
+pub fn Career.set_lineup(edit self, take lineup: Lineup) {
+  proved require every id in lineup.players { squads.has(@world.players, our_club, id) }
+
+  @world.set_lineup(our_club, lineup)
+}
 
 pub fn Career.set_training(edit self, take plan: TrainingPlan) {
   proved require every pair in plan {

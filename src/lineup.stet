@@ -43,6 +43,10 @@ pub proof fn understanding_beats_talent(first: Talent, second: Talent, level: Le
 // What is known about every player and every pair. `players` is indexed by PlayerId.
 pub data Knowledge { players: [Player], understanding: read Understanding }
 
+pub spec fn Knowledge.knows(self, ids: [PlayerId]) -> Bool {
+  every id in ids { Int(id) < @players.size }
+}
+
 pub fn Knowledge.talent_at(self, lineup: Lineup, slot: Slot) -> Talent {
   @players[Int(lineup.players[slot])].talent_as(lineup.formation.role(slot))
 }
@@ -75,20 +79,50 @@ pub fn Knowledge.hole(self, lineup: Lineup, slot: Slot) -> F64 {
 
 // Picks the substitute who does best in this slot, if there is one.
 pub fn Knowledge.best_for(self, lineup: Lineup, slot: Slot, squad: [PlayerId]) -> PlayerId? {
+  proved require @knows(lineup.players) and @knows(squad)
   claim if result is some(player) { squad.has(player) and not lineup.players.has(player) }
+  claim if result is none {
+    every player in squad { lineup.players.has(player) }
+  }
+
+  claim never panics
 
   squad
     .filter(player => not lineup.players.has(player))
     .max_by(player => @merit(lineup.placing(player, slot)))
 }
 
+pub spec fn has_eleven(squad: [PlayerId]) -> Bool {
+  squad.size >= 11 and squad.all_distinct(id => id)
+}
+
+// If someone in the team isn't in the squad, someone in the squad is free to take their place.
+proof fn someone_is_free(lineup: Lineup, slot: Slot, squad: [PlayerId]) {
+  require has_eleven(squad), not squad.has(lineup.players[slot])
+  claim any player in squad { not lineup.players.has(player) }
+
+  if every player in squad { lineup.players.has(player) } {
+    pigeonhole(squad, id => id, lineup.players)
+  }
+}
+
 // Fills the place of each player who isn't in the squad, and leaves the others where they are.
 pub fn Knowledge.fill_gaps(self, take lineup: Lineup, squad: [PlayerId]) -> Lineup {
+  proved require has_eleven(squad) and @knows(lineup.players) and @knows(squad)
   claim every player in result.players { squad.has(player) }
+  claim result.formation == old lineup.formation
+  claim every slot, player in old lineup.players {
+    if squad.has(player) { result.players[slot] == player }
+  }
+
+  claim never panics
 
   var filled = lineup
   for slot in 0..team_size {
+    invariant @knows(filled.players)
+
     if squad.has(filled.players[slot]) { continue }
+    proof someone_is_free(filled, slot, squad)
     substitute = @best_for(filled, slot, squad) else panic("a squad has at least eleven players")
     filled = filled.placing(substitute, slot)
   }
@@ -98,6 +132,7 @@ pub fn Knowledge.fill_gaps(self, take lineup: Lineup, squad: [PlayerId]) -> Line
 
 // Makes one change after another, for as long as a change helps.
 pub fn Knowledge.improve(self, lineup: Lineup, squad: [PlayerId]) -> Lineup {
+  proved require has_eleven(squad) and @knows(lineup.players) and @knows(squad)
   claim every player in result.players { squad.has(player) }
 
   var best = @fill_gaps(lineup, squad), best_merit = @merit(best)

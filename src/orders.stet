@@ -5,12 +5,15 @@ import ./formation { Formation }
 import ./layout { listed, paragraph }
 import ./lineup { Lineup }
 import ./operands { our_player, refuse }
+import ./squads
 import ./team_screens
 import ./understanding { Pair }
 import ./world { World }
 
 // Makes this the first choice, and says what that does to the side.
 fn adopt(edit career: Career, lineup: Lineup) -> Text {
+  proved require every id in lineup.players { squads.has(career.world.players, our_club, id) }
+
   before = career.world.knowledge().rate(career.world.clubs[our_club].lineup).total()
   career.set_lineup(lineup)
   after = team_screens.strength(career.world, lineup)
@@ -48,6 +51,7 @@ pub fn change_formation(edit career: Career, title: Str) -> Text {
   ) else fail refuse("The formations are {listed(Formation.all.map(each => copy each.title))}.")
   players = career.world.clubs[our_club].lineup.players
   eleven = career.world.squad(our_club).filter(id => players.has(id))
+  proof pigeonhole(players, id => id, eleven)
   lineup = career.world.knowledge().improve(Lineup { formation, players }, eleven)
   change = adopt(edit career, lineup)
   "{team_screens.pitch(career.world, lineup)}\n{change}"

@@ -58,7 +58,7 @@ pub fn trade(edit world: World) -> List<Deal> {
     (slot, gain) = upgrade(world, buyer, deal.player)
     if gain < smallest_upgrade { continue }
     world.transfer(deal) catch _ { panic("the deal was checked") }
-    world.set_lineup(buyer, world.clubs[buyer].lineup.placing(deal.player, slot))
+    world.set_lineup(deal.buyer, world.clubs[deal.buyer].lineup.placing(deal.player, slot))
     done.push(deal)
   }
 

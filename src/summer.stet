@@ -38,6 +38,10 @@ pub fn World.pass_summer(edit self, draw: Draw) -> List<SummerNews> {
     invariant squads.are_all_fit(@players)
     invariant every done in 0..club { squads.is_legal(@players, done) }
     invariant every done in 0..club { names_own_players(@clubs[done], done, @players) }
+    invariant every plans in @clubs {
+      every id in plans.lineup.players { Int(id) < @players.size }
+    }
+
     invariant every waiting in club..club_count { has_room_for_a_keeper(@players, waiting) }
 
     for player in promote_youth(edit @players, club, edit youth_dice[club]) {
@@ -153,6 +157,8 @@ fn release_reserves(edit players: List<Player>, club: ClubId, lineup: Lineup) {
 
 // Takes those who have left the club out of its lineup and its training plan.
 fn mend_plans(edit plans: Club, club: ClubId, players: [Player], understanding: Understanding) {
+  proved require squads.is_legal(players, club)
+  proved require every id in plans.lineup.players { Int(id) < players.size }
   claim names_own_players(plans, club, players) and plans.funds == old plans.funds
 
   squad = squads.members(players, club)

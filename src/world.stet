@@ -86,7 +86,8 @@ pub fn World.can_play_for(self, id: PlayerId, club: ClubId) -> Bool {
 }
 
 pub fn World.available(self, club: ClubId) -> List<PlayerId> {
-  claim result.size == squads.fit_count(@players, club)
+  claim result.size == squads.fit_count(@players, club) and result.all_distinct(id => id)
+  claim every id: PlayerId { result.has(id) == @can_play_for(id, club) }
 
   @squad(club).filter(id => @can_play_for(id, club))
 }
@@ -94,6 +95,13 @@ pub fn World.available(self, club: ClubId) -> List<PlayerId> {
 // The eleven who would play today: the first choice, with substitutes for any who are absent.
 pub fn World.team_sheet(self, club: ClubId) -> Lineup {
   claim every id in result.players { @can_play_for(id, club) }
+  claim never panics
+
+  // Whoever was picked plays in that place, unless they're absent.
+  claim result.formation == @clubs[club].lineup.formation
+  claim every slot, id in @clubs[club].lineup.players {
+    if @players[Int(id)].absence is none { result.players[slot] == id }
+  }
 
   @knowledge().fill_gaps(@clubs[club].lineup, @available(club))
 }
@@ -104,7 +112,8 @@ pub fn World.team_sheets(self) -> List<Lineup> {
 }
 
 pub fn World.set_lineup(edit self, club: ClubId, take lineup: Lineup) {
-  if lineup.players.any(id => @player(id).club != club) { panic("a club picks its own players") }
+  proved require every id in lineup.players { squads.has(@players, club, id) }
+
   @clubs[club].lineup = lineup
 }
 
