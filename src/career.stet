@@ -21,6 +21,12 @@ pub type Career {
   pub readonly rival_deals: List<Deal> = [],  // Those of the latest window.
   bid: Deal? = none,
 } where past_tables.size < season_count
+  // Weeks are played whole.
+  claim @world.season.matches.size % matches_per_week == 0
+  // Understanding changes only in the course of a week.
+  claim every method except [play_week, train_our_club] {
+    identical(@world.understanding, old @world.understanding)
+  }
   // Nobody is absent in a window, so that a sale can't leave a club short.
   claim if @world.season.is_window_open() { squads.are_all_fit(@world.players) }
 
@@ -83,6 +89,33 @@ pub fn Career.play_week(edit self) -> List<Session> {
       and played.record.away == (old @world).team_sheet(played.fixture.away)
   }
 
+  // Every club plays once, and the earlier results stand.
+  claim every club in 0..club_count {
+    @world.season.matches[old @world.season.matches.size..].count(
+      played => played.fixture.home == club or played.fixture.away == club
+    ) == 1
+  }
+
+  claim (old @world.season.matches).is_prefix_of(@world.season.matches)
+
+  // Each pair gains exactly the passes that the week's records show between them.
+  claim every pair: Pair {
+    @world.understanding.bond(pair).passes
+      == (old @world).understanding.bond(pair).passes
+        + @world.season.matches[old @world.season.matches.size..].sum(
+          played => played.record.passes_between(pair)
+        )
+  }
+
+  // A pair gains one session if it's in its club's plan and both are fit, and otherwise none.
+  claim every pair: Pair {
+    is_ours =
+      (old @world).clubs[our_club].training.has(pair) and (old @world).can_train(pair, our_club)
+    is_theirs = any club in 1..club_count { (old @world).weakest_pairs(club).has(pair) }
+    @world.understanding.bond(pair).sessions
+      == (old @world).understanding.bond(pair).sessions + Int(is_ours or is_theirs)
+  }
+
   // A player who was in none of those teams gains no passes.
   claim every pair: Pair {
     @world.understanding.bond(pair).passes == (old @world).understanding.bond(pair).passes
@@ -96,15 +129,7 @@ pub fn Career.play_week(edit self) -> List<Session> {
   sheets = @world.team_sheets()
   rivals.train(edit @world)
   sessions = @train_our_club()
-  for _ in 0..matches_per_week {
-    invariant every pair: Pair {
-      @world.understanding.bond(pair).passes == (old @world).understanding.bond(pair).passes
-        or any sheet in sheets { sheet.players.has(pair.low) and sheet.players.has(pair.high) }
-    }
-
-    @world.play_fixture(sheets)
-  }
-
+  @world.play_round(sheets)
   if @world.season.is_over() {
     @world.end_absences()
   } else if @world.season.is_window_open() {
@@ -118,6 +143,16 @@ pub fn Career.play_week(edit self) -> List<Session> {
 }
 
 fn Career.train_our_club(edit self) -> List<Session> {
+  claim identical(@world.players, old @world.players)
+    and identical(@world.season, old @world.season)
+  claim every pair: Pair {
+    was = (old @world).understanding.bond(pair)
+    is_due =
+      (old @world).clubs[our_club].training.has(pair) and (old @world).can_train(pair, our_club)
+    @world.understanding.bond(pair).passes == was.passes
+      and @world.understanding.bond(pair).sessions == was.sessions + Int(is_due)
+  }
+
   plan = @world.clubs[our_club].training
   before = Map.of(plan, pair => (pair, @world.understanding.bond(pair).level()))
   present = @world.train(our_club)
@@ -130,6 +165,7 @@ fn Career.train_our_club(edit self) -> List<Session> {
 
 fn Career.open_window(edit self) {
   proved require @world.season.is_window_open()
+  claim identical(@world.season, old @world.season)
 
   @rival_deals = rivals.trade(edit @world)
   @bid = rivals.bid(edit @world)

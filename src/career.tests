@@ -112,3 +112,20 @@ test "a week's training counts in that week's matches" {
 
   expect trained_clubs.has(our_club) and trained_clubs.size > 1
 }
+
+test "each week a rival trains the three neighbors in its team who know each other least" {
+  var career = Career(1)
+  for _ in 0..6 {
+    before = copy career.world
+    _ = career.play_week()
+    for club in 1..8 {
+      was = before.understanding
+      neighbors = before.team_sheet(club).pairs()
+      trained = neighbors.filter(
+        pair => career.world.understanding.bond(pair).sessions > was.bond(pair).sessions
+      )
+      expect trained.map(pair => was.bond(pair).level()).sorted()
+        == neighbors.map(pair => was.bond(pair).level()).sorted()[..3]
+    }
+  }
+}

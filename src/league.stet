@@ -58,6 +58,23 @@ const is_every_draw_fair: Bool =
 
 pub proof fn clubs_meet_home_and_away() { claim is_every_draw_fair }
 
+proof fn each_club_plays_once(season: Season, week: Int, club: ClubId) {
+  require 0 <= week < weeks_per_season
+  claim season.fixtures()[4 * week..4 * week + 4]
+      .count(fixture => fixture.home == club or fixture.away == club)
+    == 1
+}
+
+pub proof fn each_week_has_every_club(season: Season, start: Int, club: ClubId) {
+  require start >= 0, start % 4 == 0, season.matches.size == start + 4
+  claim season.matches[start..].count(
+    played => played.fixture.home == club or played.fixture.away == club
+  ) == 1
+
+  each_club_plays_once(season, start / 4, club)
+  prove season.matches[start..].map(played => played.fixture) == season.fixtures()[start..start + 4]
+}
+
 // A match that has been played.
 pub data Match { fixture: Fixture, record: Record }
 

@@ -72,6 +72,10 @@ spec fn passes_in(move: Move, lineup: Lineup) -> [Pair] {
     .map(at => Pair(lineup.players[move.chain[at - 1]], lineup.players[move.chain[at]]))
 }
 
+pub spec fn Record.passes_between(self, pair: Pair) -> Int {
+  @moves.flat_map(move => passes_in(move, @lineup(move.side))).count(each => each == pair)
+}
+
 // The two players of each completed pass.
 pub fn Record.passes(self) -> List<Pair> {
   claim result == @moves.flat_map(move => passes_in(move, @lineup(move.side)))

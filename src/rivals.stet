@@ -13,8 +13,30 @@ pub fn train(edit world: World) {
     world.understanding.bond(pair).passes == (old world).understanding.bond(pair).passes
   }
 
-  for club in all() {
-    world.set_training(club, world.weakest_pairs(club))
+  claim every pair: Pair {
+    world.understanding.bond(pair).sessions
+      == (old world).understanding.bond(pair).sessions
+        + Int(any club in 1..club_count { (old world).weakest_pairs(club).has(pair) })
+  }
+
+  claim identical(world.players, old world.players) and identical(world.season, old world.season)
+  claim world.clubs[our_club] == old world.clubs[our_club]
+
+  plans = all().map(club => world.weakest_pairs(club))
+  for at, club in all() {
+    invariant identical(world.players, old world.players)
+    invariant every pair: Pair {
+      world.understanding.bond(pair).sessions
+        == (old world).understanding.bond(pair).sessions
+          + Int(any done in 0..at { plans[done].has(pair) })
+    }
+
+    world.set_training(club, plans[at])
+    prove every pair in plans[at] { world.can_train(pair, club) }
+    prove every done in 0..at {
+      every pair in plans[done] { not plans[at].has(pair) }
+    }
+
     _ = world.train(club)
   }
 }

@@ -7,7 +7,7 @@ import random { Rng }
 import ./club { Club, ClubId, TrainingPlan, club_count, our_club, sessions_per_week, village }
 import ./engine
 import ./formation { team_size }
-import ./league { Draw, Match, Season }
+import ./league { Draw, Match, Season, each_week_has_every_club, matches_per_week }
 import ./lineup { Knowledge, Lineup }
 import ./names
 import ./player { Absence, Excuse, Player, PlayerId, Role, Talent }
@@ -27,12 +27,18 @@ pub type World {
   claim every club in 0..club_count { squads.fit_count(@players, club) >= 11 }
   claim every club, plans in @clubs { names_own_players(plans, club, @players) }
   // Understanding changes only on the pitch and the training ground, and never falls.
-  claim every method except [play_fixture, train] { identical(@understanding, old @understanding) }
+  claim every method except [play_fixture, play_round, train] {
+    identical(@understanding, old @understanding)
+  }
   claim every method {
     every pair: Pair {
       @understanding.bond(pair).passes >= (old @understanding).bond(pair).passes
         and @understanding.bond(pair).sessions >= (old @understanding).bond(pair).sessions
     }
+  }
+  // Results stand until the summer.
+  claim every method except [play_fixture, play_round, pass_summer] {
+    identical(@season, old @season)
   }
   // Between summers, a player changes club only in a window, and only once.
   claim every method except [pass_summer] {
@@ -127,17 +133,25 @@ pub fn World.set_training(edit self, club: ClubId, take plan: TrainingPlan) {
 
 // The neighbors in this week's team who know each other least.
 pub fn World.weakest_pairs(self, club: ClubId) -> TrainingPlan {
+  claim result.size == 3
+  claim every pair in result { @can_train(pair, club) }
+
   pairs = @team_sheet(club).pairs().sorted_by(pair => @understanding.bond(pair).level())
   copy pairs.first_items(sessions_per_week)
+}
+
+pub spec fn World.can_train(self, pair: Pair, club: Int) -> Bool {
+  squads.has(@players, club, pair.low)
+    and @players[Int(pair.low)].absence is none
+    and squads.has(@players, club, pair.high)
+    and @players[Int(pair.high)].absence is none
 }
 
 // Holds the club's sessions for the week, and returns the pairs who turned up.
 pub fn World.train(edit self, club: ClubId) -> List<Pair> {
   claim every pair: Pair {
-    result.has(pair)
-      == (@clubs[club].training.has(pair)
-        and @can_play_for(pair.low, club)
-        and @can_play_for(pair.high, club))
+    result.count(each => each == pair)
+      == Int(@clubs[club].training.has(pair) and @can_train(pair, club))
   }
 
   claim every pair: Pair {
@@ -171,8 +185,7 @@ pub fn World.play_fixture(edit self, sheets: [Lineup]) {
   claim @season.matches.last() is some(played) and every pair: Pair {
     @understanding.bond(pair).sessions == (old @understanding).bond(pair).sessions
       and @understanding.bond(pair).passes
-        == (old @understanding).bond(pair).passes
-          + played.record.passes().count(each => each == pair)
+        == (old @understanding).bond(pair).passes + played.record.passes_between(pair)
   }
 
   // So a pair that wasn't on the pitch together gains nothing.
@@ -185,6 +198,61 @@ pub fn World.play_fixture(edit self, sheets: [Lineup]) {
   record = engine.play_match(@knowledge(), sheets[fixture.home], sheets[fixture.away], edit rng)
   @understanding.add_passes(record.passes())
   @season.enter(record)
+}
+
+// Plays the matches of one week.
+pub fn World.play_round(edit self, sheets: [Lineup]) {
+  require not @season.is_over()
+  proved require @season.matches.size % matches_per_week == 0 and sheets.size == club_count
+  proved require every club, sheet in sheets {
+    every id in sheet.players { @can_play_for(id, club) }
+  }
+
+  spec start = (old @season).matches.size
+  claim @season.matches.size == start + matches_per_week
+  claim (old @season.matches).is_prefix_of(@season.matches)
+  claim every played in @season.matches[start..] {
+    played.record.home == sheets[played.fixture.home]
+      and played.record.away == sheets[played.fixture.away]
+  }
+
+  claim every club in 0..club_count {
+    @season.matches[start..].count(
+      played => played.fixture.home == club or played.fixture.away == club
+    ) == 1
+  } by {
+    each_week_has_every_club(@season, start, club)
+  }
+
+  claim every pair: Pair {
+    was = (old @understanding).bond(pair)
+    @understanding.bond(pair).sessions == was.sessions
+      and @understanding.bond(pair).passes
+        == was.passes + @season.matches[start..].sum(played => played.record.passes_between(pair))
+  }
+
+  claim every pair: Pair {
+    @understanding.bond(pair).passes == (old @understanding).bond(pair).passes
+      or any sheet in sheets { sheet.players.has(pair.low) and sheet.players.has(pair.high) }
+  }
+
+  for done in 0..matches_per_week {
+    invariant @season.matches.size == start + done
+      and (old @season.matches).is_prefix_of(@season.matches)
+    invariant every pair: Pair {
+      was = (old @understanding).bond(pair)
+      @understanding.bond(pair).sessions == was.sessions
+        and @understanding.bond(pair).passes
+          == was.passes + @season.matches[start..].sum(played => played.record.passes_between(pair))
+    }
+
+    invariant every pair: Pair {
+      @understanding.bond(pair).passes == (old @understanding).bond(pair).passes
+        or any sheet in sheets { sheet.players.has(pair.low) and sheet.players.has(pair.high) }
+    }
+
+    @play_fixture(sheets)
+  }
 }
 
 const absence_chance = 0.035
