@@ -27,6 +27,8 @@ pub type Career {
   claim every method except [play_week, train_our_club] {
     identical(@world.understanding, old @world.understanding)
   }
+  // A final table is never rewritten.
+  claim every method { (old @past_tables).is_prefix_of(@past_tables) }
   // Nobody is absent in a window, so that a sale can't leave a club short.
   claim if @world.season.is_window_open() { squads.are_all_fit(@world.players) }
 
@@ -180,6 +182,8 @@ pub fn income(club: ClubId, position: Size) -> Size {
 
 pub fn Career.start_next_season(edit self) -> List<SummerNews> {
   require @world.season.is_over() and not @is_over()
+  claim @past_tables == old @past_tables + [(old @world).season.table()]
+  claim @world.season.matches.is_empty()
 
   @past_tables.push(@world.season.table())
   @world.pay(our_club, income(our_club, @world.season.position(our_club)))
@@ -187,6 +191,8 @@ pub fn Career.start_next_season(edit self) -> List<SummerNews> {
 }
 
 fn Career.turn_year(edit self, years_played: Size) -> List<SummerNews> {
+  claim @past_tables == old @past_tables and @world.season.matches.is_empty()
+
   for club in rivals.all() { @world.pay(club, income(club, @world.season.position(club))) }
   news = @world.pass_summer(years_played)
   rivals.pick_teams(edit @world)
