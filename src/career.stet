@@ -1,7 +1,7 @@
 // The manager's five seasons: the order of things in each week and each year.
 import bytes { Bytes }
 import ./club { ClubId, TrainingPlan, club_count, our_club, village }
-import ./league { Row, matches_per_week }
+import ./league { Row, is_final_table, matches_per_week }
 import ./lineup { Lineup }
 import ./player { PlayerId }
 import ./rivals
@@ -42,6 +42,14 @@ pub fn Career.new(seed: Int) -> Career {
   }
 
   career
+}
+
+// Whether a career that was read from a file is fit to be played on.
+pub fn Career.is_sound(self) -> Bool {
+  if @bid is some(bid) and not @world.knows(bid.player) { return false }
+  @world.is_sound()
+    and @past_tables.all(table => is_final_table(table))
+    and @rival_deals.all(deal => @world.knows(deal.player))
 }
 
 // Seasons are numbered from 1.

@@ -142,6 +142,9 @@ pub fn Row.points(self) -> Size { 3 * @won + @drawn }
 
 pub fn Row.goal_difference(self) -> Int { @scored - @conceded }
 
+// The lower this is, the higher the row stands.
+fn Row.rank(self) -> (Int, Int, Int) { (-@points(), -@goal_difference(), -@scored) }
+
 fn Row.add(edit self, scored: Size, conceded: Size) {
   @scored += scored
   @conceded += conceded
@@ -172,8 +175,18 @@ pub fn Season.table(self) -> List<Row> {
   claim every at in 1..result.size { not outranks(result[at], result[at - 1]) }
 
   var rows = List.filled_by(club_count, club => @row(club))
-  rows.sort_by(row => (-row.points(), -row.goal_difference(), -row.scored))
+  rows.sort_by(row => row.rank())
   rows
+}
+
+// Whether a whole season could have ended this way, as far as its totals show.
+pub fn is_final_table(rows: [Row]) -> Bool {
+  rows.size == club_count
+    and Set.of(rows.map(row => row.club)).size == club_count
+    and rows.all(row => row.won + row.drawn + row.lost == weeks_per_season)
+    and rows.sum(row => row.won - row.lost) == 0
+    and rows.sum(row => row.goal_difference()) == 0
+    and rows.is_sorted_by(row => row.rank())
 }
 
 // The club's place in the table, from 1.

@@ -40,6 +40,24 @@ pub fn choose_surname(players: [Player], edit rng: Rng) -> Text {
     else panic("there are more surnames than places")
 }
 
+const longest_name = 20
+
+// Whether this is fit to print in a table and to type as one word.
+pub fn is_name(text: Str) -> Bool {
+  1 <= text.size <= longest_name and text.bytes.all(byte => byte.is_letter())
+}
+
+// Whether a command can name each of those who are still playing.
+pub fn are_unambiguous(players: [Player]) -> Bool {
+  in_use =
+    players.filter(player => player.club is not none).map(player => player.surname.lower_ascii())
+  in_use.all(name => in_use.count(other => other.starts_with(name)) == 1)
+}
+
+test "every name would be accepted from a save" {
+  expect (first_names + surnames).all(name => is_name(name))
+}
+
 test "every place has a surname that can be typed without doubt" {
   expect surnames.size > 8 * 18
   for name in surnames { expect surnames.count(other => other.starts_with(name)) == 1 }

@@ -47,6 +47,17 @@ pub fn Record.lineup(self, side: Side) -> read Lineup {
   if side == :home { @home } else { @away }
 }
 
+// Whether a report can be made of it. A save could hold any record at all.
+pub fn Record.is_well_formed(self) -> Bool {
+  for at, move in @moves {
+    if not (1 <= move.minute <= 90) { return false }
+    if move.ending is :cut_out(pass) and move.chain.last() == pass.meant_for { return false }
+    if move.start == :won_ball and (at == 0 or @moves[at - 1].is_shot()) { return false }
+  }
+
+  not @home.players.any(player => @away.players.has(player))
+}
+
 pub fn Record.goals(self, side: Side) -> Size {
   @moves.count(move => move.side == side and move.ending == :goal)
 }

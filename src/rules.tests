@@ -132,6 +132,7 @@ test "the rules hold through a whole career of arbitrary orders" {
     check_teams(before, career.world)
     check_understanding(before.world, career.world)
     check_clubs(career.world)
+    expect career.is_sound()
     if career.season_number() == before.season_number() {
       expect career.world.clubs.sum(club => club.funds)
         == before.world.clubs.sum(club => club.funds)

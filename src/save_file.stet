@@ -15,10 +15,13 @@ fn encode(career: Career) -> List<u8> {
 }
 
 fn decode(contents: [u8]) -> Career? {
+  claim never panics
+
   rest = try contents.strip_prefix(heading)
   checksum = try rest.be32(0)
   if checksum != crc.crc32(0, rest[4..]) { return none }
-  bytes.try_decode<Career>(rest[4..])
+  career = try bytes.try_decode<Career>(rest[4..])
+  if career.is_sound() { career } else { none }
 }
 
 // `seen` is what this run last read from the file or wrote to it.

@@ -1,9 +1,9 @@
 // Forges saves that have a valid checksum, as someone with an editor could.
 import bytes { Bytes }
 import ./club { Club }
-import ./commands
 import ./league { Match, Row }
 import ./player { Absence, Player, PlayerId }
+import ./record { Interception, Move, Record }
 import ./understanding { Bond, Pair }
 import ./world { Deal }
 
@@ -108,5 +108,106 @@ test "a save is refused if its calendar is impossible" {
   expect_refused(honest(1), (edit forged) => forged.world.season.matches.swap(0, 1))
   expect_refused(honest(7), (edit forged) => {
     forged.world.players[reserves(forged)[0]].absence = flu
+  })
+}
+
+test "a save is refused if it mentions a player who never was" {
+  raw = honest(1)
+  nobody = PlayerId(raw.world.players.size)
+  team = raw.world.season.matches[0].record.away
+  expect_refused(raw, (edit forged) => {
+    forged.world.season.matches[0].record.away = team.placing(nobody, 3)
+  })
+
+  expect_refused(raw, (edit forged) => {
+    forged.world.understanding.bonds[Pair(6, nobody)] = Bond { passes: 1 }
+  })
+
+  expect_refused(raw, (edit forged) => {
+    forged.rival_deals = [Deal { player: nobody, seller: 1, buyer: 2, fee: 5 }]
+  })
+
+  expect_refused(raw, (edit forged) => {
+    forged.bid = Deal { player: nobody, seller: 0, buyer: 2, fee: 5 }
+  })
+}
+
+test "a save is refused if a number is so large that the game could overflow" {
+  raw = honest(1)
+  huge = 1 << 56
+  pair = raw.world.understanding.bonds.keys()[0]
+  expect_refused(raw, (edit forged) => { forged.world.rolls = huge })
+  expect_refused(raw, (edit forged) => { forged.world.clubs[5].funds = huge })
+  expect_refused(raw, (edit forged) => { forged.world.understanding.bonds[pair].passes = huge })
+  expect_refused(raw, (edit forged) => { forged.world.understanding.bonds[pair].sessions = huge })
+}
+
+test "a save is refused if a player couldn't be in the league" {
+  raw = honest(1)
+  at = reserves(raw)[0]
+  player = raw.world.players[at]
+  taken = raw.world.players[reserves(raw)[1]].surname
+  impossible = [
+    Player { ..player, age: 16 },
+    Player { ..player, age: 36 },
+    Player { ..player, absence: Absence { ..flu, weeks: 2 } },
+    Player { ..player, first_name: "\u{1b}[2J" },
+    Player { ..player, first_name: "" },
+    Player { ..player, surname: "Van Dyke" },
+    Player { ..player, surname: "Z".repeat(21) },
+    Player { ..player, surname: taken },
+    Player { ..player, surname: "{taken.lower_ascii()}son" },
+  ]
+  for other in impossible {
+    expect_refused(raw, (edit forged) => { forged.world.players[at] = other })
+  }
+}
+
+test "a save is refused if a match's record couldn't have been played" {
+  raw = honest(1)
+  record = raw.world.season.matches[0].record
+  at = record.moves.find_where(move => move.start == :won_ball) else panic("a pass is cut out")
+  lost = record.moves[at - 1]
+  to_self = Interception {
+    meant_for: lost.chain[lost.chain.size - 1],
+    taken_by: record.moves[at].chain[0],
+  }
+
+  impossible = [
+    Record { ..record, moves: copy record.moves[at..] },
+    Record { ..record, moves: [Move { ..lost, start: :kickoff, ending: :cut_out(to_self) }] },
+    Record { ..record, moves: [Move { ..record.moves[0], minute: 0 }] },
+    Record { ..record, moves: [Move { ..record.moves[0], minute: 91 }] },
+    Record { ..record, away: record.home, moves: [] },
+  ]
+  for other in impossible {
+    expect_refused(raw, (edit forged) => { forged.world.season.matches[0].record = other })
+  }
+}
+
+test "a save is refused if a pair has lost passes that the season's records show" {
+  raw = honest(1)
+  passes = raw.world.season.matches.flat_map(played => played.record.passes())
+  pair = passes[passes.size - 1]
+  var forged = copy raw
+  forged.world.understanding.bonds[pair].passes = passes.count(each => each == pair)
+  expect load(forged) is not none
+  forged.world.understanding.bonds[pair].passes -= 1
+  expect load(forged) is none
+}
+
+test "a save is refused if a final table doesn't add up" {
+  raw = honest(0)
+  expect_refused(raw, (edit forged) => forged.past_tables[0].retain(row => row.club != 0))
+  expect_refused(raw, (edit forged) => {
+    forged.past_tables[0][0].club = raw.past_tables[0][1].club
+  })
+
+  expect_refused(raw, (edit forged) => forged.past_tables[0].reverse())
+  expect_refused(raw, (edit forged) => { forged.past_tables[0][0].drawn += 2 })
+  expect_refused(raw, (edit forged) => { forged.past_tables[0][0].scored += 1 })
+  expect_refused(raw, (edit forged) => {
+    forged.past_tables[0][0].won += 1
+    forged.past_tables[0][0].lost -= 1
   })
 }

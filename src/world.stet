@@ -1,6 +1,6 @@
 // The league's players and clubs, and each thing that can happen to them. The calendar that decides
 // when it happens is in career.stet.
-part founding, summer, transfers
+part audit, founding, summer, transfers
 
 import bytes { Bytes }
 import random { Rng }
@@ -10,7 +10,8 @@ import ./formation { team_size }
 import ./league { Draw, Match, Season, each_week_has_every_club, matches_per_week }
 import ./lineup { Knowledge, Lineup }
 import ./names
-import ./player { Absence, Excuse, Player, PlayerId, Role, Talent }
+import ./player { Absence, Excuse, Player, PlayerId, Role, Talent, last_playing_age }
+import ./record { Record }
 import ./squads
 import ./understanding { Pair, Understanding }
 

@@ -1,0 +1,48 @@
+// What a saved world has to satisfy before it's played, besides the claims on its types, which are
+// tested as it's read. A checksum shows only that a file wasn't damaged by accident.
+part of world
+
+// No career comes near this in pounds, passes, sessions or rolls, and none can get from here to an
+// overflow.
+const largest_count = 1_000_000_000
+
+pub fn World.is_sound(self) -> Bool {
+  @rolls <= largest_count
+    and @clubs.all(club => club.funds <= largest_count)
+    and @players.all(is_plausible)
+    and names.are_unambiguous(@players)
+    and @season.matches.all(played => @is_sound_record(played.record))
+    and @understanding.pairs().all(pair => @is_sound_bond(pair))
+    and @has_learned_every_pass()
+}
+
+pub fn World.knows(self, id: PlayerId) -> Bool { Int(id) < @players.size }
+
+fn is_plausible(player: Player) -> Bool {
+  if player.absence is some(absence) and absence.weeks > absence.excuse.longest_weeks {
+    return false
+  }
+
+  youth_age <= player.age <= last_playing_age
+    and names.is_name(player.first_name)
+    and names.is_name(player.surname)
+}
+
+fn World.is_sound_record(self, record: Record) -> Bool {
+  record.is_well_formed() and (record.home.players + record.away.players).all(id => @knows(id))
+}
+
+fn World.is_sound_bond(self, pair: Pair) -> Bool {
+  bond = @understanding.bond(pair)
+  @knows(pair.high) and bond.passes <= largest_count and bond.sessions <= largest_count
+}
+
+// Earlier seasons' records are gone, so a pair may have more passes than these.
+fn World.has_learned_every_pass(self) -> Bool {
+  var recorded = Map<Pair, Int>()
+  for played in @season.matches {
+    for pair in played.record.passes() { recorded.increment(pair) }
+  }
+
+  recorded.all((pair, passes) => @understanding.bond(pair).passes >= passes)
+}
