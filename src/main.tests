@@ -1,6 +1,7 @@
 // These tests run the real main on a simulated machine.
 import server/scenarios {
-  becomes_true, check_all_or_nothing, read_file, run_command, start_command, write_file,
+  becomes_true, check_all_or_nothing, read_file, read_file_bytes, run_command, start_command,
+  write_file,
 }
 
 fn with_tool(scene: fn()) { scenarios.run(main, autostart: false, scene) }
@@ -44,6 +45,17 @@ test "a file that isn't a saved game is left alone" with scenarios {
     refused = run_command("--save diary", input: "play\n")
     expect refused.exit_code == 1 and refused.stderr.contains("isn't a saved game")
     expect read_file("diary") == "Dear diary"
+  })
+}
+
+test "a forged save is refused and left alone, though its checksum is right" with scenarios {
+  forged = save_file.save_without_our_row()
+  with_tool(() => {
+    write_file("game", forged)
+    refused = run_command("--save game", input: "play\n")
+    expect refused.exit_code == 1 and refused.stdout == ""
+    expect refused.stderr.contains("isn't a saved game, or is damaged")
+    expect read_file_bytes("game") == forged
   })
 }
 

@@ -1,6 +1,8 @@
 // Forges saves that have a valid checksum, as someone with an editor could.
 import bytes { Bytes }
+import random
 import ./club { Club }
+import ./commands
 import ./league { Match, Row }
 import ./player { Absence, Player, PlayerId }
 import ./record { Interception, Move, Record }
@@ -46,6 +48,13 @@ fn expect_refused(raw: RawCareer, forge: fn(edit RawCareer)) {
   var forged = copy raw
   forge(edit forged)
   expect load(forged) is none
+}
+
+// A save that would have crashed the game at the end of the career, for main's tests.
+pub fn save_without_our_row() -> List<u8> {
+  var raw = honest(0)
+  raw.past_tables[0].retain(row => row.club != 0)
+  with_checksum(bytes.encode(raw))
 }
 
 // Where our reserves are in the list of players.
@@ -210,4 +219,63 @@ test "a save is refused if a final table doesn't add up" {
     forged.past_tables[0][0].won += 1
     forged.past_tables[0][0].lost -= 1
   })
+}
+
+// Looks at every screen, makes each kind of order, and plays on into the next season.
+fn tour(take career: Career) {
+  _ = commands.welcome_back(career)
+  ours = career.world.player(career.world.squad(0)[0]).surname
+  var lines: List<Text> = [
+    "table 1",
+    "table",
+    "fixtures",
+    "results",
+    "market",
+    "player {ours}",
+    "train",
+  ]
+  for club in ["nether", "grange", "abbots", "mill", "stoke", "fen", "cold", "piddle"] {
+    lines.append(["lineup", "squad", "partners", "report", "moves"].map(verb => "{verb} {club}"))
+  }
+
+  lines.extend(["sell {ours} yes", "coach", "auto", "play 7", "next", "play"])
+  for line in lines { expect commands.respond(edit career, line) is :show(_) }
+}
+
+test "a save with any byte forged is refused, or else can be played" {
+  set_time_limit(120s)
+
+  // Moves and bonds would fill most of the file, so few are kept.
+  weeks = each(0, 7, 14)
+  var raw = honest(weeks), passed = Set<Pair>()
+  for at, edit played in raw.world.season.matches {
+    played.record.moves.truncate(if at >= 4 * (weeks - 1) { 12 } else { 0 })
+    passed.extend(played.record.passes())
+  }
+
+  raw.world.understanding.bonds.retain((pair, _) => passed.has(pair) or pair.high < 16)
+  body = bytes.encode(raw)
+  var rng = random.new(weeks), played_on = 0
+  for _ in 0..200 {
+    var forged = copy body
+    forged[rng.below(forged.size)] ^= 1 << rng.below(8)
+    tour(decode(with_checksum(forged)) else continue)
+    played_on += 1
+  }
+
+  expect played_on >= 10
+}
+
+test "a career is read back exactly, after every week and every summer" {
+  set_time_limit(120s)
+  var career = Career(each(2, 3))
+  while not career.is_over() {
+    if career.world.season.is_over() {
+      _ = career.start_next_season()
+    } else {
+      _ = career.play_week()
+    }
+
+    expect decode(encode(career)) == career
+  }
 }
