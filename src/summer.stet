@@ -24,6 +24,9 @@ pub fn World.pass_summer(edit self, draw: Draw) -> List<SummerNews> {
   require @season.is_over()
   claim squads.are_all_fit(@players) and @season.matches.is_empty()
 
+  // Nobody changes club over the summer, and everyone who plays on may move again.
+  claim every at, was in old @players { stays_or_leaves(was, @players[at]) }
+
   @end_absences()
   var aging_dice = @dice(), youth_dice = List.filled_by(club_count, _ => @dice())
 
@@ -36,6 +39,8 @@ pub fn World.pass_summer(edit self, draw: Draw) -> List<SummerNews> {
 
   for club in 0..club_count {
     invariant squads.are_all_fit(@players)
+    invariant @players.size >= before.size
+      and every at, was in before { stays_or_leaves(was, @players[at]) }
     invariant every done in 0..club { squads.is_legal(@players, done) }
     invariant every done in 0..club { names_own_players(@clubs[done], done, @players) }
     invariant every plans in @clubs {
@@ -62,9 +67,12 @@ spec fn has_room_for_a_keeper(players: [Player], club: Int) -> Bool {
     and squads.head_count(players, club) - squads.keeper_count(players, club) <= 17
 }
 
-// Nobody joins a club by getting older.
+spec fn stays_or_leaves(was: Player, now: Player) -> Bool {
+  now.club is none or (now.club == was.club and not now.has_moved)
+}
+
 spec fn is_aged(was: Player, now: Player) -> Bool {
-  now.role == was.role and now.absence == was.absence and (now.club == was.club or now.club is none)
+  now.role == was.role and now.absence == was.absence and stays_or_leaves(was, now)
 }
 
 proof fn aging_leaves_room(before: [Player], after: [Player], club: Int) {
@@ -116,6 +124,7 @@ fn promote_youth(edit players: List<Player>, club: ClubId, edit rng: Rng) -> Lis
   proved require has_room_for_a_keeper(players, club) and squads.are_all_fit(players)
   claim squads.is_legal(players, club) and squads.are_all_fit(players)
   claim squads.spares_others(old players, players, club)
+  claim (old players).is_prefix_of(players)
 
   var promoted = List<PlayerId>()
   loop {
@@ -137,6 +146,7 @@ fn release_reserves(edit players: List<Player>, club: ClubId, lineup: Lineup) {
   proved require squads.is_legal(players, club) and squads.are_all_fit(players)
   claim squads.is_legal(players, club) and squads.are_all_fit(players)
   claim squads.spares_others(old players, players, club)
+  claim every at, was in old players { players[at] == was or players[at].club is none }
 
   reserves = squads.members(players, club)
     .filter(id => not lineup.players.has(id) and players[Int(id)].role != :keeper)
