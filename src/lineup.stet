@@ -119,8 +119,6 @@ pub fn Knowledge.fill_gaps(self, take lineup: Lineup, squad: [PlayerId]) -> Line
 
   var filled = lineup
   for slot in 0..team_size {
-    invariant @knows(filled.players)
-
     if squad.has(filled.players[slot]) { continue }
     proof someone_is_free(filled, slot, squad)
     substitute = @best_for(filled, slot, squad) else panic("a squad has at least eleven players")

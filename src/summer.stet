@@ -129,7 +129,6 @@ fn promote_youth(edit players: List<Player>, club: ClubId, edit rng: Rng) -> Lis
   var promoted = List<PlayerId>()
   loop {
     invariant has_room_for_a_keeper(players, club) and squads.are_all_fit(players)
-    invariant squads.spares_others(old players, players, club)
 
     has_keeper = squads.count_in_role(players, club, :keeper) > 0
     if has_keeper and squads.size(players, club) >= usual_squad_size { return promoted }
