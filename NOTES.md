@@ -16,6 +16,8 @@ None.
 8. The team that's shown for a club's next match is the team that plays it, each in the place shown,
    unless the manager gives an order that changes it.
 9. A player who was shown on the bench gains no passes that week.
+10. Every save that the game writes can be read again. One that could crash the game is refused when
+    it's opened, whatever its checksum, and is left alone.
 
 ## Other rules that a player would notice
 - The league has eight clubs. A win is 3 points and a draw 1. Clubs that are level on points, goal
@@ -54,5 +56,12 @@ None.
 - Rivals train their three weakest pairs, buy from each other on talent alone, and each summer pick
   their teams again and release reserves above 16 players.
 - Reports are kept for the current season, and final tables for all five.
+- A save is refused as damaged if its squads, plans or calendar break these rules, if it mentions a
+  player who never was, or if it has any of these:
+  - an age outside 17 to 35, an absence too long for its excuse, a name that isn't 1 to 20 letters,
+    or a surname that starts another current player's
+  - a match record that can't be reported, or a pair with fewer passes than this season's records show
+  - a final table that's incomplete, out of order or doesn't add up
+  - more than a billion pounds, passes, sessions or rolls of the dice.
 - The exit code is 2 for a wrong option, including a `--seed` that isn't the saved game's. It's 1 if
   the save file can't be read or written, or another run has changed it.

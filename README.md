@@ -32,27 +32,58 @@ neighbors, and start before the veteran whom they'll replace retires.
 
 ## What's proved
 
-- A match adds to each pair exactly the passes that its record shows between them, so a pair that
-  wasn't on the pitch together gains nothing. A training session counts only for a pair in the
-  club's plan who are both at that club and not absent.
-- Nothing else, such as a transfer or a summer, changes a pair's passes or sessions. They never fall,
-  and more of them never means less understanding.
-- Those who take the field for a club are its own players, and none of them is absent.
+Understanding
+- A week adds to each pair exactly the passes that its four records show between them, so a pair
+  that wasn't on the pitch together gains none.
+- A week adds one session to each pair in its club's plan who are both at that club and fit, and none
+  to any other. Each rival's plan is three pairs of its own fit players. That they're its three
+  weakest is only tested.
+- Nothing else, such as a transfer or a summer, changes a pair's passes or sessions. They never fall.
+  Understanding follows from them by the formula in NOTES.md, so more of them never means less.
+
+Teams
+- Every club always has 14 to 18 players, with a keeper among them and at least eleven fit, through
+  absences, transfers and summers. Its lineup and its training plan name only its own players.
+- Naming a team never crashes for want of a substitute. Those who take the field for a club are its
+  own, none is absent, and each fit player in the first choice plays in that place. That the
+  stand-in is the best one is only tested.
 - Each match is played by the two teams that stood before that week's training, stand-ins included,
   with everyone in the same place. A player who was in no team gains no passes that week. That
   `lineup` prints those teams is only tested.
+
+The league
 - Each season's fixtures have every club at home to every other exactly once, and results are entered
-  in that order, with none skipped or repeated.
+  in that order, with none skipped or repeated. Every club plays exactly once in each week, and a
+  result stands until the summer.
 - The table has each club once, with the wins, draws, losses and goals of the recorded moves, in
-  order of points, goal difference and goals scored. Printing it is only tested.
-- A transfer moves one player and exactly the fee, which the buyer has, and leaves the seller at
-  least 14 players. One that's refused changes nothing, and nor does asking about a deal.
+  order of points, goal difference and goals scored. The summer files that table, and it's never
+  rewritten. Printing it is only tested.
+
+Transfers
+- A transfer is refused if the window is shut, the player isn't the seller's, has already moved this
+  season or is its last keeper, the seller would go below 14, the buyer would go above 18, or the
+  buyer lacks the fee. Any other goes through, and the reason for a refusal is always a true one.
+  The prices, and the way from a command to its deal and its message, are only tested.
+- A transfer moves one player and exactly the fee. One that's refused changes nothing, and nor does
+  asking about a deal.
+- However it comes about, a player changes club only before week 1 or before week 8, and once a
+  season at most. No club's money falls except by a transfer.
+
+Saves
+- Checking a save's contents never crashes, whatever the file holds.
+
+Apart from that, and from naming a team, the proofs are about steps that finish. That the rest of the
+game never crashes is only tested.
 
 ## What's checked as it runs
 
 - A lineup has eleven different players.
 - A score is counted from the recorded moves, and every shot ends a chain with at least one pass
   between two different players of that lineup.
+- A save is refused unless it keeps the rules above about squads, plans and fixtures, and is between
+  weeks. It also has to pass the checks on its players, records, counts and final tables that
+  NOTES.md lists. That doesn't show that it's honest: a file that's edited to give a club more money
+  is played.
 
 ## What's only tested
 
@@ -61,7 +92,7 @@ neighbors, and start before the veteran whom they'll replace retires.
   better than one who keeps dealing.
 - A week's training counts in that week's match, stand-ins are chosen afresh for each week, and
   `play 7` is the same as seven single weeks.
-- Every club plays once a week, and can always field a team, through whole careers of arbitrary
-  orders.
-- A saved game resumes exactly, and survives a crash or a second run on the same file. A damaged one
-  is refused and left alone.
+- Ageing, retirement, income and the length of an absence.
+- Every save that the game writes passes those checks, and any that passes can be played on.
+- A saved game resumes exactly, and survives a crash or a second run on the same file. A damaged or
+  impossible one is refused and left alone.
