@@ -258,3 +258,9 @@ test "`play 7` is seven single weeks" {
   for _ in 0..7 { _ = say(edit singly, "play") }
   expect at_once == singly
 }
+
+test "`squad` doesn't put this week's stand-in on the bench" {
+  var career = with_mason_in_training()
+  squad = flowing(edit career, "squad")
+  expect squad.contains("Rosa Oakes 24 4 stand-in") and squad.contains("Lou Mason 17 5 bench")
+}
