@@ -93,7 +93,29 @@ fn places_shown(take career: Career, club: Int) -> List<Text> {
   })
 }
 
+// The surnames of the fit players whom the club's `squad` screen puts on the bench.
+fn bench_in_squad(take career: Career, club: Int) -> Set<Text> {
+  Set.of(say(edit career, "squad {club_name(club)}").lines().filter_map(line => {
+    [_, _, surname, _, _, "bench", ..] = line.words().list() else return none
+    if line.contains("  out ") { none } else { "{surname}" }
+  }))
+}
+
+// The same for its `lineup` screen, which lists them as in "Ives (GK 5)".
+fn bench_in_lineup(take career: Career, club: Int) -> Set<Text> {
+  screen = say(edit career, "lineup {club_name(club)}")
+  (_, some(bench)) = screen.cut_text("Bench: ") else panic("a lineup has a bench")
+  words = bench.words().list()
+  var surnames = Set<Text>()
+  for at in 1..words.size {
+    if Role.all.any(role => words[at] == "({role.code}") { surnames.add(words[at - 1]) }
+  }
+
+  surnames
+}
+
 // Any match since `before` was played by those whom `lineup` showed then, each in the place shown.
+// The bench, on either screen that has one, was just the fit players who didn't play.
 fn check_teams(before: Career, after: World) {
   for at in before.world.season.matches.size..after.season.matches.size {
     played = after.season.matches[at]
@@ -102,6 +124,11 @@ fn check_teams(before: Career, after: World) {
       expect places_shown(before, club) == List.filled_by(11, slot => {
         "{team.formation.role(slot).code} {after.player(team.players[slot]).surname}"
       })
+
+      left_out = before.world.available(club).filter(id => not team.players.has(id))
+      bench = Set.of(left_out.map(id => after.player(id).surname))
+      expect bench_in_lineup(before, club) == bench
+      expect bench_in_squad(before, club) == bench
     }
   }
 }
