@@ -38,6 +38,8 @@ None.
 - The best substitute stands in for an absent player, unless `swap` puts another in that place.
   Stand-ins are chosen afresh for each week, before its training. So a session counts in that week's
   match, but can't win a place until the next. The unseen seasons are played the same way.
+- `lineup` and `partners` show this week's team. The holes in `squad` and the neighbors in `player`
+  are the first choice's, and `squad` marks a reserve who plays this week as a stand-in.
 - `next` is an order that can change any club's team, through retirements and the rivals' summer
   picks and deals.
 - `play 7` gives the same matches as seven single `play`s, and stopping and resuming a saved game

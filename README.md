@@ -49,7 +49,8 @@ Teams
   stand-in is the best one is only tested.
 - Each match is played by the two teams that stood before that week's training, stand-ins included,
   with everyone in the same place. A player who was in no team gains no passes that week. That
-  `lineup` prints those teams is only tested.
+  `lineup` prints those teams, and that nobody whom it or `squad` puts on the bench plays, is only
+  tested.
 
 The league
 - Each season's fixtures have every club at home to every other exactly once, and results are entered

@@ -128,12 +128,15 @@ pub fn lineup(world: World, club: ClubId) -> Text {
 
 pub fn squad(world: World, club: ClubId) -> Text {
   lineup = world.clubs[club].lineup
+  sheet = world.team_sheet(club)
   price_title = if club == our_club { "Value" } else { "Price" }
   var rows: List<List<Text>> = [["", "Player", "Age", "Talent", "Hole", price_title, ""]]
   for id in world.squad(club).sorted_by(id => Int(world.player(id).role)) {
     player = world.player(id)
     hole = if lineup.slot_of(id) is some(slot) {
       world.knowledge().hole(lineup, slot).to_fixed(1)
+    } else if sheet.players.has(id) {
+      "stand-in"
     } else {
       "bench"
     }
