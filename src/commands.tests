@@ -264,3 +264,8 @@ test "`squad` doesn't put this week's stand-in on the bench" {
   squad = flowing(edit career, "squad")
   expect squad.contains("Rosa Oakes 24 4 stand-in") and squad.contains("Lou Mason 17 5 bench")
 }
+
+test "a player of 26 whom a rival lets go isn't said to have retired" {
+  var career = after_orders(7, ["sell yeo yes", "play 7", "play 7", "next"])
+  expect flowing(edit career, "player carter").contains("Yeo (released) 163 0 61")
+}
