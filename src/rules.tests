@@ -148,6 +148,23 @@ fn check_clubs(world: World) {
   expect Set.of(playing.map(player => player.surname)).size == playing.size
 }
 
+// Whatever `player` says has become of a partner, as in "Yeo (Mill End)", is so.
+fn check_whereabouts(take career: Career) {
+  players = copy career.world.players
+  for subject in players.filter(player => player.club is not none) {
+    for line in say(edit career, "player {subject.surname}").lines() {
+      (surname, some(rest)) = line.trim().cut_text(" (") else continue
+      (label, _) = rest.cut(')')
+      expect players.any(
+        player => player.surname == surname and match player.club {
+          some(club) => label == club_name(club)
+          none => label == if player.age == 35 { "retired" } else { "released" }
+        }
+      )
+    }
+  }
+}
+
 test "the rules hold through a whole career of arbitrary orders" {
   set_time_limit(120s)
   seed = each(1..=4)
@@ -163,6 +180,8 @@ test "the rules hold through a whole career of arbitrary orders" {
     if career.season_number() == before.season_number() {
       expect career.world.clubs.sum(club => club.funds)
         == before.world.clubs.sum(club => club.funds)
+    } else {
+      check_whereabouts(career)
     }
   }
 }
