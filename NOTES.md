@@ -56,7 +56,8 @@ None.
 - Players may gain a point of talent each summer up to 23, may lose one from 32, and retire after
   their season at 35. Youths of 17 fill a squad to 16, and one joins any squad that has no keeper.
 - Rivals train their three weakest pairs, buy from each other on talent alone, and each summer pick
-  their teams again and release reserves above 16 players.
+  their teams again and release reserves above 16 players. A released player leaves the game, and
+  one who is 35 by then counts as retired.
 - Reports are kept for the current season, and final tables for all five.
 - A save is refused as damaged if its squads, plans or calendar break these rules, if it mentions a
   player who never was, or if it has any of these:

@@ -204,6 +204,11 @@ pub fn partners(world: World, club: ClubId) -> Text {
 
 const partners_shown = 12
 
+// A player stops aging on leaving the game, so one who is too young to have retired was let go.
+fn way_of_leaving(player: Player) -> Str {
+  if player.is_in_last_season() { "retired" } else { "released" }
+}
+
 pub fn player(world: World, id: PlayerId, club: ClubId) -> Text {
   player = world.player(id)
   facts = "{player.role.title}, {club_name(club)}. Age {player.age}, talent {player.talent}."
@@ -218,7 +223,7 @@ pub fn player(world: World, id: PlayerId, club: ClubId) -> Text {
   if pairs.is_empty() { return text + "Hasn't played or trained with anyone yet.\n" }
   text + "\n" + pair_table(world, pairs.first_items(partners_shown), pair => {
     other = world.player(if pair.low == id { pair.high } else { pair.low })
-    elsewhere = other.club else return "{other.surname} (retired)"
+    elsewhere = other.club else return "{other.surname} ({way_of_leaving(other)})"
     if elsewhere == club { other.surname } else { "{other.surname} ({club_name(elsewhere)})" }
   })
 }
