@@ -279,3 +279,14 @@ test "a career is read back exactly, after every week and every summer" {
     expect decode(encode(career)) == career
   }
 }
+
+fn opened(raw: RawCareer) -> Career { load(raw) else panic("the save is accepted") }
+
+test "a save that's edited to hold £999,999,999 still opens after a sale" {
+  var raw = honest(0)
+  raw.world.clubs[0].funds = 999_999_999
+  var career = opened(raw)
+  _ = commands.respond(edit career, "sell dhillon yes")
+  expect career.world.clubs[0].funds > 1_000_000_000
+  expect decode(encode(career)) is not none
+}
