@@ -40,6 +40,7 @@ fn run(options: Options) {
   prompt = if Terminal.is_terminal(:input) { "\n> " } else { "\n" }
   loop {
     // Saving comes first, so that nothing which the manager has seen can be lost.
+    // allow(slow-guard): checking a career takes about as long as writing it
     if edit file is some(kept) { kept.save(career) }
     io.write_stdout(answer + prompt)
     line = input.read_line() else return

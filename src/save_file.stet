@@ -39,6 +39,9 @@ pub fn SaveFile.load(self) -> Career? {
 
 // Fails, and leaves the file alone, if another run has saved to it since this one did.
 pub fn SaveFile.save(edit self, career: Career) {
+  // Whatever goes wrong, a game that can be opened is never replaced by one that can't.
+  require career.is_sound()
+
   contents = encode(career)
   if @seen.bytes == contents { return }
   @seen.replace_if_unchanged(@path, contents)

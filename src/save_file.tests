@@ -221,7 +221,8 @@ test "a save is refused if a final table doesn't add up" {
   })
 }
 
-// Looks at every screen, makes each kind of order, and plays on into the next season.
+// Looks at every screen, makes each kind of order, and plays on into the next season. What it
+// would save then has to open.
 fn tour(take career: Career) {
   _ = commands.welcome_back(career)
   ours = career.world.player(career.world.squad(0)[0]).surname
@@ -240,6 +241,7 @@ fn tour(take career: Career) {
 
   lines.extend(["sell {ours} yes", "coach", "auto", "play 7", "next", "play"])
   for line in lines { expect commands.respond(edit career, line) is :show(_) }
+  expect decode(encode(career)) == career
 }
 
 test "a save with any byte forged is refused, or else can be played" {
@@ -289,4 +291,42 @@ test "a save that's edited to hold £999,999,999 still opens after a sale" {
   _ = commands.respond(edit career, "sell dhillon yes")
   expect career.world.clubs[0].funds > 1_000_000_000
   expect decode(encode(career)) is not none
+}
+
+// Plays to the end, with a sale in each window, and opens what would be saved after each order.
+fn expect_every_save_to_open(take career: Career) {
+  while not career.is_over() {
+    ours = career.world.player(career.world.clubs[0].lineup.players[5]).surname
+    for line in ["sell {ours} yes", "coach", "play", "play 7", "next"] {
+      _ = commands.respond(edit career, line)
+      expect decode(encode(career)) is not none
+    }
+  }
+}
+
+type Count = our_money | all_money | rolls | passes | sessions
+
+fn with_count(take raw: RawCareer, count: Count, value: Size) -> RawCareer {
+  match count {
+    :our_money => raw.world.clubs[0].funds = value
+    :all_money => for edit club in raw.world.clubs { club.funds = value }
+    :rolls => raw.world.rolls = value
+    :passes => for _, edit bond in raw.world.understanding.bonds { bond.passes = value }
+    :sessions => for _, edit bond in raw.world.understanding.bonds { bond.sessions = value }
+  }
+
+  raw
+}
+
+test "a save with the largest count that's accepted can be played to the end, and always opens" {
+  set_time_limit(120s)
+  raw = honest(each(0, 14))
+  count = each(Count.all)
+  var accepted: Size = 1_000_000_000, refused: Size = 1 << 56
+  while refused - accepted > 1 {
+    middle = (accepted + refused) / 2
+    if load(with_count(raw, count, middle)) is none { refused = middle } else { accepted = middle }
+  }
+
+  expect_every_save_to_open(opened(with_count(raw, count, accepted)))
 }
