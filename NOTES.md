@@ -65,6 +65,7 @@ None.
     or a surname that starts another current player's
   - a match record that can't be reported, or a pair with fewer passes than this season's records show
   - a final table that's incomplete, out of order or doesn't add up
-  - more than a billion pounds, passes, sessions or rolls of the dice.
+  - more than a billion passes or sessions for a pair, rolls of the dice, or pounds for the average
+    club. That limit rises by a million with each week and each summer.
 - The exit code is 2 for a wrong option, including a `--seed` that isn't the saved game's. It's 1 if
   the save file can't be read or written, or another run has changed it.

@@ -1,18 +1,16 @@
 // What a saved world has to satisfy before it's played, besides the claims on its types, which are
-// tested as it's read. A checksum shows only that a file wasn't damaged by accident.
+// tested as it's read. A checksum shows only that a file wasn't damaged by accident. A world
+// that passes has to go on passing as it's played, or the game would write a save that it refuses.
 part of world
 
-// No career comes near this in pounds, passes, sessions or rolls, and none can get from here to an
-// overflow.
-const largest_count = 1_000_000_000
-
-pub fn World.is_sound(self) -> Bool {
+// Transfers move money between the clubs, so it's their total that's limited.
+pub fn World.is_sound(self, largest_count: Size) -> Bool {
   @rolls <= largest_count
-    and @clubs.all(club => club.funds <= largest_count)
+    and @clubs.sum(club => club.funds) <= club_count * largest_count
     and @players.all(is_plausible)
     and names.are_unambiguous(@players)
     and @season.matches.all(played => @is_sound_record(played.record))
-    and @understanding.pairs().all(pair => @is_sound_bond(pair))
+    and @understanding.pairs().all(pair => @is_sound_bond(pair, largest_count))
     and @has_learned_every_pass()
 }
 
@@ -32,7 +30,7 @@ fn World.is_sound_record(self, record: Record) -> Bool {
   record.is_well_formed() and (record.home.players + record.away.players).all(id => @knows(id))
 }
 
-fn World.is_sound_bond(self, pair: Pair) -> Bool {
+fn World.is_sound_bond(self, pair: Pair, largest_count: Size) -> Bool {
   bond = @understanding.bond(pair)
   @knows(pair.high) and bond.passes <= largest_count and bond.sessions <= largest_count
 }

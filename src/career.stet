@@ -1,7 +1,7 @@
 // The manager's five seasons: the order of things in each week and each year.
 import bytes { Bytes }
 import ./club { ClubId, TrainingPlan, club_count, our_club, village }
-import ./league { Row, is_final_table, matches_per_week }
+import ./league { Row, is_final_table, matches_per_week, weeks_per_season }
 import ./lineup { Lineup }
 import ./player { PlayerId }
 import ./rivals
@@ -47,9 +47,17 @@ pub fn Career.new(seed: Int) -> Career {
 // Whether a career that was read from a file is fit to be played on.
 pub fn Career.is_sound(self) -> Bool {
   if @bid is some(bid) and not @world.knows(bid.player) { return false }
-  @world.is_sound()
+  @world.is_sound(@largest_count())
     and @past_tables.all(table => is_final_table(table))
     and @rival_deals.all(deal => @world.knows(deal.player))
+}
+
+// The most pounds, passes, sessions or rolls that a save may have, which is far short of an
+// overflow. It rises with each week and each summer, and faster than any of them can, so a career
+// that was edited to start at the limit stays within it.
+fn Career.largest_count(self) -> Size {
+  steps = (weeks_per_season + 1) * @past_tables.size + @world.season.weeks_played()
+  1_000_000_000 + 1_000_000 * steps
 }
 
 // Seasons are numbered from 1.
