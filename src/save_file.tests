@@ -330,3 +330,13 @@ test "a save with the largest count that's accepted can be played to the end, an
 
   expect_every_save_to_open(opened(with_count(raw, count, accepted)))
 }
+
+test "a save in which a player is renamed Kirkby still opens once a Kirk could have joined" {
+  set_time_limit(120s)
+  var raw = honest(0)
+  for edit player in raw.world.players {
+    if player.surname == "Dale" { player.surname = "Kirkby" }
+  }
+
+  expect_every_save_to_open(opened(raw))
+}
