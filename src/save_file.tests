@@ -340,3 +340,60 @@ test "a save in which a player is renamed Kirkby still opens once a Kirk could h
 
   expect_every_save_to_open(opened(raw))
 }
+
+// The surnames that the youths of the coming summers get, if nothing is edited.
+fn surnames_to_come(raw: RawCareer) -> List<Text> {
+  var career = opened(raw)
+  while not career.is_over() {
+    for line in ["play 7", "next"] { _ = commands.respond(edit career, line) }
+  }
+
+  career.world.players[raw.world.players.size..].map(player => copy player.surname)
+}
+
+type Renaming = longer | shorter | capitals
+
+test "a save whose surnames resemble those to come can be played to the end, and always opens" {
+  set_time_limit(120s)
+  var raw = honest(0)
+  renaming = each(Renaming.all)
+  wanted = surnames_to_come(raw).map(name => match renaming {
+    :longer => "{name}son"
+    :shorter => "{name.first_bytes(3)}"
+    :capitals => name.upper_ascii()
+  })
+
+  // Each goes to another of the younger players, unless the save would then be refused.
+  var at = 0, renamed = 0
+  for surname in wanted {
+    while raw.world.players[at].club is none or raw.world.players[at].age > 30 { at += 1 }
+    var edited = copy raw
+    edited.world.players[at].surname = surname
+    if load(edited) is none { continue }
+    raw = edited
+    at += 1
+    renamed += 1
+  }
+
+  expect renamed >= 10
+  expect_every_save_to_open(opened(raw))
+}
+
+test "a save whose surnames leave too few for the youths is refused, or else can be played" {
+  set_time_limit(120s)
+
+  // The first few players are named by an initial each, which starts every name with that initial.
+  initials = "ABCDEFGHIJKLMNOPQRSTUVWY".first_bytes(each(2, 3, 4, 24))
+  var raw = honest(0), at = 0
+  for edit player in raw.world.players {
+    if player.club is none or player.age > 30 or at >= initials.size {
+      player.surname = "X{player.surname}"
+    } else {
+      player.surname = initials[at..at + 1]
+      at += 1
+    }
+  }
+
+  if initials.size == 2 { expect load(raw) is not none }
+  if load(raw) is some(career) { expect_every_save_to_open(career) }
+}
