@@ -63,6 +63,8 @@ None.
   player who never was, or if it has any of these:
   - an age outside 17 to 35, an absence too long for its excuse, a name that isn't 1 to 20 letters,
     or a surname that starts another current player's
+  - edited surnames that start, or are started by, so many of the game's own that a youth could be
+    left without one
   - a match record that can't be reported, or a pair with fewer passes than this season's records show
   - a final table that's incomplete, out of order or doesn't add up
   - more than a billion passes or sessions for a pair, rolls of the dice, or pounds for the average

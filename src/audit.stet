@@ -9,6 +9,7 @@ pub fn World.is_sound(self, largest_count: Size) -> Bool {
     and @clubs.sum(club => club.funds) <= club_count * largest_count
     and @players.all(is_plausible)
     and names.are_unambiguous(@players)
+    and names.are_enough(@players, club_count * largest_squad)
     and @season.matches.all(played => @is_sound_record(played.record))
     and @understanding.pairs().all(pair => @is_sound_bond(pair, largest_count))
     and @has_learned_every_pass()

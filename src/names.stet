@@ -27,17 +27,38 @@ const surname_list = """
 
 const first_names: List<Text> = first_name_list.words().map(word => copy word)
 const surnames: List<Text> = surname_list.words().map(word => copy word)
+const own_surnames: Set<Text> = Set.of(surnames)
 
 pub fn choose_first_name(edit rng: Rng) -> Text { first_names[rng.below(first_names.size)] }
+
+fn surnames_in_use(players: [Player]) -> List<Text> {
+  players.filter(player => player.club is not none).map(player => copy player.surname)
+}
+
+// An edited save may have surnames of its own. These are the game's that can't be taken for one.
+fn usable_surnames(players: [Player]) -> List<Text> {
+  edited = surnames_in_use(players)
+    .filter(name => not own_surnames.has(name))
+    .map(name => name.lower_ascii())
+  surnames.filter(name => not edited.any(other => {
+    name.lower_ascii().starts_with(other) or other.starts_with(name.lower_ascii())
+  }))
+}
 
 // Commands name players by surname, so no two who are still playing share one. A retired player's
 // is reused only when the rest have run out.
 pub fn choose_surname(players: [Player], edit rng: Rng) -> Text {
+  usable = usable_surnames(players)
   ever_used = Set.of(players.map(player => player.surname))
-  if rng.choice(surnames.filter(name => not ever_used.has(name))) is some(name) { return name }
-  in_use = Set.of(players.filter(player => player.club is not none).map(player => player.surname))
-  rng.choice(surnames.filter(name => not in_use.has(name)))
+  if rng.choice(usable.filter(name => not ever_used.has(name))) is some(name) { return name }
+  in_use = Set.of(surnames_in_use(players))
+  rng.choice(usable.filter(name => not in_use.has(name)))
     else panic("there are more surnames than places")
+}
+
+// Whether there will be a surname for each youth, even if all of these places are filled.
+pub fn are_enough(players: [Player], places: Size) -> Bool {
+  usable_surnames(players).size > places
 }
 
 const longest_name = 20
@@ -49,8 +70,7 @@ pub fn is_name(text: Str) -> Bool {
 
 // Whether a command can name each of those who are still playing.
 pub fn are_unambiguous(players: [Player]) -> Bool {
-  in_use =
-    players.filter(player => player.club is not none).map(player => player.surname.lower_ascii())
+  in_use = surnames_in_use(players).map(name => name.lower_ascii())
   in_use.all(name => in_use.count(other => other.starts_with(name)) == 1)
 }
 
