@@ -1,6 +1,7 @@
 // Forges saves that have a valid checksum, as someone with an editor could.
 import bytes { Bytes }
 import random
+import system { FakeDisk }
 import ./club { Club }
 import ./commands
 import ./league { Match, Row }
@@ -396,4 +397,11 @@ test "a save whose surnames leave too few for the youths is refused, or else can
 
   if initials.size == 2 { expect load(raw) is not none }
   if load(raw) is some(career) { expect_every_save_to_open(career) }
+}
+
+test "another kind of file is refused without being read whole"
+    with Fs, Disk, FileInfo, FileControl = FakeDisk.new() {
+  Fs.files["film"] = List.filled(100_000, u8(0))
+  expect SaveFile.open("film").load() fails NotASave {}
+  expect Fs.read never called
 }
