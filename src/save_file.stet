@@ -2,6 +2,7 @@
 import bytes
 import crc
 import file_changes { Snapshot }
+import io
 import ./career { Career }
 
 // A file holds this line, a checksum of the rest, and the career.
@@ -28,6 +29,11 @@ fn decode(contents: [u8]) -> Career? {
 pub type SaveFile { path: Path, seen: Snapshot }
 
 pub fn SaveFile.open(path: Path) -> SaveFile {
+  // A file that was named by mistake could be any size, so its start is read before the rest.
+  if io.stat(path) is not none and io.open(path).read_exact(0, heading.size) != heading.bytes {
+    fail NotASave {}
+  }
+
   SaveFile { path, seen: file_changes.snapshot(path) }
 }
 

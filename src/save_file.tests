@@ -402,6 +402,6 @@ test "a save whose surnames leave too few for the youths is refused, or else can
 test "another kind of file is refused without being read whole"
     with Fs, Disk, FileInfo, FileControl = FakeDisk.new() {
   Fs.files["film"] = List.filled(100_000, u8(0))
-  expect SaveFile.open("film").load() fails NotASave {}
+  expect SaveFile.open("film") fails NotASave {}
   expect Fs.read never called
 }

@@ -33,3 +33,8 @@ grep -q 'Your five seasons are up' out
 { head -c 1000000 /dev/zero | tr '\0' x; printf '\n\377\376\ntable\n'; } | "$PROGRAM" > out
 test "$(grep -c "no command" out)" = 2
 grep -q 'Nether Wallop  *0  0  0' out
+
+# A link may lead to where the save will be.
+ln -s kept link
+"$PROGRAM" --save link < /dev/null > out
+test -s kept
