@@ -269,3 +269,11 @@ test "a player of 26 whom a rival lets go isn't said to have retired" {
   var career = after_orders(7, ["sell yeo yes", "play 7", "play 7", "next"])
   expect flowing(edit career, "player carter").contains("Yeo (released) 163 0 61")
 }
+
+test "`auto` may give up strength for a better keeper, and `help` says why" {
+  var career = Career(27)
+  expect flowing(edit career, "auto").contains("Dawes First-choice strength: 98.1 becomes 94.3")
+  expect not say(edit career, "help").contains("strongest")
+  expect flowing(edit career, "help")
+    .contains("leaves out shooting and saving, which `auto` counts")
+}
