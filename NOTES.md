@@ -31,6 +31,8 @@ None.
 - Only neighbors in the formation pass to each other, and they favor those they know. Understanding
   also helps them to defend, and makes a shot better for the pass that set it up.
 - Out of position, a player loses 2 talent for each line, down to 1. Going into or out of goal leaves 1.
+- "Best" goes by strength, plus the keeper's talent and 0.3 of each forward's. `auto` and `formation`
+  make one change at a time while that rises, so strength alone may fall. They count absent players.
 - Up to three pairs train before each match, and a player may be in several. The plan stands until
   it's changed. `coach` sets it once, and nobody trains without one.
 - A player may be absent for up to three weeks, but never so many that a club has fewer than eleven.

@@ -24,7 +24,7 @@ table Verb  | operands: Str   | max_operands: Size | summary: Str {
   player    | "NAME"          | 1                  | "one player, and who they know"
   swap      | "NAME NAME"     | 2                  | "bring a player in for another, or switch two"
   formation | "SHAPE"         | 1                  | "play 4-4-2, 4-3-3, 3-5-2 or 5-3-2"
-  auto      | ""              | 0                  | "pick the team that's strongest today"
+  auto      | ""              | 0                  | "let your assistant pick the first choice"
   train     | "[NAME NAME]"   | 2                  | "pair two for weekly training, or see the plan"
   untrain   | "[NAME]"        | 1                  | "end a player's sessions, or everyone's"
   coach     | ""              | 0                  | "set the team's three weakest pairs to train"
@@ -133,7 +133,10 @@ const glossary: List<(Text, Text)> = [
     "Understanding",
     "From 0 to 99. Only neighbors in the formation pass to each other. A training session is worth {passes_per_session} passes.",
   ),
-  ("Strength", "Talent plus understanding, averaged over the team's neighbors."),
+  (
+    "Strength",
+    "Talent plus understanding, averaged over the team's neighbors. It leaves out shooting and saving, which `auto` counts as well.",
+  ),
   ("Hole", "The strength that's lost if a stranger takes that place."),
 ]
 
