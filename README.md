@@ -69,6 +69,8 @@ Transfers
   asking about a deal.
 - However it comes about, a player changes club only before week 1 or before week 8, and once a
   season at most. No club's money falls except by a transfer.
+- The rivals deal only with each other. Playing a week leaves our squad, money, first choice and
+  training plan as they were, and the summer's aging and releases take nobody of ours under 35.
 
 Saves
 - Checking a save's contents never crashes, whatever the file holds.

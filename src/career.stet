@@ -143,6 +143,10 @@ pub fn Career.play_week(edit self) -> List<Session> {
       }
   }
 
+  // Only the manager deals for our club, or changes its plans.
+  claim @world.clubs[our_club] == old @world.clubs[our_club]
+  claim squads.has_same_members(old @world.players, @world.players, our_club)
+
   // The teams are named first, since training can change who would be the best stand-in.
   sheets = @world.team_sheets()
   rivals.train(edit @world)
@@ -184,6 +188,8 @@ fn Career.train_our_club(edit self) -> List<Session> {
 fn Career.open_window(edit self) {
   proved require @world.season.is_window_open()
   claim identical(@world.season, old @world.season)
+  claim @world.clubs[our_club] == old @world.clubs[our_club]
+  claim squads.has_same_members(old @world.players, @world.players, our_club)
 
   @rival_deals = rivals.trade(edit @world)
   @bid = rivals.bid(edit @world)

@@ -6,7 +6,11 @@ import ./squads
 import ./understanding { Pair }
 import ./world { Deal, World }
 
-pub fn all() -> List<ClubId> { List.filled_by(club_count - 1, at => our_club + 1 + at) }
+pub fn all() -> List<ClubId> {
+  claim every club in result { club != our_club }
+
+  List.filled_by(club_count - 1, at => our_club + 1 + at)
+}
 
 pub fn train(edit world: World) {
   claim every pair: Pair {
@@ -60,18 +64,34 @@ fn upgrade(world: World, club: ClubId, id: PlayerId) -> (Slot, Int) {
   (slot, world.player(id).talent - knowledge.talent_at(lineup, slot))
 }
 
+// A deal for each player at the other rivals, whether or not it could go through.
+fn purchases_from_rivals(world: World, buyer: ClubId) -> List<Deal> {
+  claim every deal in result { deal.buyer == buyer and deal.seller != our_club }
+
+  var deals = List<Deal>()
+  for seller in all() {
+    if seller == buyer { continue }
+    for id in world.squad(seller) { deals.push(world.purchase(id, seller, buyer)) }
+  }
+
+  deals
+}
+
 // Rivals buy from each other on talent alone, and put the new signing straight into the team.
 pub fn trade(edit world: World) -> List<Deal> {
   proved require squads.are_all_fit(world.players)
   claim squads.are_all_fit(world.players)
+  claim world.clubs[our_club] == old world.clubs[our_club]
+  claim squads.has_same_members(old world.players, world.players, our_club)
 
   var rng = world.dice(), done = List<Deal>(), buyers = all()
   rng.shuffle(edit buyers)
   for buyer in buyers {
+    invariant world.clubs[our_club] == old world.clubs[our_club]
+    invariant squads.has_same_members(old world.players, world.players, our_club)
+
     if rng.below(100) >= village(buyer).appetite { continue }
-    deal = all()
-        .filter(seller => seller != buyer)
-        .flat_map(seller => world.squad(seller).map(id => world.purchase(id, seller, buyer)))
+    deal = purchases_from_rivals(world, buyer)
         .filter(
           deal => world.obstacle(deal) is none and world.player(deal.player).age <= oldest_signing
         )

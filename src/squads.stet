@@ -37,6 +37,12 @@ pub spec fn spares_others(before: [Player], after: [Player], club: Int) -> Bool 
     }
 }
 
+// Whether this club has just the players that it had.
+pub spec fn has_same_members(before: [Player], after: [Player], club: Int) -> Bool {
+  after.size == before.size
+    and every at, was in before { (after[at].club == club) == (was.club == club) }
+}
+
 pub fn members(players: [Player], club: ClubId) -> List<PlayerId> {
   claim every id: PlayerId { result.has(id) == has(players, club, id) }
   claim result.size == head_count(players, club)

@@ -27,6 +27,9 @@ pub fn World.pass_summer(edit self, draw: Draw) -> List<SummerNews> {
   // Nobody changes club over the summer, and everyone who plays on may move again.
   claim every at, was in old @players { stays_or_leaves(was, @players[at]) }
 
+  // We lose nobody before their season at 35.
+  claim every at, was in old @players { stays_if_ours(was, @players[at]) }
+
   @end_absences()
   var aging_dice = @dice(), youth_dice = List.filled_by(club_count, _ => @dice())
 
@@ -41,6 +44,7 @@ pub fn World.pass_summer(edit self, draw: Draw) -> List<SummerNews> {
     invariant squads.are_all_fit(@players)
     invariant @players.size >= before.size
       and every at, was in before { stays_or_leaves(was, @players[at]) }
+    invariant every at, was in before { stays_if_ours(was, @players[at]) }
     invariant every done in 0..club { squads.is_legal(@players, done) }
     invariant every done in 0..club { names_own_players(@clubs[done], done, @players) }
     invariant every plans in @clubs {
@@ -71,8 +75,15 @@ spec fn stays_or_leaves(was: Player, now: Player) -> Bool {
   now.club is none or (now.club == was.club and not now.has_moved)
 }
 
+spec fn stays_if_ours(was: Player, now: Player) -> Bool {
+  was.club != our_club or was.age >= 35 or now.club == our_club
+}
+
 spec fn is_aged(was: Player, now: Player) -> Bool {
-  now.role == was.role and now.absence == was.absence and stays_or_leaves(was, now)
+  now.role == was.role
+    and now.absence == was.absence
+    and stays_or_leaves(was, now)
+    and stays_if_ours(was, now)
 }
 
 proof fn aging_leaves_room(before: [Player], after: [Player], club: Int) {

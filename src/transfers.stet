@@ -72,7 +72,7 @@ pub fn World.transfer(edit self, deal: Deal) {
 
   // Nobody else is moved or charged, and no club overspends or is stripped of its players.
   claim every club in 0..club_count {
-    club == deal.buyer or club == deal.seller or @clubs[club].funds == (old @clubs)[club].funds
+    club == deal.buyer or club == deal.seller or @clubs[club] == (old @clubs)[club]
   }
 
   claim every at, was in old @players { at == Int(deal.player) or @players[at] == was }

@@ -120,6 +120,7 @@ pub fn World.team_sheets(self) -> List<Lineup> {
 
 pub fn World.set_lineup(edit self, club: ClubId, take lineup: Lineup) {
   proved require every id in lineup.players { squads.has(@players, club, id) }
+  claim every other in 0..club_count { other == club or @clubs[other] == (old @clubs)[other] }
 
   @clubs[club].lineup = lineup
 }
@@ -261,6 +262,8 @@ const absence_chance = 0.035
 // Brings each absence a week nearer its end, and starts new ones, though never so many that a club
 // is short.
 pub fn World.update_absences(edit self) {
+  claim every at, was in old @players { @players[at].club == was.club }
+
   var rng = @dice()
   for edit player in @players {
     if player.absence is some(absence) {
@@ -284,6 +287,7 @@ pub fn World.update_absences(edit self) {
 // Everyone is back after a break in the season.
 pub fn World.end_absences(edit self) {
   claim squads.are_all_fit(@players)
+  claim every at, was in old @players { @players[at] == Player { ..was, absence: none } }
 
   for edit player in @players { player.absence = none }
 }
