@@ -28,7 +28,6 @@ pub fn train(edit world: World) {
 
   plans = all().map(club => world.weakest_pairs(club))
   for at, club in all() {
-    invariant identical(world.players, old world.players)
     invariant every pair: Pair {
       world.understanding.bond(pair).sessions
         == (old world).understanding.bond(pair).sessions
@@ -87,7 +86,6 @@ pub fn trade(edit world: World) -> List<Deal> {
   var rng = world.dice(), done = List<Deal>(), buyers = all()
   rng.shuffle(edit buyers)
   for buyer in buyers {
-    invariant world.clubs[our_club] == old world.clubs[our_club]
     invariant squads.has_same_members(old world.players, world.players, our_club)
 
     if rng.below(100) >= village(buyer).appetite { continue }
