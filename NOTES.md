@@ -1,7 +1,16 @@
 # Notes
 
 ## Open questions
-None.
+Each of the first three would change the matches that a seed gives, so they're left as they are.
+1. Should a spare keeper always go in goal? Now an outfield player who knows the defenders can be
+   picked ahead of one, in about 1 team sheet in 70. In the 11 cases tried, that cost 0.2 to 0.8
+   goals a match. Piddle Hinton start league 4 this way, and one of the given examples plays them.
+2. Should understanding beat any gap in talent? At understanding 71, a side of talent 3 wins 73% of
+   its decided matches against strangers of talent 8. But 2 against 9 wins 42%, and 1 against 10
+   wins 10%, since talent counts again in shooting and saving.
+3. Should a player who is due back be sure of a week's play? Now a new absence can start at once, so
+   one who was "out 1 week" may miss four or more in a row.
+4. Should `sell NAME yes` stop if the bid for that player has lapsed? Now it sells at bare value.
 
 ## Rules that must always hold
 1. Understanding belongs to one pair of players. It grows only when those two pass to each other in
@@ -35,8 +44,8 @@ None.
   make one change at a time while that rises, so strength alone may fall. They count absent players.
 - Up to three pairs train before each match, and a player may be in several. The plan stands until
   it's changed. `coach` sets it once, and nobody trains without one.
-- A player may be absent for up to three weeks, but never so many that a club has fewer than eleven.
-  The winter break and the summer end all absences.
+- An absence lasts up to three weeks, and another may follow at once. A club always has eleven who
+  are fit. The winter break and the summer end all absences.
 - The best substitute stands in for an absent player, unless `swap` puts another in that place.
   Stand-ins are chosen afresh for each week, before its training. So a session counts in that week's
   match, but can't win a place until the next. The unseen seasons are played the same way.
@@ -50,7 +59,9 @@ None.
   season at most. Squads stay between 14 and 18, and no club sells its last keeper.
 - A player's value goes by talent and age. A rival asks a quarter more, plus £15 for each point of
   the hole. The richest rival with room pays bare value for one of ours, if it has the money. In each
-  window one rival that can afford to bids the full asking price for one of our starters.
+  window one rival that can afford to bids the full asking price for one of our starters who isn't
+  about to retire. The bid lapses for as long as other deals leave that rival without the money or
+  the room.
 - A signing starts on the bench. The best substitute takes the place of a player who leaves, and that
   player's training sessions are dropped.
 - We start with £600, and each summer get £300 plus £20 for each club that finished below us. There
@@ -72,4 +83,4 @@ None.
   - more than a billion passes or sessions for a pair, rolls of the dice, or pounds for the average
     club. That limit rises by a million with each week and each summer.
 - The exit code is 2 for a wrong option, including a `--seed` that isn't the saved game's. It's 1 if
-  the save file can't be read or written, or another run has changed it.
+  the save file can't be read or written, or another run has changed it, or if input or output fails.

@@ -46,7 +46,7 @@ Teams
   absences, transfers and summers. Its lineup and its training plan name only its own players.
 - Naming a team never crashes for want of a substitute. Those who take the field for a club are its
   own, none is absent, and each fit player in the first choice plays in that place. That the
-  stand-in is the best one is only tested.
+  stand-in is the best one, by the measure in NOTES.md, is only tested.
 - Each match is played by the two teams that stood before that week's training, stand-ins included,
   with everyone in the same place. A player who was in no team gains no passes that week. That
   `lineup` prints those teams, and that nobody whom it or `squad` puts on the bench plays, is only
@@ -87,15 +87,18 @@ game never crashes is only tested.
   weeks. It also has to pass the checks on its players, records, counts and final tables that
   NOTES.md lists. That doesn't show that it's honest: a file that's edited to give a club more money
   is played.
+- A career has to pass the same checks before it's saved, so a bug can't replace a good save with one
+  that they refuse.
 
 ## What's only tested
 
 - The ball is accounted for from each move to the next, and the reports show every goal's chain.
-- Poor players who know each other beat good strangers, and over a career a patient manager does
-  better than one who keeps dealing.
+- A side of talent 3 who know each other beats strangers of talent 7, and over a career a patient
+  manager does better than one who keeps dealing. The widest gaps in talent aren't made up.
 - A week's training counts in that week's match, stand-ins are chosen afresh for each week, and
   `play 7` is the same as seven single weeks.
 - Ageing, retirement, income and the length of an absence.
-- Every save that the game writes passes those checks, and any that passes can be played on.
+- Every save that the game writes passes those checks, and any that passes can be played on and
+  saved again.
 - A saved game resumes exactly, and survives a crash or a second run on the same file. A damaged or
   impossible one is refused and left alone.

@@ -34,7 +34,8 @@ pub fn pair_strength(first: Talent, second: Talent, level: Level) -> Size {
   talent_weight * (first + second) + level
 }
 
-// The two worst players there could be, once they know each other well, outdo any two strangers.
+// The two worst players there could be, once they know each other well, are a stronger pair than
+// any two strangers. That says nothing of shooting and saving, where talent counts again.
 pub proof fn understanding_beats_talent(first: Talent, second: Talent, level: Level) {
   require level >= 75
   claim pair_strength(1, 1, level) > pair_strength(first, second, 0)
