@@ -74,6 +74,8 @@ test "of two runs on one file, the later to save stops, and undoes nothing" with
 test "whatever fails, the saved game is the old one or the new one" with scenarios {
   with_tool(() => {
     _ = run_command("--seed 1 --save game")
-    check_all_or_nothing("--save game", input: "play\n", reads: ["--save game"])
+
+    // The file's bytes are compared. A command in `reads` would get this input too, and play on.
+    check_all_or_nothing("--save game", input: "play\n")
   })
 }
