@@ -277,3 +277,31 @@ test "`auto` may give up strength for a better keeper, and `help` says why" {
   expect flowing(edit career, "help")
     .contains("leaves out shooting and saving, which `auto` counts")
 }
+
+test "a fit keeper on the bench succeeds one who is sold" {
+  var career = Career(93)
+  expect flowing(edit career, "sell russell").contains("With Fox stepping in")
+  expect flowing(edit career, "sell russell yes").contains("goes from 112.2 to 105.6.")
+  shown = flowing(edit career, "lineup")
+  expect shown.contains("GK Fox 3") and shown.contains("Bench: Moon (DF 5)")
+}
+
+test "a rival's keeper plays in goal, though a midfielder knows the defenders better" {
+  var career = Career(4)
+  shown = flowing(edit career, "lineup piddle")
+  expect shown.contains("GK Dawes 4") and shown.contains("Strength 89.0")
+}
+
+test "outfield players stand in at the back, ahead of a keeper" {
+  var career = after_orders(183, ["play"])
+  shown = flowing(edit career, "lineup")
+  expect shown.contains("Bench: Novak (GK 7), Dhillon (FW 3), Hobbs (DF 2)")
+  expect shown.contains("so Russell stands in") and shown.contains("so Poole stands in")
+}
+
+test "a rival's spare keeper is on the bench, and not in midfield" {
+  var career = Career(1)
+  shown = flowing(edit career, "lineup piddle")
+  expect not shown.contains("really a keeper")
+  expect shown.contains("Swift -27- Nolan -36- Stone") and shown.contains("Bench: Tanner (GK 5)")
+}
