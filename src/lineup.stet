@@ -78,12 +78,27 @@ pub fn Knowledge.hole(self, lineup: Lineup, slot: Slot) -> F64 {
   F64(lost) / F64(lineup.formation.links().size)
 }
 
+// Keepers belong in goal, and nobody else does.
+pub spec fn Knowledge.suits(self, player: PlayerId, slot: Int) -> Bool {
+  (@players[Int(player)].role == :keeper) == (slot == 0)
+}
+
+// Whether this slot has the right kind of player, or else nobody of that kind is left out.
+pub spec fn Knowledge.is_well_filled(self, lineup: Lineup, slot: Int, squad: [PlayerId]) -> Bool {
+  @suits(lineup.players[slot], slot)
+    or every player in squad { lineup.players.has(player) or not @suits(player, slot) }
+}
+
 // Picks the substitute who does best in this slot, if there is one.
 pub fn Knowledge.best_for(self, lineup: Lineup, slot: Slot, squad: [PlayerId]) -> PlayerId? {
   proved require @knows(lineup.players) and @knows(squad)
   claim if result is some(player) { squad.has(player) and not lineup.players.has(player) }
   claim if result is none {
     every player in squad { lineup.players.has(player) }
+  }
+
+  claim if result is some(chosen) and not @suits(chosen, slot) {
+    every player in squad { lineup.players.has(player) or not @suits(player, slot) }
   }
 
   claim never panics
@@ -116,6 +131,10 @@ pub fn Knowledge.fill_gaps(self, take lineup: Lineup, squad: [PlayerId]) -> Line
     if squad.has(player) { result.players[slot] == player }
   }
 
+  claim every slot, player in old lineup.players {
+    squad.has(player) or @is_well_filled(result, slot, squad)
+  }
+
   claim never panics
 
   var filled = lineup
@@ -133,6 +152,12 @@ pub fn Knowledge.fill_gaps(self, take lineup: Lineup, squad: [PlayerId]) -> Line
 pub fn Knowledge.improve(self, lineup: Lineup, squad: [PlayerId]) -> Lineup {
   proved require has_eleven(squad) and @knows(lineup.players) and @knows(squad)
   claim every player in result.players { squad.has(player) }
+  claim every slot in 0..team_size { @is_well_filled(result, slot, squad) }
+
+  // A keeper who was playing elsewhere is free to go in goal too.
+  claim if any player in squad { @suits(player, keeper_slot) } {
+    @suits(result.players[keeper_slot], keeper_slot)
+  }
 
   var best = @fill_gaps(lineup, squad), best_merit = @merit(best)
   loop {

@@ -3,7 +3,8 @@ import random { Rng }
 import ./career { Career }
 import ./club { club_name }
 import ./commands
-import ./player { Role }
+import ./lineup { Lineup }
+import ./player { PlayerId, Role }
 import ./understanding { Pair }
 import ./world { World }
 
@@ -206,5 +207,28 @@ test "the teams that are shown play, through careers with a reserve in training"
     _ = say(edit career, "play")
     check_teams(before, career.world)
     check_understanding(before.world, career.world)
+  }
+}
+
+// Nobody in the team has a place that someone of the right kind in the squad is left out of.
+fn check_keepers(world: World, team: Lineup, squad: [PlayerId]) {
+  bench = squad.filter(id => not team.players.has(id)).map(id => world.player(id).role)
+  roles = team.players.map(id => world.player(id).role)
+  if bench.has(:keeper) { expect roles[0] == :keeper }
+  if bench.any(role => role != :keeper) { expect not roles[1..].has(:keeper) }
+}
+
+test "left to pick every team, the game misplaces nobody while the right player is on the bench" {
+  set_time_limit(120s)
+  seed = each(1..=8)
+  var career = Career(seed), rng = random.new(seed)
+  while not career.is_over() {
+    for club in 0..8 {
+      check_keepers(career.world, career.world.clubs[club].lineup, career.world.squad(club))
+      check_keepers(career.world, career.world.team_sheet(club), career.world.available(club))
+    }
+
+    order = any_order(career.world, edit rng)
+    if not order.starts_with("swap") { _ = say(edit career, order) }
   }
 }

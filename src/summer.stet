@@ -181,6 +181,13 @@ fn mend_plans(edit plans: Club, club: ClubId, players: [Player], understanding: 
   proved require every id in plans.lineup.players { Int(id) < players.size }
   claim names_own_players(plans, club, players) and plans.funds == old plans.funds
 
+  // Whoever succeeds a player is of the right kind for that place, if any such player is free.
+  spec knowledge = Knowledge { players, understanding }
+  claim every slot, id in old plans.lineup.players {
+    squads.has(players, club, id)
+      or knowledge.is_well_filled(plans.lineup, slot, squads.members(players, club))
+  }
+
   squad = squads.members(players, club)
   plans.lineup = Knowledge { players, understanding }.fill_gaps(plans.lineup, squad)
   plans.training = plans.training.filter(pair => squad.has(pair.low) and squad.has(pair.high))

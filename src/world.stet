@@ -110,6 +110,11 @@ pub fn World.team_sheet(self, club: ClubId) -> Lineup {
     if @players[Int(id)].absence is none { result.players[slot] == id }
   }
 
+  // A stand-in is of the right kind for that place, if any such player is free.
+  claim every slot, id in @clubs[club].lineup.players {
+    @players[Int(id)].absence is none or @knowledge().is_well_filled(result, slot, @available(club))
+  }
+
   @knowledge().fill_gaps(@clubs[club].lineup, @available(club))
 }
 
