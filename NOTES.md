@@ -1,16 +1,12 @@
 # Notes
 
 ## Open questions
-Each of the first three would change the matches that a seed gives, so they're left as they are.
-1. Should a spare keeper always go in goal? Now an outfield player who knows the defenders can be
-   picked ahead of one, in about 1 team sheet in 70. In the 11 cases tried, that cost 0.2 to 0.8
-   goals a match. Piddle Hinton start league 4 this way, and one of the given examples plays them.
-2. Should understanding beat any gap in talent? At understanding 71, a side of talent 3 wins 73% of
+1. Should understanding beat any gap in talent? At understanding 71, a side of talent 3 wins 73% of
    its decided matches against strangers of talent 8. But 2 against 9 wins 42%, and 1 against 10
    wins 10%, since talent counts again in shooting and saving.
-3. Should a player who is due back be sure of a week's play? Now a new absence can start at once, so
+2. Should a player who is due back be sure of a week's play? Now a new absence can start at once, so
    one who was "out 1 week" may miss four or more in a row.
-4. Should `sell NAME yes` stop if the bid for that player has lapsed? Now it sells at bare value.
+3. Should `sell NAME yes` stop if the bid for that player has lapsed? Now it sells at bare value.
 
 ## Rules that must always hold
 1. Understanding belongs to one pair of players. It grows only when those two pass to each other in
@@ -27,6 +23,8 @@ Each of the first three would change the matches that a seed gives, so they're l
 9. A player who was shown on the bench gains no passes that week.
 10. Every save that the game writes can be read again. One that could crash the game is refused when
     it's opened, whatever its checksum, and is left alone.
+11. The game never picks an outfield player for goal while a keeper is free to play there, or a keeper
+    for another place while an outfield player is free.
 
 ## Other rules that a player would notice
 - The league has eight clubs. A win is 3 points and a draw 1. Clubs that are level on points, goal
@@ -40,8 +38,13 @@ Each of the first three would change the matches that a seed gives, so they're l
 - Only neighbors in the formation pass to each other, and they favor those they know. Understanding
   also helps them to defend, and makes a shot better for the pass that set it up.
 - Out of position, a player loses 2 talent for each line, down to 1. Going into or out of goal leaves 1.
-- "Best" goes by strength, plus the keeper's talent and 0.3 of each forward's. `auto` and `formation`
-  make one change at a time while that rises, so strength alone may fall. They count absent players.
+- A keeper who isn't in goal is misplaced, and so is an outfield player who is. The "best" team has
+  the fewest of those. Between teams that are level, it goes by strength, plus the keeper's talent and
+  0.3 of each forward's. So if nobody of the right kind is free, the best of the others plays.
+- `auto` and `formation` make one change at a time while the team gets better, so strength alone may
+  fall. They count absent players. `formation` keeps the same eleven, so the bench isn't free to it.
+- `swap` may put anyone anywhere, and they play there. A first choice, whether the manager's or an
+  older save's, stands until it's next picked, so nobody in it is free to stand in elsewhere.
 - Up to three pairs train before each match, and a player may be in several. The plan stands until
   it's changed. `coach` sets it once, and nobody trains without one.
 - An absence lasts up to three weeks, and another may follow at once. A club always has eleven who

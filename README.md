@@ -45,8 +45,13 @@ Teams
 - Every club always has 14 to 18 players, with a keeper among them and at least eleven fit, through
   absences, transfers and summers. Its lineup and its training plan name only its own players.
 - Naming a team never crashes for want of a substitute. Those who take the field for a club are its
-  own, none is absent, and each fit player in the first choice plays in that place. That the
-  stand-in is the best one, by the measure in NOTES.md, is only tested.
+  own, none is absent, and each fit player in the first choice plays in that place.
+- A stand-in, or the successor to a player who leaves, is a keeper for goal and an outfield player
+  for any other place, unless no such player is left on the bench. That they're the best of their
+  kind, by the measure in NOTES.md, is only tested.
+- The search behind `auto`, `formation` and the rivals' summer picks puts a keeper in goal if it's
+  given one, and none elsewhere while it leaves an outfield player out. Which players it's given, and
+  where a rival puts a signing, are only tested.
 - Each match is played by the two teams that stood before that week's training, stand-ins included,
   with everyone in the same place. A player who was in no team gains no passes that week. That
   `lineup` prints those teams, and that nobody whom it or `squad` puts on the bench plays, is only

@@ -209,7 +209,7 @@ test "the stand-in who is announced plays, though a reserve overtakes them in tr
   moves = flowing(edit career, "moves")
   expect moves.contains("Oakes") and not moves.contains("Mason")
   expect week.contains("Brook & Mason 10 to 19 Piddle Hinton 2-2 Nether Wallop")
-  expect week.contains("Nether Wallop: 9 shots, 167 of 215 passes.")
+  expect week.contains("Nether Wallop: 9 shots, 167 of 214 passes.")
   expect flowing(edit career, "player oakes").contains("Brook 10 0 9")
   mason = flowing(edit career, "player mason")
   expect mason.count(" 0 2 19 ") == 3 and mason.count("#.") == 3
@@ -272,7 +272,7 @@ test "a player of 26 whom a rival lets go isn't said to have retired" {
 
 test "`auto` may give up strength for a better keeper, and `help` says why" {
   var career = Career(27)
-  expect flowing(edit career, "auto").contains("Dawes First-choice strength: 98.1 becomes 94.3")
+  expect flowing(edit career, "auto").contains("Dawes First-choice strength: 98.2 becomes 94.3")
   expect not say(edit career, "help").contains("strongest")
   expect flowing(edit career, "help")
     .contains("leaves out shooting and saving, which `auto` counts")
@@ -304,4 +304,21 @@ test "a rival's spare keeper is on the bench, and not in midfield" {
   shown = flowing(edit career, "lineup piddle")
   expect not shown.contains("really a keeper")
   expect shown.contains("Swift -27- Nolan -36- Stone") and shown.contains("Bench: Tanner (GK 5)")
+}
+
+test "a keeper stands in outfield only when the others have run out" {
+  var career = after_orders(14, ["play"])
+  shown = flowing(edit career, "lineup grange")
+  expect shown.contains("Hooper -0- Kaur -0- Odell -0- Sawyer")
+  expect shown.contains("MF Alcock 1 1.3 Hooper 28 Peake 0 really a keeper")
+  expect shown.contains("Bench: nobody")
+}
+
+test "`swap` may misplace players, who play there until `auto` puts them right" {
+  var career = after_orders(93, ["swap moon russell", "swap fox dawes"])
+  expect flowing(edit career, "play").contains("who rounds Moon and taps in")
+  shown = flowing(edit career, "lineup")
+  expect shown.contains("GK Moon 1") and shown.contains("DF Fox 1 0.2 Abbott 4")
+  expect flowing(edit career, "auto")
+    .contains("Rigby -70- Dawes Russell First-choice strength: 99.4 becomes 112.6")
 }

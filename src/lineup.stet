@@ -103,6 +103,12 @@ pub fn Knowledge.best_for(self, lineup: Lineup, slot: Slot, squad: [PlayerId]) -
 
   claim never panics
 
+  prove every player in squad {
+    lineup.players.has(player)
+      or @misplaced(lineup.placing(player, slot))
+        == @misplaced(lineup) + Int(@suits(lineup.players[slot], slot)) - Int(@suits(player, slot))
+  }
+
   squad
     .filter(player => not lineup.players.has(player))
     .max_by(player => @merit(lineup.placing(player, slot)))
@@ -148,6 +154,13 @@ pub fn Knowledge.fill_gaps(self, take lineup: Lineup, squad: [PlayerId]) -> Line
   filled
 }
 
+// Whether the player suits a slot whose holder doesn't, and is free to take it.
+spec fn Knowledge.would_mend(self, lineup: Lineup, player: PlayerId, slot: Int) -> Bool {
+  @suits(player, slot)
+    and not @suits(lineup.players[slot], slot)
+    and (slot == keeper_slot or not lineup.players.has(player))
+}
+
 // Makes one change after another, for as long as a change helps.
 pub fn Knowledge.improve(self, lineup: Lineup, squad: [PlayerId]) -> Lineup {
   proved require has_eleven(squad) and @knows(lineup.players) and @knows(squad)
@@ -161,10 +174,28 @@ pub fn Knowledge.improve(self, lineup: Lineup, squad: [PlayerId]) -> Lineup {
 
   var best = @fill_gaps(lineup, squad), best_merit = @merit(best)
   loop {
+    invariant best_merit.0 == -@misplaced(best) and not best_merit.1.is_nan()
+
     merit_before = best_merit
     for slot in 0..team_size {
-      for player in squad {
+      invariant best_merit.0 == -@misplaced(best) and not best_merit.1.is_nan()
+      invariant best_merit >= merit_before
+      invariant best_merit > merit_before or every done in 0..slot {
+        every player in squad { not @would_mend(best, player, done) }
+      }
+
+      for at, player in squad {
+        invariant best_merit.0 == -@misplaced(best) and not best_merit.1.is_nan()
+        invariant best_merit >= merit_before
+        invariant best_merit > merit_before or every done in 0..slot {
+          every each in squad { not @would_mend(best, each, done) }
+        }
+
+        invariant best_merit > merit_before
+          or every tried in squad[..at] { not @would_mend(best, tried, slot) }
+
         candidate = best.placing(player, slot)
+        prove if @would_mend(best, player, slot) { @misplaced(candidate) < @misplaced(best) }
         merit = @merit(candidate)
         if merit > best_merit {
           best = candidate
@@ -177,8 +208,22 @@ pub fn Knowledge.improve(self, lineup: Lineup, squad: [PlayerId]) -> Lineup {
   }
 }
 
-// What a selector goes by: the rating, and the talent for shooting and saving that it leaves out.
-fn Knowledge.merit(self, lineup: Lineup) -> F64 {
+// What a selector goes by. The team with fewer misplaced players is the better. Between those that
+// are level, it's the rating, and the talent for shooting and saving that the rating leaves out.
+fn Knowledge.merit(self, lineup: Lineup) -> (Int, F64) {
+  proved require @knows(lineup.players)
+  claim result.0 == -@misplaced(lineup) and not result.1.is_nan()
+
   finishing = lineup.formation.line(:forward).sum(slot => @talent_at(lineup, slot))
-  @rate(lineup).total() + F64(@talent_at(lineup, keeper_slot)) + 0.3 * F64(finishing)
+  ability = @rate(lineup).total() + F64(@talent_at(lineup, keeper_slot)) + 0.3 * F64(finishing)
+  (-@misplaced(lineup), ability)
+}
+
+// Counts the keepers who aren't in goal, and any outfield player who is.
+fn Knowledge.misplaced(self, lineup: Lineup) -> Int {
+  proved require @knows(lineup.players)
+  claim never panics
+
+  keepers = lineup.players.count(id => @players[Int(id)].role == :keeper)
+  if @players[Int(lineup.players[keeper_slot])].role == :keeper { keepers - 1 } else { keepers + 1 }
 }

@@ -47,3 +47,24 @@ test "a gifted stranger gets into a side of strangers, but not a settled one" {
 
   with_club(400, (knowledge, lineup) => { expect knowledge.improve(lineup, ids(0, 13)) == lineup })
 }
+
+test "a stranger of the right kind is picked ahead of an old friend of the wrong one" {
+  var players = List<Player>(), understanding = Understanding.new()
+  lineup = add_team(edit players, :four_four_two, 4)
+  players.extend([sample_player(:midfielder, 1), sample_player(:keeper, 1)])
+  (outfielder, keeper) = (PlayerId(11), PlayerId(12))
+  acquaint(edit understanding, lineup.placing(outfielder, 0), 400)
+  acquaint(edit understanding, lineup.placing(keeper, 6), 400)
+  knowledge = Knowledge { players, understanding }
+  expect knowledge.best_for(lineup, 0, ids(0, 13)) == keeper
+  expect knowledge.best_for(lineup, 6, ids(0, 13)) == outfielder
+}
+
+test "of those who are equally misplaced the best is picked, and of equals the first" {
+  var players = List<Player>(), understanding = Understanding.new()
+  lineup = add_team(edit players, :four_four_two, 4)
+  players.extend(List.filled(3, sample_player(:defender, 4)))
+  expect Knowledge { players, understanding }.best_for(lineup, 0, ids(0, 14)) == 11
+  acquaint(edit understanding, lineup.placing(12, 0), 100)
+  expect Knowledge { players, understanding }.best_for(lineup, 0, ids(0, 14)) == 12
+}

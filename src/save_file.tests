@@ -332,11 +332,12 @@ test "a save with the largest count that's accepted can be played to the end, an
   expect_every_save_to_open(opened(with_count(raw, count, accepted)))
 }
 
-test "a save in which a player is renamed Kirkby still opens once a Kirk could have joined" {
+test "a save in which a player is renamed Cobbold still opens once a Cobb could have joined" {
   set_time_limit(120s)
   var raw = honest(0)
+  expect surnames_to_come(raw).has("Cobb")
   for edit player in raw.world.players {
-    if player.surname == "Dale" { player.surname = "Kirkby" }
+    if player.surname == "Dale" { player.surname = "Cobbold" }
   }
 
   expect_every_save_to_open(opened(raw))
