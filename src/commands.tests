@@ -322,3 +322,19 @@ test "`swap` may misplace players, who play there until `auto` puts them right" 
   expect flowing(edit career, "auto")
     .contains("Rigby -70- Dawes Russell First-choice strength: 99.4 becomes 112.6")
 }
+
+test "a small sale doesn't take the place that a bidder needs" {
+  var career = Career(243)
+  expect flowing(edit career, "").contains("Grange Park bid £530 for our Col Voss")
+  expect flowing(edit career, "sell sharp").contains("to Abbots Leigh for £20.")
+  expect flowing(edit career, "sell sharp yes").contains("to Abbots Leigh for £20.")
+  sale = flowing(edit career, "sell voss yes")
+  expect sale.contains("to Grange Park for £530.")
+    and sale.contains("We have £1150 and 14 players.")
+}
+
+test "a bidder that can manage both buys both" {
+  var career = Career(6)
+  expect flowing(edit career, "sell mudd yes").contains("to Abbots Leigh for £45.")
+  expect flowing(edit career, "sell crane yes").contains("to Abbots Leigh for £215.")
+}
