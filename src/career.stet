@@ -31,10 +31,38 @@ pub type Career {
   claim every method { (old @past_tables).is_prefix_of(@past_tables) }
   // Nobody is absent in a window, so that a sale can't leave a club short.
   claim if @world.season.is_window_open() { squads.are_all_fit(@world.players) }
+  // A bid stands, whatever orders we give. This is a claim on changes and not on every career, since
+  // an older save may hold a bid that has lapsed.
+  claim every method except [play_week, open_window, start_next_season, turn_year] {
+    @bid == old @bid and if (old self).is_bid_good() { @is_bid_good() }
+  }
 
 pub Career is Bytes { is_saved = true }
 
+// The bid for a player of ours who may yet move, if there is one.
+pub spec fn Career.waiting_bid(self) -> Deal? {
+  bid = try @bid
+  is_waiting = bid.seller == our_club and squads.has(@world.players, our_club, bid.player)
+    and not @world.players[Int(bid.player)].has_moved
+  if is_waiting { bid } else { none }
+}
+
+// Whether the bidder has the room and the money for its bid, if that's still waiting.
+pub spec fn Career.is_bid_good(self) -> Bool {
+  bid = @waiting_bid() else return true
+  squads.head_count(@world.players, bid.buyer) < 18 and @world.clubs[bid.buyer].funds >= bid.fee
+}
+
+// Whether the bidder would still have them after this deal, unless the deal is for that player.
+pub spec fn Career.spares_bid(self, deal: Deal) -> Bool {
+  bid = @waiting_bid() else return true
+  deal.buyer != bid.buyer or deal.player == bid.player
+    or (squads.head_count(@world.players, bid.buyer) + 2 <= 18 and @world.clubs[bid.buyer].funds >= deal.fee + bid.fee)
+}
+
 pub fn Career.new(seed: Int) -> Career {
+  claim result.is_bid_good()
+
   var career = Career { world: World(seed) }
   for year in 1..=earlier_seasons {
     while not career.world.season.is_over() { _ = career.play_week() }
@@ -87,11 +115,25 @@ pub fn Career.open_bid(self) -> Deal? {
 }
 
 pub fn Career.best_offer(self, player: PlayerId) -> Deal {
+  claim @spares_bid(result)
+
+  // A good bid gets us its price, unless we aren't allowed to sell that player.
+  claim if @waiting_bid() is some(bid) and bid.player == player and @is_bid_good() {
+    match @world.obstacle(bid) {
+      none => result == bid
+      some(obstacle) => obstacle is :window_shut | :squad_too_small | :last_keeper
+    }
+  }
+
   if @open_bid() is some(bid) and bid.player == player { return bid }
   rivals.standing_offer(@world, player)
 }
 
-pub fn Career.transfer(edit self, deal: Deal) { @world.transfer(deal) }
+pub fn Career.transfer(edit self, deal: Deal) {
+  proved require @spares_bid(deal)
+
+  @world.transfer(deal)
+}
 
 // A training session of ours, with the pair's understanding on either side of it.
 pub data Session { pair: Pair, before: Level, after: Level }
@@ -147,6 +189,9 @@ pub fn Career.play_week(edit self) -> List<Session> {
   claim @world.clubs[our_club] == old @world.clubs[our_club]
   claim squads.has_same_members(old @world.players, @world.players, our_club)
 
+  // Any bid that a window opens with is good.
+  claim if @world.season.is_window_open() { @is_bid_good() }
+
   // The teams are named first, since training can change who would be the best stand-in.
   sheets = @world.team_sheets()
   rivals.train(edit @world)
@@ -187,7 +232,7 @@ fn Career.train_our_club(edit self) -> List<Session> {
 
 fn Career.open_window(edit self) {
   proved require @world.season.is_window_open()
-  claim identical(@world.season, old @world.season)
+  claim identical(@world.season, old @world.season) and @is_bid_good()
   claim @world.clubs[our_club] == old @world.clubs[our_club]
   claim squads.has_same_members(old @world.players, @world.players, our_club)
 
@@ -205,7 +250,7 @@ pub fn income(club: ClubId, position: Size) -> Size {
 pub fn Career.start_next_season(edit self) -> List<SummerNews> {
   require @world.season.is_over() and not @is_over()
   claim @past_tables == old @past_tables + [(old @world).season.table()]
-  claim @world.season.matches.is_empty()
+  claim @world.season.matches.is_empty() and @is_bid_good()
 
   @past_tables.push(@world.season.table())
   @world.pay(our_club, income(our_club, @world.season.position(our_club)))
@@ -213,7 +258,7 @@ pub fn Career.start_next_season(edit self) -> List<SummerNews> {
 }
 
 fn Career.turn_year(edit self, years_played: Size) -> List<SummerNews> {
-  claim @past_tables == old @past_tables and @world.season.matches.is_empty()
+  claim @past_tables == old @past_tables and @world.season.matches.is_empty() and @is_bid_good()
 
   for club in rivals.all() { @world.pay(club, income(club, @world.season.position(club))) }
   news = @world.pass_summer(years_played)

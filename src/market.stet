@@ -102,6 +102,7 @@ fn check(world: World, deal: Deal) {
 
 // Shows the deal's terms and what follows from it, and then makes it or says how to.
 fn conclude(edit career: Career, deal: Deal, is_confirmed: Bool, consequences: Str) -> Text {
+  proved require career.spares_bid(deal)
   claim is_confirmed or identical(career, old career)
 
   player = career.world.player(deal.player)

@@ -6,7 +6,7 @@ import ./commands
 import ./lineup { Lineup }
 import ./player { PlayerId, Role }
 import ./understanding { Pair }
-import ./world { World }
+import ./world { Deal, World }
 
 fn say(edit career: Career, line: Str) -> Text {
   :show(text) = commands.respond(edit career, line) else panic("nobody said to quit")
@@ -230,5 +230,39 @@ test "left to pick every team, the game misplaces nobody while the right player 
 
     order = any_order(career.world, edit rng)
     if not order.starts_with("swap") { _ = say(edit career, order) }
+  }
+}
+
+// Selling the player now would bring in the bid's price, unless we can't spare them.
+fn check_bid(take career: Career, bid: Deal) {
+  player = copy career.world.player(bid.player)
+  ours = career.world.players.filter(each => each.club == 0)
+  if ours.size == 14 { return }
+  if player.role == :keeper and ours.count(each => each.role == :keeper) == 1 { return }
+  funds = career.world.clubs[0].funds
+  _ = say(edit career, "sell {player.surname} yes")
+  expect career.world.player(bid.player).club == bid.buyer
+  expect career.world.clubs[0].funds == funds + bid.fee
+}
+
+test "a bid can be taken at its price, whatever other deals we make in its window" {
+  set_time_limit(120s)
+  seed = each(1..=8)
+  var career = Career(seed), rng = random.new(seed)
+  while not career.is_over() {
+    if career.open_bid() is some(bid) {
+      for _ in 0..10 {
+        var dealing = copy career
+        for _ in 0..6 {
+          (verb, club) = if rng.chance(0.6) { ("sell", 0) } else { ("buy", 1 + rng.below(7)) }
+          name = anyone_at(dealing.world, club, edit rng)
+          if name == dealing.world.player(bid.player).surname { continue }
+          _ = say(edit dealing, "{verb} {name} yes")
+          check_bid(dealing, bid)
+        }
+      }
+    }
+
+    _ = say(edit career, if career.world.season.is_over() { "next" } else { "play 7" })
   }
 }
