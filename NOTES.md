@@ -6,7 +6,6 @@
    wins 10%, since talent counts again in shooting and saving.
 2. Should a player who is due back be sure of a week's play? Now a new absence can start at once, so
    one who was "out 1 week" may miss four or more in a row.
-3. Should `sell NAME yes` stop if the bid for that player has lapsed? Now it sells at bare value.
 
 ## Rules that must always hold
 1. Understanding belongs to one pair of players. It grows only when those two pass to each other in
@@ -25,6 +24,8 @@
     it's opened, whatever its checksum, and is left alone.
 11. The game never picks an outfield player for goal while a keeper is free to play there, or a keeper
     for another place while an outfield player is free.
+12. A bid can be taken at its price until the window shuts, whatever other deals we make, so long as
+    we're allowed to sell that player.
 
 ## Other rules that a player would notice
 - The league has eight clubs. A win is 3 points and a draw 1. Clubs that are level on points, goal
@@ -63,8 +64,12 @@
 - A player's value goes by talent and age. A rival asks a quarter more, plus £15 for each point of
   the hole. The richest rival with room pays bare value for one of ours, if it has the money. In each
   window one rival that can afford to bids the full asking price for one of our starters who isn't
-  about to retire. The bid lapses for as long as other deals leave that rival without the money or
-  the room.
+  about to retire.
+- While that player is still ours, the bidder is passed over as the buyer of any other, if the
+  purchase would leave it without the room or the money for its bid. The buyer is then the richest
+  with room of the other six, and if that club can't take the player, the sale is refused.
+- An older save may hold a bid whose bidder has already lost the room or the money. That bid is off
+  until it has them again, and meanwhile the player fetches bare value.
 - A signing starts on the bench. The best substitute takes the place of a player who leaves, and that
   player's training sessions are dropped.
 - We start with £600, and each summer get £300 plus £20 for each club that finished below us. There

@@ -72,6 +72,9 @@ Transfers
   The prices, and the way from a command to its deal and its message, are only tested.
 - A transfer moves one player and exactly the fee. One that's refused changes nothing, and nor does
   asking about a deal.
+- When a window opens, a club that bids for a player of ours has the room and the money. No deal or
+  other order of ours takes those away or changes the bid, so the offer for that player is the bid
+  whenever we're allowed to sell them. Who buys our other players is only tested.
 - However it comes about, a player changes club only before week 1 or before week 8, and once a
   season at most. No club's money falls except by a transfer.
 - The rivals deal only with each other. Playing a week leaves our squad, money, first choice and

@@ -31,8 +31,8 @@ pub type Career {
   claim every method { (old @past_tables).is_prefix_of(@past_tables) }
   // Nobody is absent in a window, so that a sale can't leave a club short.
   claim if @world.season.is_window_open() { squads.are_all_fit(@world.players) }
-  // A bid stands, whatever orders we give. This is a claim on changes and not on every career, since
-  // an older save may hold a bid that has lapsed.
+  // A bid stands, whatever orders we give. This is a claim on changes and not on every career,
+  // since an older save may hold a bid that has lapsed.
   claim every method except [play_week, open_window, start_next_season, turn_year] {
     @bid == old @bid and if (old self).is_bid_good() { @is_bid_good() }
   }
@@ -42,7 +42,8 @@ pub Career is Bytes { is_saved = true }
 // The bid for a player of ours who may yet move, if there is one.
 pub spec fn Career.waiting_bid(self) -> Deal? {
   bid = try @bid
-  is_waiting = bid.seller == our_club and squads.has(@world.players, our_club, bid.player)
+  is_waiting = bid.seller == our_club
+    and squads.has(@world.players, our_club, bid.player)
     and not @world.players[Int(bid.player)].has_moved
   if is_waiting { bid } else { none }
 }
@@ -56,8 +57,10 @@ pub spec fn Career.is_bid_good(self) -> Bool {
 // Whether the bidder would still have them after this deal, unless the deal is for that player.
 pub spec fn Career.spares_bid(self, deal: Deal) -> Bool {
   bid = @waiting_bid() else return true
-  deal.buyer != bid.buyer or deal.player == bid.player
-    or (squads.head_count(@world.players, bid.buyer) + 2 <= 18 and @world.clubs[bid.buyer].funds >= deal.fee + bid.fee)
+  deal.buyer != bid.buyer
+    or deal.player == bid.player
+    or (squads.head_count(@world.players, bid.buyer) + 2 <= 18
+      and @world.clubs[bid.buyer].funds >= deal.fee + bid.fee)
 }
 
 pub fn Career.new(seed: Int) -> Career {
@@ -126,7 +129,7 @@ pub fn Career.best_offer(self, player: PlayerId) -> Deal {
   }
 
   if @open_bid() is some(bid) and bid.player == player { return bid }
-  rivals.standing_offer(@world, player)
+  rivals.standing_offer(@world, player, @bid)
 }
 
 pub fn Career.transfer(edit self, deal: Deal) {

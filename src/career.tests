@@ -129,3 +129,59 @@ test "each week a rival trains the three neighbors in its team who know each oth
     }
   }
 }
+
+// A new league, in which every club has 16 players. Grange Park are the richest, with £1200, and
+// have made this bid. Abbots Leigh come next.
+fn with_bid(player: PlayerId, fee: Size) -> Career {
+  Career { world: World(1), bid: Deal { player, seller: our_club, buyer: 1, fee } }
+}
+
+// Moves one of the seller's reserves, for nothing.
+fn give(edit career: Career, seller: ClubId, buyer: ClubId) {
+  player = career.world.squad(seller).last_where(id => not career.world.player(id).has_moved)
+    else panic("a club has players who haven't moved")
+  career.world.transfer(Deal { player, seller, buyer, fee: 0 })
+}
+
+test "a bidder is passed over just when a purchase would leave it short of its bid" {
+  value = World(1).player(13).value()
+  expect with_bid(6, 1200 - value).best_offer(13)
+    == Deal { player: 13, seller: our_club, buyer: 1, fee: value }
+  expect with_bid(6, 1201 - value).best_offer(13)
+    == Deal { player: 13, seller: our_club, buyer: 2, fee: value }
+}
+
+test "a bidder keeps its last place for its bid, until that player has gone" {
+  var career = with_bid(6, 100)
+  give(edit career, 7, 1)
+  expect career.best_offer(13).buyer == 2
+
+  // This is the same squad of 17, with the bid taken.
+  career = with_bid(6, 100)
+  career.transfer(career.best_offer(6))
+  expect career.best_offer(13).buyer == 1
+}
+
+test "a bid for our last keeper is kept for when we've signed another" {
+  var career = with_bid(0, 1200)
+  career.transfer(career.best_offer(11))
+  expect career.open_bid() is none and career.best_offer(13).buyer != 1
+  career.transfer(career.best_offer(13))
+  career.transfer(Deal { player: career.world.squad(7)[0], seller: 7, buyer: our_club, fee: 0 })
+  career.transfer(career.best_offer(0))
+  expect career.world.player(0).club == 1 and career.world.clubs[1].funds == 0
+}
+
+test "a sale is refused if the other six can't afford it, though the bidder could" {
+  // Each of them spends all that it has on a player from Grange Park, who take one back for
+  // nothing.
+  var career = with_bid(6, 3600)
+  for buyer in 2..8 {
+    fee = career.world.clubs[buyer].funds
+    career.world.transfer(Deal { player: PlayerId(16 + buyer), seller: 1, buyer, fee })
+    give(edit career, buyer, 1)
+  }
+
+  expect career.open_bid() is not none
+  expect career.transfer(career.best_offer(13)) fails :too_dear
+}

@@ -4,7 +4,7 @@ import ./formation { Slot }
 import ./player { PlayerId }
 import ./squads
 import ./understanding { Pair }
-import ./world { Deal, World }
+import ./world { Deal, World, largest_squad }
 
 pub fn all() -> List<ClubId> {
   claim every club in result { club != our_club }
@@ -118,9 +118,22 @@ pub fn bid(edit world: World) -> Deal? {
   rng.choice(bids)
 }
 
-// The richest with room in its squad will always pay a player's bare value.
-pub fn standing_offer(world: World, player: PlayerId) -> Deal {
-  buyer = all().max_by(club => (world.has_room(club), world.clubs[club].funds))
-    else panic("we have rivals")
-  Deal { player, seller: our_club, buyer, fee: world.player(player).value() }
+// The richest with room in its squad will always pay a player's bare value, unless that would spoil
+// its own bid.
+pub fn standing_offer(world: World, player: PlayerId, latest_bid: Deal?) -> Deal {
+  fee = world.player(player).value()
+  all()
+      .map(buyer => Deal { player, seller: our_club, buyer, fee })
+      .filter(offer => not (latest_bid is some(made) and spoils(world, offer, made)))
+      .max_by(offer => (world.has_room(offer.buyer), world.clubs[offer.buyer].funds))
+    else panic("only one of our rivals has bid")
+}
+
+// Whether this purchase would leave a bidder without the room or the money for a player whom we
+// still have.
+fn spoils(world: World, purchase: Deal, made: Deal) -> Bool {
+  if purchase.buyer != made.buyer or purchase.player == made.player { return false }
+  if world.player(made.player).club != our_club { return false }
+  world.squad_size(made.buyer) + 1 >= largest_squad
+    or world.clubs[made.buyer].funds - purchase.fee < made.fee
 }

@@ -406,3 +406,25 @@ test "another kind of file is refused without being read whole"
   expect SaveFile.open("film") fails NotASave {}
   expect Fs.read never called
 }
+
+test "an older save's misplaced players stay in the first choice until it's next picked" {
+  var raw = honest(1)
+  for edit club in raw.world.clubs { club.lineup = club.lineup.placing(club.lineup.players[0], 5) }
+  var career = opened(raw)
+  for _ in 0..5 { _ = career.play_week() }
+  expect career.world.clubs.map(club => club.lineup) == raw.world.clubs.map(club => club.lineup)
+
+  for line in ["play", "play 7", "next", "auto"] { _ = commands.respond(edit career, line) }
+  for club in career.world.clubs {
+    expect career.world.player(club.lineup.players[0]).role == :keeper
+  }
+}
+
+test "an older save opens though its bidder can no longer pay" {
+  var raw = honest(0)
+  bid = raw.bid else panic("a rival can afford one of our starters")
+  raw.world.clubs[bid.buyer].funds = bid.fee - 1
+  career = opened(raw)
+  expect career.open_bid() is none
+  expect career.best_offer(bid.player).fee == career.world.player(bid.player).value()
+}
