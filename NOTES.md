@@ -1,12 +1,5 @@
 # Notes
 
-## Open questions
-1. Should understanding beat any gap in talent? At understanding 71, a side of talent 3 wins 73% of
-   its decided matches against strangers of talent 8. But 2 against 9 wins 42%, and 1 against 10
-   wins 10%, since talent counts again in shooting and saving.
-2. Should a player who is due back be sure of a week's play? Now a new absence can start at once, so
-   one who was "out 1 week" may miss four or more in a row.
-
 ## Rules that must always hold
 1. Understanding belongs to one pair of players. It grows only when those two pass to each other in
    a match or train together, and every completed pass counts.
@@ -17,8 +10,11 @@
 6. No club spends money that it doesn't have, or is left unable to field eleven different players of
    its own.
 7. Understanding matters more than talent: poor players who know each other beat good strangers.
+   That goes as far as a gap of 5 in talent, where a side with understanding 71 wins about 7 in 10 of
+   its decided matches. It needn't beat the widest. It wins about 6 in 10 at a gap of 6, 4 in 10
+   at a gap of 7, and 1 in 10 at a gap of 9.
 8. The team that's shown for a club's next match is the team that plays it, each in the place shown,
-   unless the manager gives an order that changes it.
+   unless the manager gives an order that changes it. `next` counts as one.
 9. A player who was shown on the bench gains no passes that week.
 10. Every save that the game writes can be read again. One that could crash the game is refused when
     it's opened, whatever its checksum, and is left alone.

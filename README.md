@@ -101,8 +101,8 @@ game never crashes is only tested.
 ## What's only tested
 
 - The ball is accounted for from each move to the next, and the reports show every goal's chain.
-- A side of talent 3 who know each other beats strangers of talent 7, and over a career a patient
-  manager does better than one who keeps dealing. The widest gaps in talent aren't made up.
+- A side who know each other beats strangers with 5 more talent, and over a career a patient manager
+  does better than one who keeps dealing. The widest gaps in talent aren't made up.
 - A week's training counts in that week's match, stand-ins are chosen afresh for each week, and
   `play 7` is the same as seven single weeks.
 - Ageing, retirement, income and the length of an absence.

@@ -74,6 +74,11 @@ test "poor players who know each other beat good strangers" {
   expect win_rate(Recipe { talent: 3, passes: 250 }, Recipe { talent: 7, passes: 0 }) >= 70
 }
 
+test "understanding makes up a gap of 5 in talent" {
+  talent = each(1, 3, 5)
+  expect win_rate(Recipe { talent, passes: 250 }, Recipe { talent: talent + 5, passes: 0 }) >= 65
+}
+
 test "talent tells between sides that know each other equally well" {
   expect win_rate(Recipe { talent: 6 }, Recipe { talent: 4 }) >= 65
 }
