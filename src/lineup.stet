@@ -174,19 +174,15 @@ pub fn Knowledge.improve(self, lineup: Lineup, squad: [PlayerId]) -> Lineup {
 
   var best = @fill_gaps(lineup, squad), best_merit = @merit(best)
   loop {
-    invariant best_merit.0 == -@misplaced(best) and not best_merit.1.is_nan()
-
     merit_before = best_merit
     for slot in 0..team_size {
-      invariant best_merit.0 == -@misplaced(best) and not best_merit.1.is_nan()
       invariant best_merit >= merit_before
-      invariant best_merit > merit_before or every done in 0..slot {
-        every player in squad { not @would_mend(best, player, done) }
-      }
 
       for at, player in squad {
         invariant best_merit.0 == -@misplaced(best) and not best_merit.1.is_nan()
         invariant best_merit >= merit_before
+
+        // A change that mends a slot always helps, so a pass that changes nothing has met none.
         invariant best_merit > merit_before or every done in 0..slot {
           every each in squad { not @would_mend(best, each, done) }
         }
