@@ -4,7 +4,9 @@
 1. Understanding belongs to one pair of players. It grows only when those two pass to each other in
    a match or train together, and every completed pass counts.
 2. Understanding lasts. Nothing takes it away, and a transfer gives none to a player's new teammates.
-3. Every goal comes from a recorded sequence of passes among the eleven who were on the pitch.
+3. Every goal comes from a recorded sequence of passes. Every pass, interception and goal belongs to
+   the eleven on the pitch at that moment, and only they gain passes. Nobody who has gone off comes
+   back.
 4. Each club meets every other once at home and once away in a season.
 5. The table matches the results exactly.
 6. No club spends money that it doesn't have, or is left unable to field eleven different players of
@@ -13,15 +15,18 @@
    That goes as far as a gap of 5 in talent, where a side with understanding 71 wins about 7 in 10 of
    its decided matches. It needn't beat the widest. It wins about 6 in 10 at a gap of 6, 4 in 10
    at a gap of 7, and 1 in 10 at a gap of 9.
-8. The team that's shown for a club's next match is the team that plays it, each in the place shown,
-   unless the manager gives an order that changes it. `next` counts as one.
-9. A player who was shown on the bench gains no passes that week.
+8. The team that's shown for a club's next match is the team that starts it, each in the place shown,
+   unless the manager gives an order that changes it. `next` counts as one. In the match, it changes
+   only as the plan shown says.
+9. A player who was shown on the bench gains passes that week only by coming on.
 10. Every save that the game writes can be read again. One that could crash the game is refused when
     it's opened, whatever its checksum, and is left alone.
 11. The game never picks an outfield player for goal while a keeper is free to play there, or a keeper
-    for another place while an outfield player is free.
+    for another place while an outfield player is free. An understudy is the manager's pick.
 12. A bid can be taken at its price until the window shuts, whatever other deals we make, so long as
     we're allowed to sell that player.
+13. Without a plan of substitutions, a game goes exactly as it did before there were any. Rivals make
+    none.
 
 ## Other rules that a player would notice
 - The league has eight clubs. A win is 3 points and a draw 1. Clubs that are level on points, goal
@@ -46,9 +51,28 @@
   it's changed. `coach` sets it once, and nobody trains without one.
 - An absence lasts up to three weeks, and another may follow at once. A club always has eleven who
   are fit. The winter break and the summer end all absences.
-- The best substitute stands in for an absent player, unless `swap` puts another in that place.
-  Stand-ins are chosen afresh for each week, before its training. So a session counts in that week's
-  match, but can't win a place until the next. The unseen seasons are played the same way.
+- An absent player's understudy stands in, or else the best substitute, unless `swap` puts another in
+  that place. Stand-ins are chosen afresh for each week, before its training. So a session counts in
+  that week's match, but can't win a place until the next. The unseen seasons are played the same way.
+- `sub` plans for any reserve to come on for any first-choice player, from a minute of 2 to 90. The
+  plan has three entries at most, and a player is in one at most. An entry stands until `unsub` drops
+  it or either player leaves the club, and a `swap` doesn't turn it round.
+- `sub` refuses a wrong form first, which includes an unknown condition. Then come the names, the
+  minute, two players who aren't a first choice and a reserve, one who is in the plan, and a full plan.
+- An entry is idle, and marked "(not this week)", unless the one to go off starts this week, even as a
+  stand-in, and the one to come on is fit and doesn't start. The game may pick the one to come on as
+  another player's stand-in or successor.
+- A change is made before the first kickoff or goal kick, by either side, in its minute or later, at
+  which its condition holds. The second half's kickoff is in minute 46. `ahead` means that we lead,
+  `behind` that we trail, and `settled` that either side leads by two or more. Changes that are due
+  together are made in the plan's order. They take no time and roll no dice.
+- A substitute takes the same place for the rest of that match only. Except in goal, they gain a point
+  of talent in that place for each whole 15 in the minute in which they come on, up to a talent of 10.
+  Understanding is as it stood when the match began.
+- `report` and `moves` show each change just before the move that follows it, with that move's minute.
+- An entry makes the reserve that player's understudy, whatever its minute and condition, so long as
+  the reserve is fit, still ours and outside the first choice. Understudies are placed first, and then
+  the game fills any other gaps.
 - `lineup` and `partners` show this week's team. The holes in `squad` and the neighbors in `player`
   are the first choice's, and `squad` marks a reserve who plays this week as a stand-in.
 - `next` is an order that can change any club's team, through retirements and the rivals' summer
@@ -66,8 +90,8 @@
   with room of the other six, and if that club can't take the player, the sale is refused.
 - An older save may hold a bid whose bidder has already lost the room or the money. That bid is off
   until it has them again, and meanwhile the player fetches bare value.
-- A signing starts on the bench. The best substitute takes the place of a player who leaves, and that
-  player's training sessions are dropped.
+- A signing starts on the bench. The understudy, or else the best substitute, takes the place of a
+  player who leaves, and that player's training sessions are dropped.
 - We start with £600, and each summer get £300 plus £20 for each club that finished below us. There
   are no wages, and the manager can't be sacked.
 - Players may gain a point of talent each summer up to 23, may lose one from 32, and retire after
@@ -75,7 +99,8 @@
 - Rivals train their three weakest pairs, buy from each other on talent alone, and each summer pick
   their teams again and release reserves above 16 players. A released player leaves the game, and
   one who is 35 by then counts as retired.
-- Reports are kept for the current season, and final tables for all five.
+- Reports are kept for the current season, and final tables for all five. A save from before there
+  were substitutions opens with no plan.
 - A save is refused as damaged if its squads, plans or calendar break these rules, if it mentions a
   player who never was, or if it has any of these:
   - an age outside 17 to 35, an absence too long for its excuse, a name that isn't 1 to 20 letters,
@@ -83,6 +108,8 @@
   - edited surnames that start, or are started by, so many of the game's own that a youth could be
     left without one
   - a match record that can't be reported, or a pair with fewer passes than this season's records show
+  - a change in a match that no plan could have made: a rival's, a fourth, one that isn't before a
+    kickoff or goal kick, or one that doesn't bring a new player on for a starter who is still playing
   - a final table that's incomplete, out of order or doesn't add up
   - more than a billion passes or sessions for a pair, rolls of the dice, or pounds for the average
     club. That limit rises by a million with each week and each summer.
