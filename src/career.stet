@@ -6,6 +6,7 @@ import ./lineup { Lineup }
 import ./player { PlayerId }
 import ./rivals
 import ./squads
+import ./substitution { SubstitutionPlan }
 import ./understanding { Level, Pair }
 import ./world { Deal, SummerNews, World }
 
@@ -109,6 +110,15 @@ pub fn Career.set_training(edit self, take plan: TrainingPlan) {
   }
 
   @world.set_training(our_club, plan)
+}
+
+pub fn Career.set_substitutions(edit self, take plan: SubstitutionPlan) {
+  proved require every entry in plan {
+    squads.has(@world.players, our_club, entry.on)
+      and squads.has(@world.players, our_club, entry.off)
+  }
+
+  @world.set_substitutions(plan)
 }
 
 // A rival's bid for one of our players, for as long as it could go through.

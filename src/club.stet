@@ -2,6 +2,7 @@
 import ./formation { Formation }
 import ./lineup { Lineup }
 import ./player { Talent }
+import ./substitution { SubstitutionPlan }
 import ./understanding { Pair }
 
 pub const club_count = 8
@@ -38,4 +39,9 @@ pub type TrainingPlan = List<Pair>
     }
 
 // The lineup is the first choice. Absent players keep their places in it.
-pub data Club { funds: Size, lineup: Lineup, training: TrainingPlan = [] }
+pub data Club {
+  funds: Size,
+  lineup: Lineup,
+  training: TrainingPlan = [],
+  substitutions: SubstitutionPlan = [],
+}

@@ -3,15 +3,18 @@ import printf
 import ./career { Career }
 import ./club { ClubId, our_club }
 import ./commentary
-import ./layout { columns, paragraph }
+import ./layout { paragraph }
 import ./league { Match, weeks_per_season }
 import ./league_screens
 import ./market
 import ./operands { Refusal, chosen_club, chosen_player, number, refuse }
 import ./orders
 import ./story
+import ./substitution { Condition }
 import ./team_screens
 import ./understanding { passes_per_session }
+
+const sub_operands = "NAME NAME MINUTE [ahead|behind|settled]"
 
 table Verb  | operands: Str   | max_operands: Size | summary: Str {
   play      | "[WEEKS]"       | 1                  | "train, and play the next match or several"
@@ -25,6 +28,8 @@ table Verb  | operands: Str   | max_operands: Size | summary: Str {
   swap      | "NAME NAME"     | 2                  | "bring a player in for another, or switch two"
   formation | "SHAPE"         | 1                  | "play 4-4-2, 4-3-3, 3-5-2 or 5-3-2"
   auto      | ""              | 0                  | "let your assistant pick the first choice"
+  sub       | sub_operands    | 4                  | "plan a substitution, or by itself see the plan"
+  unsub     | "[NAME]"        | 1                  | "drop a player's substitution, or all of them"
   train     | "[NAME NAME]"   | 2                  | "pair two for weekly training, or see the plan"
   untrain   | "[NAME]"        | 1                  | "end a player's sessions, or everyone's"
   coach     | ""              | 0                  | "set the team's three weakest pairs to train"
@@ -85,6 +90,15 @@ fn obey(edit career: Career, verb: Verb, operands: [Text]) -> Text {
     }
     :formation => orders.change_formation(edit career, operands.first() else "")
     :auto => orders.pick_strongest(edit career)
+    :sub => match operands {
+      [] => team_screens.substitutions(career.world)
+      [first, second, minute, ..] => {
+        condition = operands.get(3).map(word => Condition.from_name(word) else fail usage(verb))
+        orders.plan_substitution(edit career, first, second, minute, condition)
+      }
+      else => fail usage(verb)
+    }
+    :unsub => orders.drop_substitutions(edit career, operands.first())
     :train => match operands {
       [] => orders.training_plan(career.world)
       [first, second] => orders.train(edit career, first, second)
@@ -140,12 +154,17 @@ const glossary: List<(Text, Text)> = [
   ("Hole", "The strength that's lost if a stranger takes that place."),
 ]
 
-fn help() -> Text {
-  verbs = columns("ll", Verb.all.map(verb => {
-    line: List<Text> = ["{verb.name} {verb.operands}", verb.summary]
-    line
-  }))
+const summary_column = 24
 
+// A form that's too long for its column has a line to itself.
+fn describe(verb: Verb) -> Text {
+  form = "  {verb.name} {verb.operands}"
+  if form.size < summary_column { return paragraph(verb.summary, form.pad_end(summary_column)) }
+  "{form}\n{paragraph(verb.summary, " ".repeat(summary_column))}"
+}
+
+fn help() -> Text {
+  verbs = Verb.all.map(verb => describe(verb)).join("")
   verbs + "\n" + glossary.map(((term, meaning)) => paragraph(meaning, term.pad_end(15))).join("")
 }
 

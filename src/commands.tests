@@ -338,3 +338,100 @@ test "a bidder that can manage both buys both" {
   expect flowing(edit career, "sell mudd yes").contains("to Abbots Leigh for £45.")
   expect flowing(edit career, "sell crane yes").contains("to Abbots Leigh for £215.")
 }
+
+// In league 1, Dale, Pike, Hunt, West and Ives are our reserves.
+fn with_full_plan() -> Career {
+  after_orders(1, ["sub yates dale 46", "sub pike alcock 60 ahead", "sub hunt barlow 90 settled"])
+}
+
+test "a plan lists its entries oldest first, whichever way round they were named" {
+  var career = fresh()
+  expect say(edit career, "sub") == "Substitutions: 0 of 3 planned\n"
+  expect say(edit career, "sub yates dale 46")
+    == "Substitutions: 1 of 3 planned\n  Dale for Yates from 46'\n"
+  _ = say(edit career, "sub pike alcock 90 ahead")
+  plan = say(edit career, "sub ives hicks 2 behind")
+  expect plan.lines() == [
+    "Substitutions: 3 of 3 planned",
+    "  Dale for Yates from 46'",
+    "  Pike for Alcock from 90' if ahead",
+    "  Ives for Hicks from 2' if behind",
+  ]
+  expect say(edit career, "sub") == plan
+}
+
+test "a substitution is refused for the first thing that's wrong with it" {
+  career = with_full_plan()
+  expect_refusal(
+    career,
+    each("sub pele", "sub pele yates", "sub pele yates 1 level", "sub west hicks 60 ahead now"),
+    "Write it as `sub NAME NAME MINUTE [ahead|behind|settled]`.",
+  )
+  expect_refusal(career, "sub pele yates 1", "Nobody in the league is called `pele`")
+  expect_refusal(
+    career,
+    "sub dale {name(Int(career.world.squad(1)[0]))} 1",
+    "plays for Grange Park",
+  )
+  for minute in ["1", "91", "-5", "ahead", "99999999999999999999"] {
+    expect_refusal(career, "sub pike west {minute}", "The minute must be a number from 2 to 90.")
+  }
+
+  for names in ["pike west", "gill hicks", "pike pike", "yates yates"] {
+    expect_refusal(career, "sub {names} 60", "Name one first-choice player and one reserve.")
+  }
+
+  for (names, taken) in [("west yates", "Yates"), ("dale yates", "Dale"), ("yates dale", "Yates")] {
+    reason = "{taken} is already in a substitution. Use `unsub` first."
+    expect_refusal(career, "sub {names} 60", reason)
+  }
+
+  expect_refusal(
+    career,
+    "sub west hicks 2 behind",
+    "Only 3 substitutions are allowed. Use `unsub` first.",
+  )
+}
+
+test "`unsub` drops a player's entry, or all of them" {
+  var career = with_full_plan()
+  plan = say(edit career, "unsub {each("yates", "dale")}")
+  expect plan.lines() == [
+    "Substitutions: 2 of 3 planned",
+    "  Pike for Alcock from 60' if ahead",
+    "  Hunt for Barlow from 90' if settled",
+  ]
+  expect say(edit career, "unsub gill") == plan
+  expect_refusal(career, "unsub pele", "Nobody in the league is called `pele`")
+  expect_refusal(career, "unsub pike hunt", "Write it as `unsub [NAME]`.")
+  expect say(edit career, "unsub") == "Substitutions: 0 of 3 planned\n"
+  expect career == fresh()
+}
+
+test "our `lineup` ends with the plan, where a swap has left an entry idle" {
+  var career = with_full_plan()
+  _ = say(edit career, "swap pike alcock")
+  expect say(edit career, "lineup").lines().last_items(5) == [
+    "Bench: Alcock (FW 4), Ives (GK 5), Hunt (DF 4), West (MF 4), Dale (MF 7)",
+    "Substitutions: 3 of 3 planned",
+    "  Dale for Yates from 46'",
+    "  Pike for Alcock from 60' if ahead (not this week)",
+    "  Hunt for Barlow from 90' if settled",
+  ]
+  expect not say(edit career, "lineup grange").contains("Substitutions")
+  _ = say(edit career, "unsub")
+  expect not say(edit career, "lineup").contains("Substitutions")
+}
+
+test "the plan outlasts matches, summers and new teams, but an entry goes with either player" {
+  var career = with_full_plan()
+  plan = career.world.clubs[our_club].substitutions
+  for line in ["formation 352", "auto", "play 7", "play 7"] { _ = say(edit career, line) }
+  expect career.world.clubs[our_club].substitutions == plan
+
+  // Yates retires.
+  _ = say(edit career, "next")
+  expect career.world.clubs[our_club].substitutions == plan[1..]
+  _ = say(edit career, "sell {each("pike", "alcock")} yes")
+  expect career.world.clubs[our_club].substitutions == plan[2..]
+}

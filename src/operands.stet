@@ -11,9 +11,12 @@ pub fn refuse(take reason: Text) -> Refusal { Refusal { reason } }
 
 // Reads an optional operand that counts from 1.
 pub fn number(operands: [Text], what: Str, highest: Size) -> Size? {
-  word = try operands.first()
-  if word.to_int() is some(number) and 1 <= number <= highest { return number }
-  fail refuse("The {what} must be a number from 1 to {highest}.")
+  number_between(try operands.first(), what, 1, highest)
+}
+
+pub fn number_between(word: Str, what: Str, lowest: Size, highest: Size) -> Size {
+  if word.to_int() is some(number) and lowest <= number <= highest { return number }
+  fail refuse("The {what} must be a number from {lowest} to {highest}.")
 }
 
 // A club is named by the start of its name, and is ours if there's none.

@@ -1,11 +1,14 @@
-// The manager's orders about the lineup and training.
+// The manager's orders about the lineup, substitutions and training.
 import ./career { Career }
 import ./club { our_club, sessions_per_week }
 import ./formation { Formation }
 import ./layout { listed, paragraph }
 import ./lineup { Lineup }
-import ./operands { our_player, refuse }
+import ./operands { number_between, our_player, refuse }
 import ./squads
+import ./substitution {
+  Condition, Substitution, earliest_minute, latest_minute, most_substitutions,
+}
 import ./team_screens
 import ./understanding { Pair }
 import ./world { World }
@@ -64,6 +67,50 @@ pub fn pick_strongest(edit career: Career) -> Text {
   if lineup == current { return "Your assistant wouldn't change a thing.\n" }
   change = adopt(edit career, lineup)
   "{team_screens.pitch(career.world, lineup)}\n{change}"
+}
+
+pub fn plan_substitution(
+  edit career: Career,
+  first_name: Str,
+  second_name: Str,
+  minute_word: Str,
+  condition: Condition?,
+) -> Text {
+  first = our_player(career.world, first_name)
+  second = our_player(career.world, second_name)
+  minute = number_between(minute_word, "minute", earliest_minute, latest_minute)
+  starters = career.world.clubs[our_club].lineup.players
+  (on, off) = match (starters.has(first), starters.has(second)) {
+    (false, true) => (first, second)
+    (true, false) => (second, first)
+    else => fail refuse("Name one first-choice player and one reserve.")
+  }
+
+  plan = career.world.clubs[our_club].substitutions
+  for id in [first, second] {
+    if plan.any(entry => entry.has(id)) {
+      name = career.world.player(id).surname
+      fail refuse("{name} is already in a substitution. Use `unsub` first.")
+    }
+  }
+
+  if plan.size == most_substitutions {
+    fail refuse("Only {most_substitutions} substitutions are allowed. Use `unsub` first.")
+  }
+
+  career.set_substitutions(plan + [Substitution { on, off, minute, condition }])
+  team_screens.substitutions(career.world)
+}
+
+pub fn drop_substitutions(edit career: Career, name: Str?) -> Text {
+  var plan = List<Substitution>()
+  if name is some(given) {
+    id = our_player(career.world, given)
+    plan = career.world.clubs[our_club].substitutions.filter(entry => not entry.has(id))
+  }
+
+  career.set_substitutions(plan)
+  team_screens.substitutions(career.world)
 }
 
 pub fn training_plan(world: World) -> Text {

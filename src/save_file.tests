@@ -7,6 +7,7 @@ import ./commands
 import ./league { Match, Row }
 import ./player { Absence, Player, PlayerId }
 import ./record { Interception, Move, Record }
+import ./substitution { Substitution }
 import ./understanding { Bond, Pair }
 import ./world { Deal }
 
@@ -111,6 +112,25 @@ test "a save is refused if a club's plans name a player who isn't its own" {
   })
 
   expect_refused(raw, (edit forged) => { forged.world.clubs[0].training = [Pair(ours, outsider)] })
+}
+
+test "a save is refused if a substitution names an outsider, or is planned by a rival" {
+  var raw = honest(1)
+  starter = raw.world.clubs[0].lineup.players[0]
+  entry = Substitution { on: PlayerId(reserves(raw)[0]), off: starter, minute: 46 }
+  raw.world.clubs[0].substitutions = [entry]
+  expect opened(raw).world.clubs[0].substitutions == [entry]
+
+  theirs = raw.world.clubs[1].lineup.players
+  for outsider in [theirs[0], PlayerId(raw.world.players.size)] {
+    for other in [Substitution { ..entry, on: outsider }, Substitution { ..entry, off: outsider }] {
+      expect_refused(raw, (edit forged) => { forged.world.clubs[0].substitutions = [other] })
+    }
+  }
+
+  expect_refused(raw, (edit forged) => {
+    forged.world.clubs[1].substitutions = [Substitution { ..entry, on: theirs[0], off: theirs[1] }]
+  })
 }
 
 test "a save is refused if its calendar is impossible" {

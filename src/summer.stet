@@ -175,7 +175,7 @@ fn release_reserves(edit players: List<Player>, club: ClubId, lineup: Lineup) {
   }
 }
 
-// Takes those who have left the club out of its lineup and its training plan.
+// Takes those who have left the club out of its lineup and its plans.
 fn mend_plans(edit plans: Club, club: ClubId, players: [Player], understanding: Understanding) {
   proved require squads.is_legal(players, club)
   proved require every id in plans.lineup.players { Int(id) < players.size }
@@ -191,4 +191,6 @@ fn mend_plans(edit plans: Club, club: ClubId, players: [Player], understanding: 
   squad = squads.members(players, club)
   plans.lineup = Knowledge { players, understanding }.fill_gaps(plans.lineup, squad)
   plans.training = plans.training.filter(pair => squad.has(pair.low) and squad.has(pair.high))
+  plans.substitutions =
+    plans.substitutions.filter(entry => squad.has(entry.on) and squad.has(entry.off))
 }

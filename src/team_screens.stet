@@ -4,6 +4,7 @@ import ./formation { Slot, team_size }
 import ./layout { bar, columns, listed, paragraph, screen_width }
 import ./lineup { Lineup }
 import ./player { Player, PlayerId, Role }
+import ./substitution { most_substitutions }
 import ./understanding { Level, Pair }
 import ./world { World }
 
@@ -78,6 +79,21 @@ pub fn stand_ins(world: World, club: ClubId) -> Text {
   text
 }
 
+// Our plan, with a mark on each entry that's idle.
+pub fn substitutions(world: World) -> Text {
+  plan = world.clubs[our_club].substitutions
+  sheet = world.team_sheet(our_club)
+  var text = "Substitutions: {plan.size} of {most_substitutions} planned\n"
+  for entry in plan {
+    who = "{world.player(entry.on).surname} for {world.player(entry.off).surname}"
+    text.add("  {who} from {entry.minute}'")
+    if entry.condition is some(condition) { text.add(" if {condition.name}") }
+    text.add(if world.can_substitute(entry, sheet) { "\n" } else { " (not this week)\n" })
+  }
+
+  text
+}
+
 // Says who has taken the place of each player who has left our lineup.
 pub fn successors(world: World, before: Lineup) -> Text {
   now = world.clubs[our_club].lineup
@@ -118,11 +134,12 @@ pub fn lineup(world: World, club: ClubId) -> Text {
 
   heading = "{club_name(club)}, {sheet.formation.title}. Strength {strength(world, sheet)}\n"
   bench_line = paragraph(if bench.is_empty() { "nobody" } else { bench.join(", ") }, "Bench: ")
+  plan = if world.clubs[club].substitutions.is_empty() { "" } else { substitutions(world) }
   [
     heading,
     pitch(world, sheet),
     columns("llrrlll", rows),
-    bench_line + stand_ins(world, club),
+    bench_line + stand_ins(world, club) + plan,
   ].join("\n")
 }
 

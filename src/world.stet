@@ -13,6 +13,7 @@ import ./names
 import ./player { Absence, Excuse, Player, PlayerId, Role, Talent, last_playing_age }
 import ./record { Record }
 import ./squads
+import ./substitution { Substitution, SubstitutionPlan }
 import ./understanding { Pair, Understanding }
 
 pub type World {
@@ -27,6 +28,8 @@ pub type World {
   claim every club in 0..club_count { squads.is_legal(@players, club) }
   claim every club in 0..club_count { squads.fit_count(@players, club) >= 11 }
   claim every club, plans in @clubs { names_own_players(plans, club, @players) }
+  // Only our club plans substitutions.
+  claim every club, plans in @clubs { club == our_club or plans.substitutions.is_empty() }
   // Understanding changes only on the pitch and the training ground, and never falls.
   claim every method except [play_fixture, play_round, train] {
     identical(@understanding, old @understanding)
@@ -61,8 +64,11 @@ pub World is Bytes
 
 pub spec fn names_own_players(plans: Club, club: Int, players: [Player]) -> Bool {
   (every id in plans.lineup.players { squads.has(players, club, id) })
-    and every pair in plans.training {
+    and (every pair in plans.training {
       squads.has(players, club, pair.low) and squads.has(players, club, pair.high)
+    })
+    and every entry in plans.substitutions {
+      squads.has(players, club, entry.on) and squads.has(players, club, entry.off)
     }
 }
 
@@ -136,6 +142,21 @@ pub fn World.set_training(edit self, club: ClubId, take plan: TrainingPlan) {
   }
 
   @clubs[club].training = plan
+}
+
+pub fn World.set_substitutions(edit self, take plan: SubstitutionPlan) {
+  proved require every entry in plan {
+    squads.has(@players, our_club, entry.on) and squads.has(@players, our_club, entry.off)
+  }
+
+  @clubs[our_club].substitutions = plan
+}
+
+// Whether an entry of our plan can be carried out in a match that this team starts.
+pub fn World.can_substitute(self, entry: Substitution, sheet: Lineup) -> Bool {
+  sheet.players.has(entry.off)
+    and @can_play_for(entry.on, our_club)
+    and not sheet.players.has(entry.on)
 }
 
 // The neighbors in this week's team who know each other least.
