@@ -435,3 +435,71 @@ test "the plan outlasts matches, summers and new teams, but an entry goes with e
   _ = say(edit career, "sell {each("pike", "alcock")} yes")
   expect career.world.clubs[our_club].substitutions == plan[2..]
 }
+
+// Week 2 of league 4, in which Wyatt, Judd and Mensah are absent. Left to itself, the game has
+// Wade, Kirk and Adeyemi stand in for them.
+fn with_three_absent(lines: [Str]) -> Career {
+  var career = after_orders(4, ["play"])
+  for line in lines { _ = say(edit career, line) }
+  career
+}
+
+test "an understudy stands in, and then the game fills the other gaps" {
+  var career =
+    with_three_absent(["sub bains judd 80 ahead", "sub wade pugh 46", "sub dale dunn 20 behind"])
+  expect say(edit career, "lineup").lines().last_items(8) == [
+    "Bench: Adeyemi (MF 3), Dale (FW 3)",
+    "Wyatt pulled a hamstring (2 weeks), so Wade stands in.",
+    "Judd turned an ankle on a molehill (3 weeks), so Bains stands in.",
+    "Mensah has the flu (1 week), so Kirk stands in.",
+    "Substitutions: 3 of 3 planned",
+    "  Bains for Judd from 80' if ahead (not this week)",
+    "  Wade for Pugh from 46' (not this week)",
+    "  Dale for Dunn from 20' if behind",
+  ]
+}
+
+test "an understudy is the manager's pick, even if that takes the last fit keeper out of goal" {
+  var career = with_three_absent(["sub wade mensah 60"])
+  shown = flowing(edit career, "lineup")
+  expect shown.contains("Mensah has the flu (1 week), so Wade stands in.")
+  expect shown.contains("MF Wade 1") and not shown.contains("GK Wade")
+}
+
+test "an understudy who is absent, or in the first choice, doesn't stand in" {
+  var absent = with_three_absent(["swap dale mensah", "sub mensah judd 60"])
+  expect not say(edit absent, "").contains("Mensah stands in")
+  var picked = with_three_absent(["sub bains judd 60", "swap bains dunn"])
+  expect flowing(edit picked, "lineup").contains("Mason -0- Bains")
+  expect not say(edit picked, "").contains("Bains stands in")
+}
+
+test "an understudy takes the place of a player who is sold, as `sell` shows beforehand" {
+  var career = after_orders(1, ["sub pike yates 60", "sub hunt barlow 70"])
+  damage = "With Pike stepping in, our strength goes from 108.2 to 86.4."
+  expect_refusal(career, "sell yates", damage)
+  expect flowing(edit career, "sell yates yes").contains(damage)
+  expect flowing(edit career, "sub") == "Substitutions: 1 of 3 planned Hunt for Barlow from 70'"
+  expect flowing(edit career, "sell hunt yes").contains("The first team is untouched.")
+  expect say(edit career, "sub") == "Substitutions: 0 of 3 planned\n"
+  shown = flowing(edit career, "lineup")
+  expect shown.contains("Gill -85- Dhillon -0- Pike -0- Hicks")
+  expect shown.ends_with("Bench: Ives (GK 5), West (MF 4), Dale (MF 7)")
+}
+
+test "an understudy succeeds a player who retires, before the game fills another gap" {
+  // Yates and Hicks both retire, and the game would give the first of their places to Dale.
+  (entry, successors) = each(
+    ("sub west yates 75", "West comes in for Yates and Dale comes in for Hicks."),
+    ("sub dale hicks 75", "West comes in for Yates and Dale comes in for Hicks."),
+    ("sub ives hicks 75", "Dale comes in for Yates and Ives comes in for Hicks."),
+  )
+  var career = after_orders(1, [entry, "play 7", "play 7"])
+  expect flowing(edit career, "next").contains(successors)
+}
+
+test "an understudy who retires in the same summer succeeds nobody" {
+  var career = after_orders(1, ["swap west hicks", "sub hicks yates 60", "play 7", "play 7"])
+  expect flowing(edit career, "next").contains("Dale comes in for Yates.")
+  expect say(edit career, "sub") == "Substitutions: 0 of 3 planned\n"
+}

@@ -1,4 +1,5 @@
 // The manager's plan for bringing reserves on.
+import ./lineup { Lineup }
 import ./player { PlayerId }
 
 pub const earliest_minute = 2
@@ -23,3 +24,17 @@ pub type SubstitutionPlan = List<Substitution>
     every a in 0..it.size {
       every b in 0..a { not it[a].has(it[b].on) and not it[a].has(it[b].off) }
     }
+
+// Gives the place of each player who isn't in the squad to their understudy, if that one is in the
+// squad and not yet in the lineup.
+pub fn place_understudies(plan: SubstitutionPlan, lineup: Lineup, squad: [PlayerId]) -> Lineup {
+  var placed = lineup
+  for entry in plan {
+    slot = lineup.slot_of(entry.off) else continue
+    if not squad.has(entry.off) and squad.has(entry.on) and not lineup.players.has(entry.on) {
+      placed = placed.placing(entry.on, slot)
+    }
+  }
+
+  placed
+}

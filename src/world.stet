@@ -13,7 +13,7 @@ import ./names
 import ./player { Absence, Excuse, Player, PlayerId, Role, Talent, last_playing_age }
 import ./record { Record }
 import ./squads
-import ./substitution { Substitution, SubstitutionPlan }
+import ./substitution { Substitution, SubstitutionPlan, place_understudies }
 import ./understanding { Pair, Understanding }
 
 pub type World {
@@ -72,6 +72,12 @@ pub spec fn names_own_players(plans: Club, club: Int, players: [Player]) -> Bool
     }
 }
 
+// Whether the manager has picked `reserve` to follow `starter`, and the pick is free to.
+spec fn is_understudy(plans: Club, reserve: PlayerId, starter: PlayerId) -> Bool {
+  not plans.lineup.players.has(reserve)
+    and any entry in plans.substitutions { entry.on == reserve and entry.off == starter }
+}
+
 // Each event has its own generator, so that the whole world follows from the seed and the orders.
 pub fn World.dice(edit self) -> Rng {
   @rolls += 1
@@ -105,7 +111,7 @@ pub fn World.available(self, club: ClubId) -> List<PlayerId> {
   @squad(club).filter(id => @can_play_for(id, club))
 }
 
-// The eleven who would play today: the first choice, with substitutes for any who are absent.
+// The eleven who would start today: the first choice, with stand-ins for any who are absent.
 pub fn World.team_sheet(self, club: ClubId) -> Lineup {
   claim every id in result.players { @can_play_for(id, club) }
   claim never panics
@@ -116,12 +122,28 @@ pub fn World.team_sheet(self, club: ClubId) -> Lineup {
     if @players[Int(id)].absence is none { result.players[slot] == id }
   }
 
-  // A stand-in is of the right kind for that place, if any such player is free.
-  claim every slot, id in @clubs[club].lineup.players {
-    @players[Int(id)].absence is none or @knowledge().is_well_filled(result, slot, @available(club))
+  // An understudy stands in, if they're fit and outside the first choice.
+  claim every entry in @clubs[club].substitutions {
+    every slot, id in @clubs[club].lineup.players {
+      if id == entry.off
+          and not @can_play_for(id, club)
+          and @can_play_for(entry.on, club)
+          and not @clubs[club].lineup.players.has(entry.on) {
+        result.players[slot] == entry.on
+      }
+    }
   }
 
-  @knowledge().fill_gaps(@clubs[club].lineup, @available(club))
+  // Any other stand-in is of the right kind for that place, if any such player is free.
+  claim every slot, id in @clubs[club].lineup.players {
+    @players[Int(id)].absence is none
+      or is_understudy(@clubs[club], result.players[slot], id)
+      or @knowledge().is_well_filled(result, slot, @available(club))
+  }
+
+  plans = @clubs[club]
+  fit = @available(club)
+  @knowledge().fill_gaps(place_understudies(plans.substitutions, plans.lineup, fit), fit)
 }
 
 // Every club's team sheet, indexed by ClubId.
