@@ -10,7 +10,7 @@ pub fn World.is_sound(self, largest_count: Size) -> Bool {
     and @players.all(is_plausible)
     and names.are_unambiguous(@players)
     and names.are_enough(@players, club_count * largest_squad)
-    and @season.matches.all(played => @is_sound_record(played.record))
+    and @season.matches.all(played => @is_sound_match(played))
     and @understanding.pairs().all(pair => @is_sound_bond(pair, largest_count))
     and @has_learned_every_pass()
 }
@@ -27,8 +27,13 @@ fn is_plausible(player: Player) -> Bool {
     and names.is_name(player.surname)
 }
 
-fn World.is_sound_record(self, record: Record) -> Bool {
-  record.is_well_formed() and (record.home.players + record.away.players).all(id => @knows(id))
+fn World.is_sound_match(self, played: Match) -> Bool {
+  record = played.record
+  record.is_well_formed()
+    and (record.home.players + record.away.players).all(id => @knows(id))
+    and record.replacements.all(
+      made => @knows(made.on) and played.club(record.side_of(made.off)) == our_club
+    )
 }
 
 fn World.is_sound_bond(self, pair: Pair, largest_count: Size) -> Bool {

@@ -95,9 +95,9 @@ test "a week's training counts in that week's matches" {
     _ = career.play_week()
     season = career.world.season
     for played in season.matches_in(season.weeks_played() - 1) {
-      for shot in played.record.moves.filter(move => move.is_shot()) {
-        [.., passer, shooter] =
-          shot.players(played.record.lineup(shot.side)) else panic("a shot follows a pass")
+      for at, shot in played.record.moves {
+        if not shot.is_shot() { continue }
+        [.., passer, shooter] = played.record.chain_at(at) else panic("a shot follows a pass")
         was = before.bond(Pair(passer, shooter))
         sessions = career.world.understanding.bond(Pair(passer, shooter)).sessions
         expect shot.rapport == Bond { ..was, sessions }.level()

@@ -1,5 +1,5 @@
 // Match reports. All that they say about the play is read from the match's record.
-import ./club { ClubId, club_name }
+import ./club { club_name }
 import ./formation { Slot, keeper_slot }
 import ./layout { columns, listed, paragraph }
 import ./league { Match }
@@ -11,20 +11,17 @@ import ./world { World }
 // A match, with the names of those who played in it.
 data Broadcast { played: read Match, world: read World }
 
-fn Broadcast.club(self, side: Side) -> ClubId {
-  if side == :home { @played.fixture.home } else { @played.fixture.away }
+// Moves are given by their numbers, since who is in a place can change from one to the next.
+fn Broadcast.name(self, at: Size, side: Side, slot: Slot) -> Text {
+  @world.player(@played.record.player_at(at, side, slot)).surname
 }
 
-fn Broadcast.name(self, side: Side, slot: Slot) -> Text {
-  @world.player(@played.record.lineup(side).players[slot]).surname
-}
-
-fn Broadcast.chain(self, move: Move) -> Text {
-  move.chain.map(slot => @name(move.side, slot)).join(" > ")
+fn Broadcast.chain(self, at: Size) -> Text {
+  @played.record.chain_at(at).map(id => @world.player(id).surname).join(" > ")
 }
 
 fn Broadcast.headline(self) -> Text {
-  "{club_name(@club(:home))} {score(@played)} {club_name(@club(:away))}\n"
+  "{club_name(@played.club(:home))} {score(@played)} {club_name(@played.club(:away))}\n"
 }
 
 // Varies the wording, but always tells one move the same way.
@@ -40,14 +37,14 @@ table place(zone: Zone) -> Str {
 
 fn Broadcast.opening(self, at: Size) -> Text {
   move = @played.record.moves[at]
-  first = @name(move.side, move.chain[0])
+  first = @name(at, move.side, move.chain[0])
   match move.start {
     :kickoff => "{first} kicks off."
     :goal_kick => "{first} takes the goal kick."
     :from_keeper => "{first} rolls it out."
     :won_ball => {
       lost = @played.record.moves[at - 1]
-      loser = @name(lost.side, lost.chain[lost.chain.size - 1])
+      loser = @name(at - 1, lost.side, lost.chain[lost.chain.size - 1])
       verb = one_of(move, ["cuts out", "reads", "gets a toe to"])
       "{first} {verb} {loser}'s pass {place(lost.reached)}."
     }
@@ -94,23 +91,38 @@ fn finish(move: Move, keeper: Str) -> Text {
 
 fn Broadcast.describe_shot(self, at: Size) -> Text {
   move = @played.record.moves[at]
-  passer = @name(move.side, move.chain[move.chain.size - 2])
-  shooter = @name(move.side, move.chain[move.chain.size - 1])
-  keeper = @name(move.side.other(), keeper_slot)
+  passer = @name(at, move.side, move.chain[move.chain.size - 2])
+  shooter = @name(at, move.side, move.chain[move.chain.size - 1])
+  keeper = @name(at, move.side.other(), keeper_slot)
   story = "{@opening(at)} {last_pass(move, passer, shooter)}, who {finish(move, keeper)}."
-  paragraph(story, "       ") + paragraph(@chain(move), "       ")
+  paragraph(story, "       ") + paragraph(@chain(at), "       ")
 }
 
 fn minute_label(move: Move) -> Text { "{move.minute}'".pad_start(5) + "  " }
 
-// Every goal, and the longest move that ended in a miss.
+// The substitutions that were made just before this move.
+fn Broadcast.substitutions(self, at: Size) -> Text {
+  record = @played.record
+  var text = ""
+  for made in record.replacements {
+    if made.before != at { continue }
+    club = club_name(@played.club(record.side_of(made.off)))
+    who = "{@world.player(made.on).surname} for {@world.player(made.off).surname}"
+    text.add("{minute_label(record.moves[at])}SUB for {club}: {who}\n")
+  }
+
+  text
+}
+
+// Every goal and substitution, and the longest move that ended in a miss.
 fn Broadcast.highlights(self) -> Text {
   moves = @played.record.moves
   best_miss =
     moves.find_max_by(move => if move.ending is :saved | :wide { move.chain.size } else { 0 })
   var text = "", goals = [0, 0]
   for at, move in moves {
-    club = club_name(@club(move.side))
+    text.add(@substitutions(at))
+    club = club_name(@played.club(move.side))
     if move.ending == :goal {
       goals[Int(move.side)] += 1
       text.add("{minute_label(move)}GOAL for {club}, {goals[0]}-{goals[1]}\n{@describe_shot(at)}")
@@ -127,16 +139,16 @@ data Traffic { completed: Size = 0, lost: Size = 0 }
 
 fn Broadcast.traffic(self, side: Side) -> Map<Pair, Traffic> {
   var traffic = Map<Pair, Traffic>()
-  lineup = @played.record.lineup(side)
-  for move in @played.record.moves {
+  record = @played.record
+  for at, move in record.moves {
     if move.side != side { continue }
-    players = move.players(lineup)
-    for at in 1..players.size {
-      traffic.get_or_insert(Pair(players[at - 1], players[at]), Traffic {}).completed += 1
+    players = record.chain_at(at)
+    for step in 1..players.size {
+      traffic.get_or_insert(Pair(players[step - 1], players[step]), Traffic {}).completed += 1
     }
 
     if move.ending is :cut_out(pass) {
-      pair = Pair(players[players.size - 1], lineup.players[pass.meant_for])
+      pair = Pair(players[players.size - 1], record.player_at(at, side, pass.meant_for))
       traffic.get_or_insert(pair, Traffic {}).lost += 1
     }
   }
@@ -160,7 +172,7 @@ fn Broadcast.passing(self, side: Side) -> Text {
     text.add(" {@world.pair_name(worst.key)} lost {lost} of {lost + worst.value.completed}.")
   }
 
-  paragraph(text, "  {club_name(@club(side))}:".pad_end(17))
+  paragraph(text, "  {club_name(@played.club(side))}:".pad_end(17))
 }
 
 pub fn report(world: World, played: Match) -> Text {
@@ -173,16 +185,17 @@ pub fn report(world: World, played: Match) -> Text {
 pub fn every_move(world: World, played: Match) -> Text {
   broadcast = Broadcast { played, world }
   var text = broadcast.headline()
-  for move in played.record.moves {
+  for at, move in played.record.moves {
+    text.add(broadcast.substitutions(at))
     ending = match move.ending {
       :goal => "GOAL"
       :saved => "saved"
       :wide => "wide"
-      :cut_out(pass) => "cut out by {broadcast.name(move.side.other(), pass.taken_by)}"
+      :cut_out(pass) => "cut out by {broadcast.name(at, move.side.other(), pass.taken_by)}"
     }
 
-    label = minute_label(move) + club_name(broadcast.club(move.side)).pad_end(15)
-    text.add(paragraph("{broadcast.chain(move)}: {ending}", label))
+    label = minute_label(move) + club_name(played.club(move.side)).pad_end(15)
+    text.add(paragraph("{broadcast.chain(at)}: {ending}", label))
   }
 
   text

@@ -1,7 +1,7 @@
 // A season's fixtures and results, and the table that follows from them.
 import bytes { Bytes }
 import ./club { ClubId, club_count }
-import ./record { Record }
+import ./record { Record, Side }
 
 pub const weeks_per_season = 14
 pub const winter_break_after = weeks_per_season / 2
@@ -77,6 +77,10 @@ pub proof fn each_week_has_every_club(season: Season, start: Int, club: ClubId) 
 
 // A match that has been played.
 pub data Match { fixture: Fixture, record: Record }
+
+pub fn Match.club(self, side: Side) -> ClubId {
+  if side == :home { @fixture.home } else { @fixture.away }
+}
 
 pub type Season { draw: Draw, pub readonly matches: List<Match> = [] }
   // The matches are the fixtures, in their order, with none left out or played twice.

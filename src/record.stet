@@ -2,6 +2,7 @@
 import ./formation { Slot }
 import ./lineup { Lineup }
 import ./player { PlayerId }
+import ./substitution { most_substitutions }
 import ./understanding { Level, Pair }
 
 pub type Side = home | away
@@ -14,6 +15,9 @@ pub fn Side.other(self) -> Side {
 pub type Zone = own_third | midfield | final_third | box
 
 pub type Start = kickoff | goal_kick | from_keeper | won_ball
+
+// Whether play has stopped, so that a substitute can come on.
+pub fn Start.is_restart(self) -> Bool { self is :kickoff | :goal_kick }
 
 // `meant_for` is a teammate of the passer, and `taken_by` is an opponent.
 pub data Interception { meant_for: Slot, taken_by: Slot }
@@ -36,15 +40,49 @@ pub data Move {
 
 pub fn Move.is_shot(self) -> Bool { @ending is not :cut_out(_) }
 
-// The players who had the ball in this move, in order.
-pub fn Move.players(self, lineup: Lineup) -> List<PlayerId> {
-  @chain.map(slot => lineup.players[slot])
-}
+// A substitution that was made. `before` is the number, from 0, of the first move that `on` played.
+pub data Replacement { on: PlayerId, off: PlayerId, before: Size }
 
-pub data Record { home: Lineup, away: Lineup, moves: List<Move> }
+// `home` and `away` are the teams that started. Each replacement brings on a player who is new to
+// the match, for a starter who is still in it.
+pub data Record {
+  home: Lineup,
+  away: Lineup,
+  moves: List<Move>,
+  replacements: List<Replacement> = [],
+}
+  where replacements.size <= most_substitutions,
+    every made in replacements {
+      not home.players.has(made.on)
+        and not away.players.has(made.on)
+        and (home.players.has(made.off) or away.players.has(made.off))
+    },
+    every a in 0..replacements.size {
+      every b in 0..a {
+        replacements[a].on != replacements[b].on and replacements[a].off != replacements[b].off
+      }
+    }
 
 pub fn Record.lineup(self, side: Side) -> read Lineup {
   if side == :home { @home } else { @away }
+}
+
+pub fn Record.side_of(self, starter: PlayerId) -> Side {
+  if @home.players.has(starter) { :home } else { :away }
+}
+
+// Who was in this place during the move numbered `at`.
+pub fn Record.player_at(self, at: Size, side: Side, slot: Slot) -> PlayerId {
+  starter = @lineup(side).players[slot]
+  made =
+    @replacements.first_where(each => each.off == starter and each.before <= at) else return starter
+  made.on
+}
+
+// The players who had the ball in the move numbered `at`, in order.
+pub fn Record.chain_at(self, at: Size) -> List<PlayerId> {
+  move = @moves[at]
+  move.chain.map(slot => @player_at(at, move.side, slot))
 }
 
 // Whether a report can be made of it. A save could hold any record at all.
@@ -55,7 +93,8 @@ pub fn Record.is_well_formed(self) -> Bool {
     if move.start == :won_ball and (at == 0 or @moves[at - 1].is_shot()) { return false }
   }
 
-  not @home.players.any(player => @away.players.has(player))
+  @replacements.all(made => @moves.get(made.before) is some(move) and move.start.is_restart())
+    and not @home.players.any(player => @away.players.has(player))
 }
 
 pub fn Record.goals(self, side: Side) -> Size {
@@ -72,32 +111,51 @@ spec fn is_set_up(move: Move) -> Bool {
   move.chain.size >= 2 and move.chain[move.chain.size - 2] != move.chain[move.chain.size - 1]
 }
 
-// Whether both played in this match, on the same side.
-pub spec fn Record.had_together(self, pair: Pair) -> Bool {
-  (@home.players.has(pair.low) and @home.players.has(pair.high))
-    or (@away.players.has(pair.low) and @away.players.has(pair.high))
+// Whether the player was one of this side's eleven during the move numbered `at`. This is stated
+// apart from the code that finds who was in a place.
+pub spec fn Record.is_on_pitch(self, at: Int, side: Side, player: PlayerId) -> Bool {
+  starters = @lineup(side).players
+  if starters.has(player) {
+    not any made in @replacements { made.off == player and made.before <= at }
+  } else {
+    any made in @replacements {
+      made.on == player and made.before <= at and starters.has(made.off)
+    }
+  }
 }
 
-spec fn passes_in(move: Move, lineup: Lineup) -> [Pair] {
-  range_list(1, move.chain.size)
-    .map(at => Pair(lineup.players[move.chain[at - 1]], lineup.players[move.chain[at]]))
+// Whether both were on the pitch at once in this match, on the same side.
+pub spec fn Record.had_together(self, pair: Pair) -> Bool {
+  any at, move in @moves {
+    @is_on_pitch(at, move.side, pair.low) and @is_on_pitch(at, move.side, pair.high)
+  }
+}
+
+spec fn Record.passes_in(self, at: Int) -> [Pair] {
+  move = @moves[at]
+  range_list(1, move.chain.size).map(
+    step => Pair(
+      @player_at(at, move.side, move.chain[step - 1]),
+      @player_at(at, move.side, move.chain[step]),
+    )
+  )
 }
 
 pub spec fn Record.passes_between(self, pair: Pair) -> Int {
-  @moves.flat_map(move => passes_in(move, @lineup(move.side))).count(each => each == pair)
+  range_list(0, @moves.size).flat_map(at => @passes_in(at)).count(each => each == pair)
 }
 
 // The two players of each completed pass.
 pub fn Record.passes(self) -> List<Pair> {
-  claim result == @moves.flat_map(move => passes_in(move, @lineup(move.side)))
+  claim result == range_list(0, @moves.size).flat_map(at => @passes_in(at))
   claim result.size == @moves.sum(move => move.chain.size - 1)
   claim every pair in result { @had_together(pair) }
 
   var passes = List<Pair>()
-  for move in @moves {
-    players = @lineup(move.side).players
-    for at in 1..move.chain.size {
-      passes.push(Pair(players[move.chain[at - 1]], players[move.chain[at]]))
+  for at, move in @moves {
+    for step in 1..move.chain.size {
+      passer = @player_at(at, move.side, move.chain[step - 1])
+      passes.push(Pair(passer, @player_at(at, move.side, move.chain[step])))
     }
   }
 

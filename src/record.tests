@@ -24,3 +24,13 @@ test "the score is counted from the moves" {
 test "each completed pass is listed, and an intercepted one isn't" {
   expect sample_record().passes() == [Pair(6, 9), Pair(6, 9), Pair(7, 10), Pair(20, 22)]
 }
+
+test "a substitute has the passes of that place from the next move on, and not before" {
+  replacements: List<Replacement> = [
+    Replacement { on: 11, off: 7, before: 2 },
+    Replacement { on: 12, off: 6, before: 1 },
+    Replacement { on: 13, off: 2, before: 1 },
+  ]
+  expect Record { ..sample_record(), replacements }.passes()
+    == [Pair(6, 9), Pair(6, 9), Pair(10, 11), Pair(20, 22)]
+}

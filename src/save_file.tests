@@ -6,7 +6,7 @@ import ./club { Club }
 import ./commands
 import ./league { Match, Row }
 import ./player { Absence, Player, PlayerId }
-import ./record { Interception, Move, Record }
+import ./record { Ending, Interception, Move, Record, Replacement }
 import ./substitution { Substitution }
 import ./understanding { Bond, Pair }
 import ./world { Deal }
@@ -212,6 +212,38 @@ test "a save is refused if a match's record couldn't have been played" {
   ]
   for other in impossible {
     expect_refused(raw, (edit forged) => { forged.world.season.matches[0].record = other })
+  }
+}
+
+test "a save is refused if a match has a change that no plan could have made" {
+  var raw = honest(1)
+  at = raw.world.season.matches.find_where(played => played.fixture.has(0))
+    else panic("we play every week")
+  played = copy raw.world.season.matches[at]
+  (ours, theirs) = if played.fixture.home == 0 {
+    (played.record.home, played.record.away)
+  } else {
+    (played.record.away, played.record.home)
+  }
+
+  // Neither move has a completed pass, which the substitute would need to have learned from.
+  ending = Ending.cut_out(Interception { meant_for: 9, taken_by: 10 })
+  kickoff = Move { ..played.record.moves[0], minute: 46, chain: [10], ending }
+  moves: List<Move> = [kickoff, Move { ..kickoff, side: :away, start: :won_ball }]
+  made = Replacement { on: PlayerId(reserves(raw)[0]), off: ours.players[10], before: 0 }
+  raw.world.season.matches[at].record = Record { ..played.record, moves, replacements: [made] }
+  tour(opened(raw))
+
+  impossible = [
+    Replacement { ..made, before: 1 },
+    Replacement { ..made, before: 2 },
+    Replacement { ..made, on: PlayerId(raw.world.players.size) },
+    Replacement { ..made, off: theirs.players[10] },
+  ]
+  for other in impossible {
+    expect_refused(raw, (edit forged) => {
+      forged.world.season.matches[at].record.replacements = [other]
+    })
   }
 }
 

@@ -11,7 +11,6 @@ import ./league { Draw, Match, Season, each_week_has_every_club, matches_per_wee
 import ./lineup { Knowledge, Lineup }
 import ./names
 import ./player { Absence, Excuse, Player, PlayerId, Role, Talent, last_playing_age }
-import ./record { Record }
 import ./squads
 import ./substitution { Substitution, SubstitutionPlan, place_understudies }
 import ./understanding { Pair, Understanding }
