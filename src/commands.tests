@@ -503,3 +503,74 @@ test "an understudy who retires in the same summer succeeds nobody" {
   expect flowing(edit career, "next").contains("Dale comes in for Yates.")
   expect say(edit career, "sub") == "Substitutions: 0 of 3 planned\n"
 }
+
+// The lines of an answer that show a change.
+fn changes_in(answer: Str) -> List<Text> {
+  answer.lines().filter(line => line.contains("SUB")).map(line => copy line)
+}
+
+test "substitutes come on when the plan says, and have the passes from then on" {
+  var career = after_orders(1, [
+    "sub dale yates 46",
+    "sub hunt barlow 60 behind",
+    "sub pike alcock 30 settled",
+  ])
+  hunt = say(edit career, "player hunt")
+  week = say(edit career, "play")
+  expect changes_in(week) == [
+    "  46'  SUB for Nether Wallop: Dale for Yates",
+    "  60'  SUB for Nether Wallop: Pike for Alcock",
+  ]
+  report = flowing(edit career, "report")
+  expect report.starts_with("Nether Wallop 4-3 Fen Drayton")
+  expect report.contains("Dale for Yates 50' GOAL for Nether Wallop, 2-1 Dale gets a toe to Nash's")
+  expect report.contains("Joyce cuts out Pike's pass at the back.")
+  expect report.contains("Hicks > Dale > Barlow > Turner > Hicks > Pike Nether Wallop: 16 shots")
+  expect report.contains("175 of 218 passes.") and report.contains("Yates & Sparks lost 2 of 2.")
+  expect flowing(edit career, "moves")
+    .contains("Gill: GOAL 60' SUB for Nether Wallop: Pike for Alcock 60' Fen Drayton Platt: cut")
+  expect flowing(edit career, "player pike")
+    .ends_with("Understanding Hicks 1 0 0 .......... strangers")
+  expect say(edit career, "player hunt") == hunt
+}
+
+test "changes that are due together are made in the plan's order, and last one match" {
+  var career = after_orders(1, ["sub pike hicks 70 ahead", "sub ives hayes 70", "sub dale gill 70"])
+  weeks = say(edit career, "play 2")
+
+  // Ives is absent in the second week, when we never lead after the 70th minute.
+  expect changes_in(weeks) == [
+    "  70'  SUB for Nether Wallop: Pike for Hicks",
+    "  70'  SUB for Nether Wallop: Ives for Hayes",
+    "  70'  SUB for Nether Wallop: Dale for Gill",
+    "  72'  SUB for Nether Wallop: Dale for Gill",
+  ]
+  expect weeks.contains("Nether Wallop 3-3 Fen Drayton") and weeks.contains("tucks it past Ives.")
+  expect weeks.contains("Piddle Hinton 1-1 Nether Wallop") and weeks.contains("180 of 233 passes")
+  shown = flowing(edit career, "lineup")
+  expect shown.contains("Gill -86- Dhillon -85- Yates -86- Hicks")
+  expect shown.contains("Ives for Hayes from 70' (not this week)")
+}
+
+test "an idle entry isn't carried out, and `behind` goes by our score when we're away" {
+  var career =
+    with_three_absent(["sub bains judd 80 ahead", "sub wade pugh 46", "sub dale dunn 20 behind"])
+  week = say(edit career, "play")
+  expect changes_in(week) == ["  23'  SUB for Nether Wallop: Dale for Dunn"]
+  expect week.contains("Piddle Hinton 1-0 Nether Wallop") and week.contains("144 of 204 passes")
+}
+
+test "one who starts only as a stand-in can go off" {
+  var career = with_three_absent(["sub dale garner 46", "swap kirk garner"])
+  expect say(edit career, "").contains("so Garner stands in")
+  expect say(edit career, "sub").ends_with("Dale for Garner from 46'\n")
+  expect changes_in(say(edit career, "play")) == ["  46'  SUB for Nether Wallop: Dale for Garner"]
+}
+
+test "an heir who has come on all season takes over in the summer" {
+  var career = after_orders(1, ["sub west yates 75", "sub pike alcock 80", "play 7", "play 7"])
+  expect flowing(edit career, "next").contains("Strength is now 90.6")
+  shown = flowing(edit career, "lineup")
+  expect shown.contains("Gill -88- Dhillon -8- West -2- Dale")
+  expect shown.ends_with("Substitutions: 1 of 3 planned Pike for Alcock from 80'")
+}

@@ -1,9 +1,10 @@
 // Plays a match, one pass at a time.
 import random { Rng }
-import ./formation { Formation, Slot, keeper_slot, pitch_width, team_size }
+import ./formation { Slot, keeper_slot, pitch_width, team_size }
 import ./lineup { Knowledge, Lineup, pair_strength }
 import ./player { Role, Talent }
-import ./record { Ending, Interception, Move, Record, Side, Start, Zone }
+import ./record { Ending, Interception, Move, Record, Replacement, Side, Start, Zone }
+import ./substitution { Substitution, SubstitutionPlan }
 import ./understanding { Level }
 
 const seconds_per_half = 45 * 60
@@ -29,16 +30,22 @@ data Outlet { slot: Slot, level: Level, strength: Size }
 // A player as the match sees them. `cover` is their strength in defense, beside their neighbors.
 data Actor { role: Role, across: Int, talent: Talent, outlets: List<Outlet>, cover: Size }
 
-data Team { formation: Formation, actors: List<Actor> }
+// The eleven who are on the pitch. `bonus` is added to the strength of each of their pairs.
+data Team { lineup: Lineup, bonus: Size, actors: List<Actor> }
 
-fn Team.new(knowledge: Knowledge, lineup: Lineup, bonus: Size) -> Team {
+fn Team.starting(knowledge: Knowledge, lineup: Lineup, bonus: Size) -> Team {
+  talents = List.filled_by(team_size, slot => knowledge.talent_at(lineup, slot))
+  Team(knowledge, lineup, bonus, talents)
+}
+
+fn Team.new(knowledge: Knowledge, lineup: Lineup, bonus: Size, talents: [Talent]) -> Team {
   formation = lineup.formation
   var actors = List<Actor>()
   for slot in 0..team_size {
-    talent = knowledge.talent_at(lineup, slot)
+    talent = talents[slot]
     outlets = formation.neighbors(slot).map(other => {
       level = knowledge.understanding.level(lineup.players[slot], lineup.players[other])
-      strength = pair_strength(talent, knowledge.talent_at(lineup, other), level)
+      strength = pair_strength(talent, talents[other], level)
       Outlet { slot: other, level, strength: basic_competence + bonus + strength }
     })
 
@@ -52,7 +59,22 @@ fn Team.new(knowledge: Knowledge, lineup: Lineup, bonus: Size) -> Team {
     })
   }
 
-  Team { formation, actors }
+  Team { lineup, bonus, actors }
+}
+
+pub const minutes_per_fresh_point = 15
+
+// The later an outfield player comes on, the fresher they are than everyone else.
+fn with_fresh_legs(talent: Talent, slot: Slot, minute: Size) -> Talent {
+  if slot == keeper_slot { talent } else { min(talent + minute / minutes_per_fresh_point, 10) }
+}
+
+fn Team.bring_on(edit self, knowledge: Knowledge, entry: Substitution, minute: Size) {
+  slot = @lineup.slot_of(entry.off) else panic("only a starter goes off, and only once")
+  lineup = @lineup.placing(entry.on, slot)
+  var talents = @actors.map(actor => actor.talent)
+  talents[slot] = with_fresh_legs(knowledge.talent_at(lineup, slot), slot, minute)
+  self = Team(knowledge, lineup, @bonus, talents)
 }
 
 // Players look for someone who belongs where the ball is going, and for someone they know.
@@ -79,7 +101,7 @@ table pull(role: Role, zone: Zone) -> Int {
 
 // The opponent who contests a pass is usually near where it arrives.
 fn Team.choose_marker(self, receiver: Actor, target: Zone, edit rng: Rng) -> Slot {
-  line = @formation.line(ground(target).marker)
+  line = @lineup.formation.line(ground(target).marker)
   weights = line.map(slot => {
     yards_away = (pitch_width - @actors[slot].across - receiver.across).abs()
     1.0 / F64(5 + yards_away)
@@ -112,8 +134,8 @@ fn play_move(attack: Team, defense: Team, from: Possession, minute: Size, edit r
     outlet = attack.choose_outlet(holder, target, edit rng)
     receiver = attack.actors[outlet.slot]
     marker = defense.choose_marker(receiver, target, edit rng)
-    extra_markers = defense.formation.line(ground(target).marker).size
-      - attack.formation.line(ground(target).attacker).size
+    extra_markers = defense.lineup.formation.line(ground(target).marker).size
+      - attack.lineup.formation.line(ground(target).attacker).size
     risk = if is_probing { ground(target).risk } else { ground(target).risk / 2 }
     chance = keeps_ball_chance(outlet.strength, defense.actors[marker].cover, risk, extra_markers)
     if not rng.chance(chance) {
@@ -170,23 +192,57 @@ table mirror(zone: Zone) -> Zone {
   :final_third or :box => :own_third
 }
 
-pub fn play_match(knowledge: Knowledge, home: Lineup, away: Lineup, edit rng: Rng) -> Record {
+// Makes each change in the plan that's due and hasn't been made, before the next move.
+fn make_changes(
+  edit record: Record,
+  edit teams: [Team],
+  knowledge: Knowledge,
+  plan: SubstitutionPlan,
+  minute: Size,
+) {
+  for entry in plan {
+    if record.replacements.any(made => made.on == entry.on) { continue }
+    side = record.side_of(entry.off)
+    if not entry.is_due(minute, record.lead(side)) { continue }
+    teams[Int(side)].bring_on(knowledge, entry, minute)
+
+    // allow(slow-guard): a match has three changes at most
+    record.replacements.push(Replacement {
+      on: entry.on,
+      off: entry.off,
+      before: record.moves.size,
+    })
+  }
+}
+
+// Each entry in the plan is for one of these starters, and brings on someone who isn't one.
+pub fn play_match(
+  knowledge: Knowledge,
+  home: Lineup,
+  away: Lineup,
+  plan: SubstitutionPlan,
+  edit rng: Rng,
+) -> Record {
   claim result.home == home and result.away == away
 
-  teams = [Team(knowledge, home, home_advantage), Team(knowledge, away, 0)]
-  var moves = List<Move>()
+  var teams = [Team.starting(knowledge, home, home_advantage), Team.starting(knowledge, away, 0)]
+  var record = Record { home, away, moves: [] }
   for half, first_side in Side.all {
     var possession = kickoff(first_side), seconds = 0
     while seconds < seconds_per_half {
       minute = 1 + (half * seconds_per_half + seconds) / 60
+      if possession.start.is_restart() {
+        make_changes(edit record, edit teams, knowledge, plan, minute)
+      }
+
       attack = teams[Int(possession.side)]
       defense = teams[Int(possession.side.other())]
       move = play_move(attack, defense, possession, minute, edit rng)
       seconds += 8 * move.chain.size + if move.is_shot() { 40 } else { 10 }
       possession = possession_after(move)
-      moves.push(move)
+      record.moves.push(move)
     }
   }
 
-  Record { home, away, moves }
+  record
 }

@@ -1,5 +1,6 @@
-import ./player { Player }
-import ./samples { acquaint, add_team }
+import ./formation { Formation }
+import ./player { Player, PlayerId }
+import ./samples { acquaint, add_team, sample_player }
 import ./understanding { Understanding }
 
 // A side of equally talented players, whose neighbors have exchanged this many passes.
@@ -15,7 +16,10 @@ fn series(first: Recipe, second: Recipe, count: Size, seed: Int = 1) -> List<Rec
   })
 
   knowledge = Knowledge { players, understanding }
-  List.filled_by(count, at => play_match(knowledge, lineups[at % 2], lineups[1 - at % 2], edit rng))
+  List.filled_by(
+    count,
+    at => play_match(knowledge, lineups[at % 2], lineups[1 - at % 2], [], edit rng),
+  )
 }
 
 // The percentage of the decided matches that the first side wins.
@@ -85,4 +89,53 @@ test "talent tells between sides that know each other equally well" {
 
 test "no formation wins by itself" {
   expect 40 <= win_rate(Recipe { formation: each(Formation.all) }, Recipe {}) <= 60
+}
+
+test "fresh legs are a point for each whole 15 minutes, up to a talent of 10, and not in goal" {
+  expect [2, 14, 15, 29, 46, 89, 90].map(minute => with_fresh_legs(3, 6, minute))
+    == [3, 3, 4, 4, 6, 8, 9]
+  expect with_fresh_legs(7, 6, 60) == 10 and with_fresh_legs(3, keeper_slot, 90) == 3
+}
+
+// Two sides of strangers with talent 5, and a bench of these players, who are numbered from 22.
+fn with_strangers(bench: [Player], check: fn(Knowledge, Lineup, Lineup)) {
+  var players = List<Player>()
+  home = add_team(edit players, :four_four_two, 5)
+  away = add_team(edit players, :four_four_two, 5)
+  players.extend(bench)
+  understanding = Understanding.new()
+  check(Knowledge { players, understanding }, home, away)
+}
+
+test "fresh legs add to the talent in that place, and last through a later change" {
+  with_strangers(
+    [sample_player(:forward, 6), sample_player(:defender, 9)],
+    (knowledge, home, _) => {
+      var team = Team.starting(knowledge, home, home_advantage)
+      team.bring_on(knowledge, Substitution { on: 22, off: 1, minute: 2 }, 31)
+      team.bring_on(knowledge, Substitution { on: 23, off: 0, minute: 2 }, 80)
+      expect team.lineup.players[..3] == [23, 22, 2]
+      expect team.actors[..3].map(actor => actor.talent) == [1, 4, 5]
+      outlet = team.actors[2].outlets.first_where(each => each.slot == 1)
+      expect outlet?.strength == basic_competence + home_advantage + 4 * (5 + 4)
+    },
+  )
+}
+
+test "a change takes no time and no luck, so one that weakens nobody leaves the play as it was" (
+  seed: Int,
+) {
+  // With fresh legs at half time, the midfielder is as good as the one who goes off.
+  bench = [sample_player(:keeper, 5), sample_player(:midfielder, 2)]
+  with_strangers(bench, (knowledge, home, away) => {
+    plan: List<Substitution> = [
+      Substitution { on: 22, off: 0, minute: 46 },
+      Substitution { on: 23, off: 6, minute: 46 },
+    ]
+    var one = random.new(seed), other = random.new(seed)
+    changed = play_match(knowledge, home, away, plan, edit one)
+    expect changed.moves == play_match(knowledge, home, away, [], edit other).moves
+    expect changed.replacements.map(made => (made.on, changed.moves[made.before].minute))
+      == [(PlayerId(22), 46), (PlayerId(23), 46)]
+  })
 }

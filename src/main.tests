@@ -39,6 +39,21 @@ test "the stand-in who was announced before a save plays after it" with scenario
   })
 }
 
+test "a save keeps the plan, and the changes that were made" with scenarios {
+  with_tool(() => {
+    orders = "sub stone todd 46\nsub ash webb 10 behind\nplay\n"
+    first = run_command("--seed 9 --save club", input: orders).stdout
+    (_, some(week)) = first.cut_text("Nether Wallop 1-2 Fen Drayton") else panic("we lost")
+    (report, _) = week.cut_text("Results")
+    expect report.contains("  46'  SUB for Nether Wallop: Stone for Todd\n")
+
+    resumed = run_command("--save club", input: "sub\nunsub\nreport\nplay\n").stdout
+    expect resumed.contains("  Stone for Todd from 46'\n  Ash for Webb from 10' if behind\n")
+    expect resumed.contains(report) and resumed.count("SUB") == 1
+    expect resumed.contains("Piddle Hinton 1-3 Nether Wallop")
+  })
+}
+
 test "a file that isn't a saved game is left alone" with scenarios {
   with_tool(() => {
     write_file("diary", "Dear diary")

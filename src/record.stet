@@ -101,6 +101,8 @@ pub fn Record.goals(self, side: Side) -> Size {
   @moves.count(move => move.side == side and move.ending == :goal)
 }
 
+pub fn Record.lead(self, side: Side) -> Int { @goals(side) - @goals(side.other()) }
+
 // No goal is counted without a move by that side in which a teammate passed to the scorer.
 pub proof fn goals_come_from_play(record: Record, side: Side) {
   claim record.goals(side)

@@ -16,6 +16,16 @@ pub data Substitution { on: PlayerId, off: PlayerId, minute: Minute, condition: 
 
 pub fn Substitution.has(self, player: PlayerId) -> Bool { @on == player or @off == player }
 
+// Whether its minute has come and its condition holds. `lead` is negative for a side that trails.
+pub fn Substitution.is_due(self, minute: Size, lead: Int) -> Bool {
+  minute >= @minute and match @condition {
+    none => true
+    some(:ahead) => lead > 0
+    some(:behind) => lead < 0
+    some(:settled) => lead.abs() >= 2
+  }
+}
+
 pub const most_substitutions = 3
 
 // The oldest entry comes first, and nobody is in two.

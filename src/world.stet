@@ -244,7 +244,11 @@ pub fn World.play_fixture(edit self, sheets: [Lineup]) {
 
   fixture = @season.next_fixture()
   var rng = @dice()
-  record = engine.play_match(@knowledge(), sheets[fixture.home], sheets[fixture.away], edit rng)
+  plan = @clubs[our_club].substitutions.filter(
+    entry => fixture.has(our_club) and @can_substitute(entry, sheets[our_club])
+  )
+  record =
+    engine.play_match(@knowledge(), sheets[fixture.home], sheets[fixture.away], plan, edit rng)
   @understanding.add_passes(record.passes())
   @season.enter(record)
 }
