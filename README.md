@@ -21,6 +21,7 @@ the same game. Here is a first half-season:
 | Play | `play [WEEKS]`, and `next` when a season is over |
 | See a side | `lineup`, `partners` or `squad`, each with an optional club, and `player NAME` |
 | Pick the team | `swap NAME NAME`, `formation 4-3-3`, `auto` |
+| Bring reserves on | `sub NAME NAME MINUTE [ahead\|behind\|settled]`, `sub` to see the plan, `unsub [NAME]` |
 | Pair people for training | `train NAME NAME`, `untrain [NAME]`, `coach` |
 | Trade | `market [ROLE]`, and `buy NAME` or `sell NAME`, which show the deal until you add `yes` |
 | Follow the league | `table [SEASON]`, `fixtures`, `results [WEEK]`, `report [WEEK] [CLUB]`, `moves [WEEK] [CLUB]` |
@@ -28,7 +29,8 @@ the same game. Here is a first half-season:
 | Stop | `quit` |
 
 A new player makes the side worse before making it better. Sign one at a time, train them with their
-neighbors, and start before the veteran whom they'll replace retires.
+neighbors, and start before the veteran whom they'll replace retires. `sub` brings an heir on for part
+of each match, and makes them the understudy who takes over when the veteran is absent or gone.
 
 ## What's proved
 

@@ -3,6 +3,7 @@ import printf
 import ./career { Career }
 import ./club { ClubId, our_club }
 import ./commentary
+import ./engine { minutes_per_fresh_point }
 import ./layout { paragraph }
 import ./league { Match, weeks_per_season }
 import ./league_screens
@@ -10,7 +11,7 @@ import ./market
 import ./operands { Refusal, chosen_club, chosen_player, number, refuse }
 import ./orders
 import ./story
-import ./substitution { Condition }
+import ./substitution { Condition, earliest_minute, latest_minute, most_substitutions }
 import ./team_screens
 import ./understanding { passes_per_session }
 
@@ -152,6 +153,18 @@ const glossary: List<(Text, Text)> = [
     "Talent plus understanding, averaged over the team's neighbors. It leaves out shooting and saving, which `auto` counts as well.",
   ),
   ("Hole", "The strength that's lost if a stranger takes that place."),
+  (
+    "Substitutions",
+    "Plan up to {most_substitutions}, each of any reserve for any first-choice player, named in either order. The plan stands until you change it or one of the two leaves. A change is made before the first kickoff or goal kick, in that minute ({earliest_minute} to {latest_minute}) or later, at which its condition holds: `ahead` if we lead, `behind` if we trail, `settled` if either side leads by two or more. It lasts for that match. An entry is idle, and marked \"(not this week)\", unless the one to go off starts and the one to come on is fit and doesn't.",
+  ),
+  (
+    "Fresh legs",
+    "Except in goal, a substitute gains a point of talent for each whole {minutes_per_fresh_point} in the minute in which they come on, up to a talent of 10.",
+  ),
+  (
+    "Understudy",
+    "The reserve in a substitution, whatever its minute and condition. If they're fit and outside the first choice, they stand in when that player is absent, and take the place when that player is sold or retires.",
+  ),
 ]
 
 const summary_column = 24

@@ -574,3 +574,13 @@ test "an heir who has come on all season takes over in the summer" {
   expect shown.contains("Gill -88- Dhillon -8- West -2- Dale")
   expect shown.ends_with("Substitutions: 1 of 3 planned Pike for Alcock from 80'")
 }
+
+test "`help` explains substitutions, within the width of the screen" {
+  var career = fresh()
+  expect say(edit career, "help").lines().all(line => line.char_count() <= 78)
+  help = flowing(edit career, "help")
+  expect help.contains("sub NAME NAME MINUTE [ahead|behind|settled] plan a substitution")
+  for words in ["unsub [NAME]", "(2 to 90)", "(not this week)", "each whole 15", "Understudy"] {
+    expect help.contains(words)
+  }
+}
