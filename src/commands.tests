@@ -584,3 +584,13 @@ test "`help` explains substitutions, within the width of the screen" {
     expect help.contains(words)
   }
 }
+
+test "without a plan, a career ends just as it did before there were substitutions" {
+  var career = Career(2), last = ""
+  for _ in 0..5 {
+    for line in ["next", "coach", "play 7", "auto", "play 7"] { last = flowing(edit career, line) }
+  }
+
+  expect last.contains("1 8th 7 Grange Park 2 7th 14 Grange Park 3 8th 11 Mill End 4 6th 17 Grange")
+  expect last.contains("Reed & Flint 1469 0 93") and last.contains("Reed & Thorne 407 23 87")
+}

@@ -2,9 +2,10 @@
 import bytes { Bytes }
 import random
 import system { FakeDisk }
-import ./club { Club }
+import ./club { Club, TrainingPlan }
 import ./commands
-import ./league { Match, Row }
+import ./league { Fixture, Match, Row }
+import ./lineup { Lineup }
 import ./player { Absence, Player, PlayerId }
 import ./record { Ending, Interception, Move, Record, Replacement }
 import ./substitution { Substitution }
@@ -479,4 +480,49 @@ test "an older save opens though its bidder can no longer pay" {
   career = opened(raw)
   expect career.open_bid() is none
   expect career.best_offer(bid.player).fee == career.world.player(bid.player).value()
+}
+
+// These are saved as the game's own types were before there were substitutions.
+data OlderClub { funds: Size, lineup: Lineup, training: TrainingPlan = [] }
+data OlderRecord { home: Lineup, away: Lineup, moves: List<Move> }
+data OlderMatch { fixture: Fixture, record: OlderRecord }
+data OlderSeason { draw: Int, matches: List<OlderMatch> = [] }
+
+data OlderWorld {
+  seed: Int,
+  rolls: Size = 0,
+  players: List<Player>,
+  clubs: List<OlderClub>,
+  understanding: RawUnderstanding,
+  season: OlderSeason,
+}
+
+data OlderCareer {
+  world: OlderWorld,
+  past_tables: List<List<Row>> = [],
+  rival_deals: List<Deal> = [],
+  bid: Deal? = none,
+}
+
+OlderCareer is Bytes { is_saved = true }
+
+test "a save from before there were substitutions opens, with no plan" {
+  raw = honest(2)
+  RawWorld { seed, rolls, players, understanding, .. } = raw.world
+  clubs = raw.world.clubs.map(club => OlderClub {
+    funds: club.funds,
+    lineup: club.lineup,
+    training: club.training,
+  })
+
+  matches = raw.world.season.matches.map(played => {
+    Record { home, away, moves, .. } = played.record
+    OlderMatch { fixture: played.fixture, record: OlderRecord { home, away, moves } }
+  })
+
+  season = OlderSeason { draw: raw.world.season.draw, matches }
+  world = OlderWorld { seed, rolls, players, clubs, understanding, season }
+  RawCareer { past_tables, rival_deals, bid, .. } = raw
+  older = OlderCareer { world, past_tables, rival_deals, bid }
+  expect decode(with_checksum(bytes.encode(older))) == opened(raw)
 }
