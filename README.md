@@ -35,8 +35,9 @@ of each match, and makes them the understudy who takes over when the veteran is 
 ## What's proved
 
 Understanding
-- A week adds to each pair exactly the passes that its four records show between them, so a pair
-  that wasn't on the pitch together gains none.
+- A week adds to each pair exactly the passes that its four records show between them. Each pass
+  goes to the two who were in those places during that move, so a pair that was never on the pitch
+  together gains none.
 - A week adds one session to each pair in its club's plan who are both at that club and fit, and none
   to any other. Each rival's plan is three pairs of its own fit players. That they're its three
   weakest is only tested.
@@ -45,19 +46,31 @@ Understanding
 
 Teams
 - Every club always has 14 to 18 players, with a keeper among them and at least eleven fit, through
-  absences, transfers and summers. Its lineup and its training plan name only its own players.
-- Naming a team never crashes for want of a substitute. Those who take the field for a club are its
-  own, none is absent, and each fit player in the first choice plays in that place.
-- A stand-in, or the successor to a player who leaves, is a keeper for goal and an outfield player
-  for any other place, unless no such player is left on the bench. That they're the best of their
-  kind, by the measure in NOTES.md, is only tested.
+  absences, transfers and summers. Its lineup and its plans name only its own players.
+- Naming a team never crashes for want of a substitute. Those who start for a club are its
+  own, none is absent, and each fit player in the first choice starts in that place.
+- An understudy who is fit, still ours and outside the first choice stands in for their player, or
+  succeeds one who leaves. That `sell` shows this beforehand is only tested.
+- Any other stand-in or successor is a keeper for goal and an outfield player for any other place,
+  unless no such player is left on the bench. That they're the best of their kind, by the measure in
+  NOTES.md, is only tested.
 - The search behind `auto`, `formation` and the rivals' summer picks puts a keeper in goal if it's
   given one, and none elsewhere while it leaves an outfield player out. Which players it's given, and
   where a rival puts a signing, are only tested.
-- Each match is played by the two teams that stood before that week's training, stand-ins included,
-  with everyone in the same place. A player who was in no team gains no passes that week. That
-  `lineup` prints those teams, and that nobody whom it or `squad` puts on the bench plays, is only
-  tested.
+- Each match is started by the two teams that stood before that week's training, stand-ins included,
+  with everyone in the same place. A player who was in no team gains passes that week only by coming
+  on. That `lineup` prints those teams, and that nobody whom it or `squad` puts on the bench starts,
+  is only tested.
+
+Substitutions
+- The changes in a match's record are just the entries of our plan that weren't idle before that
+  week. Each is made before the first kickoff or goal kick, in its minute or later, at which its
+  condition holds, and isn't made if no such moment comes. So there are none without a plan, and
+  rivals have no plan. The order of changes that are due together is only tested, and so is the way
+  from `sub` to the plan, and from the plan to the screen.
+- In any record, a side has eleven different players on the pitch for each move, and nobody who has
+  gone off comes back. That the play goes by those players' talent and understanding, and that the
+  reports name them, is only tested.
 
 The league
 - Each season's fixtures have every club at home to every other exactly once, and results are entered
@@ -80,7 +93,7 @@ Transfers
 - However it comes about, a player changes club only before week 1 or before week 8, and once a
   season at most. No club's money falls except by a transfer.
 - The rivals deal only with each other. Playing a week leaves our squad, money, first choice and
-  training plan as they were, and the summer's aging and releases take nobody of ours under 35.
+  plans as they were, and the summer's aging and releases take nobody of ours under 35.
 
 Saves
 - Checking a save's contents never crashes, whatever the file holds.
@@ -91,8 +104,10 @@ game never crashes is only tested.
 ## What's checked as it runs
 
 - A lineup has eleven different players.
+- A plan has three substitutions at most, with nobody in two. Each change in a record brings on a
+  player who is new to the match, for a starter who is still in it.
 - A score is counted from the recorded moves, and every shot ends a chain with at least one pass
-  between two different players of that lineup.
+  between two different players of that side.
 - A save is refused unless it keeps the rules above about squads, plans and fixtures, and is between
   weeks. It also has to pass the checks on its players, records, counts and final tables that
   NOTES.md lists. That doesn't show that it's honest: a file that's edited to give a club more money
@@ -107,6 +122,9 @@ game never crashes is only tested.
   does better than one who keeps dealing. The widest gaps in talent aren't made up.
 - A week's training counts in that week's match, stand-ins are chosen afresh for each week, and
   `play 7` is the same as seven single weeks.
+- Fresh legs, and that a change takes no time and uses none of the match's luck.
+- A plan outlasts summers and new teams. Without one, a career goes as it did before there were
+  substitutions, and a save from then opens.
 - Ageing, retirement, income and the length of an absence.
 - Every save that the game writes passes those checks, and any that passes can be played on and
   saved again.

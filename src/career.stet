@@ -1,7 +1,7 @@
 // The manager's five seasons: the order of things in each week and each year.
 import bytes { Bytes }
 import ./club { ClubId, TrainingPlan, club_count, our_club, village }
-import ./league { Row, is_final_table, matches_per_week, weeks_per_season }
+import ./league { Fixture, Row, is_final_table, matches_per_week, weeks_per_season }
 import ./lineup { Lineup }
 import ./player { PlayerId }
 import ./rivals
@@ -155,11 +155,16 @@ pub data Session { pair: Pair, before: Level, after: Level }
 pub fn Career.play_week(edit self) -> List<Session> {
   require not @world.season.is_over()
 
-  // Each match of the week is played by the two teams that stood before it, place for place.
+  // Each match of the week is started by the two teams that stood before it, place for place.
   claim @world.season.matches.size == old @world.season.matches.size + matches_per_week
   claim every played in @world.season.matches[old @world.season.matches.size..] {
     played.record.home == (old @world).team_sheet(played.fixture.home)
       and played.record.away == (old @world).team_sheet(played.fixture.away)
+  }
+
+  // They change only as our plan says, and always when it does.
+  claim every played in @world.season.matches[old @world.season.matches.size..] {
+    played.record.follows((old @world).plan_for(played.fixture, (old @world).team_sheet(our_club)))
   }
 
   // Every club plays once, and the earlier results stand.
@@ -189,12 +194,11 @@ pub fn Career.play_week(edit self) -> List<Session> {
       == (old @world).understanding.bond(pair).sessions + Int(is_ours or is_theirs)
   }
 
-  // A player who was in none of those teams gains no passes.
+  // Two who were never on the pitch together, on one side, gain no passes.
   claim every pair: Pair {
     @world.understanding.bond(pair).passes == (old @world).understanding.bond(pair).passes
-      or any club in 0..club_count {
-        (old @world).team_sheet(club).players.has(pair.low)
-          and (old @world).team_sheet(club).players.has(pair.high)
+      or any played in @world.season.matches[old @world.season.matches.size..] {
+        played.record.had_together(pair)
       }
   }
 
@@ -209,6 +213,11 @@ pub fn Career.play_week(edit self) -> List<Session> {
   sheets = @world.team_sheets()
   rivals.train(edit @world)
   sessions = @train_our_club()
+  prove every fixture: Fixture {
+    @world.plan_for(fixture, sheets[our_club])
+      == (old @world).plan_for(fixture, (old @world).team_sheet(our_club))
+  }
+
   @world.play_round(sheets)
   if @world.season.is_over() {
     @world.end_absences()

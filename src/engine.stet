@@ -3,7 +3,9 @@ import random { Rng }
 import ./formation { Slot, keeper_slot, pitch_width, team_size }
 import ./lineup { Knowledge, Lineup, pair_strength }
 import ./player { Role, Talent }
-import ./record { Ending, Interception, Move, Record, Replacement, Side, Start, Zone }
+import ./record {
+  Ending, Interception, Move, Record, Replacement, Side, Start, Zone, is_moment_for,
+}
 import ./substitution { Substitution, SubstitutionPlan }
 import ./understanding { Level }
 
@@ -126,6 +128,8 @@ fn goal_chance(zone: Zone, shooter: Talent, assist: Level, keeper: Talent) -> F6
 data Possession { side: Side, start: Start, holder: Slot, zone: Zone }
 
 fn play_move(attack: Team, defense: Team, from: Possession, minute: Size, edit rng: Rng) -> Move {
+  claim result.minute == minute and result.start == from.start
+
   Possession { side, start, .. } = from
   var chain: List<Slot> = [from.holder], holder = from.holder, zone = from.zone
   loop {
@@ -192,6 +196,12 @@ table mirror(zone: Zone) -> Zone {
   :final_third or :box => :own_third
 }
 
+// Whether the entry's minute has come and its condition holds, after these moves.
+fn is_due(record: Record, entry: Substitution, minute: Size) -> Bool {
+  side = record.side_of(entry.off)
+  entry.is_due(minute, record.goals(side) - record.goals(side.other()))
+}
+
 // Makes each change in the plan that's due and hasn't been made, before the next move.
 fn make_changes(
   edit record: Record,
@@ -200,11 +210,24 @@ fn make_changes(
   plan: SubstitutionPlan,
   minute: Size,
 ) {
+  claim record.home == old record.home and record.away == old record.away
+  claim record.moves == old record.moves
+  claim every made in old record.replacements { record.replacements.has(made) }
+  claim every made in record.replacements {
+    (old record).replacements.has(made)
+      or (made.before == record.moves.size and any entry in plan {
+        entry.on == made.on and entry.off == made.off and is_due(old record, entry, minute)
+      })
+  }
+
+  claim every entry in plan {
+    not is_due(old record, entry, minute) or any made in record.replacements { made.on == entry.on }
+  }
+
   for entry in plan {
     if record.replacements.any(made => made.on == entry.on) { continue }
-    side = record.side_of(entry.off)
-    if not entry.is_due(minute, record.lead(side)) { continue }
-    teams[Int(side)].bring_on(knowledge, entry, minute)
+    if not is_due(record, entry, minute) { continue }
+    teams[Int(record.side_of(entry.off))].bring_on(knowledge, entry, minute)
 
     // allow(slow-guard): a match has three changes at most
     record.replacements.push(Replacement {
@@ -224,12 +247,17 @@ pub fn play_match(
   edit rng: Rng,
 ) -> Record {
   claim result.home == home and result.away == away
+  claim result.follows(plan)
 
   var teams = [Team.starting(knowledge, home, home_advantage), Team.starting(knowledge, away, 0)]
   var record = Record { home, away, moves: [] }
   for half, first_side in Side.all {
+    invariant record.follows(plan)
+
     var possession = kickoff(first_side), seconds = 0
     while seconds < seconds_per_half {
+      invariant record.follows(plan)
+
       minute = 1 + (half * seconds_per_half + seconds) / 60
       if possession.start.is_restart() {
         make_changes(edit record, edit teams, knowledge, plan, minute)

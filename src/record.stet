@@ -2,7 +2,7 @@
 import ./formation { Slot }
 import ./lineup { Lineup }
 import ./player { PlayerId }
-import ./substitution { most_substitutions }
+import ./substitution { Substitution, most_substitutions }
 import ./understanding { Level, Pair }
 
 pub type Side = home | away
@@ -68,11 +68,18 @@ pub fn Record.lineup(self, side: Side) -> read Lineup {
 }
 
 pub fn Record.side_of(self, starter: PlayerId) -> Side {
+  claim if @home.players.has(starter) or @away.players.has(starter) {
+    @lineup(result).players.has(starter)
+  }
+
   if @home.players.has(starter) { :home } else { :away }
 }
 
 // Who was in this place during the move numbered `at`.
 pub fn Record.player_at(self, at: Size, side: Side, slot: Slot) -> PlayerId {
+  claim @is_on_pitch(at, side, result)
+  claim never panics
+
   starter = @lineup(side).players[slot]
   made =
     @replacements.first_where(each => each.off == starter and each.before <= at) else return starter
@@ -101,8 +108,6 @@ pub fn Record.goals(self, side: Side) -> Size {
   @moves.count(move => move.side == side and move.ending == :goal)
 }
 
-pub fn Record.lead(self, side: Side) -> Int { @goals(side) - @goals(side.other()) }
-
 // No goal is counted without a move by that side in which a teammate passed to the scorer.
 pub proof fn goals_come_from_play(record: Record, side: Side) {
   claim record.goals(side)
@@ -124,6 +129,26 @@ pub spec fn Record.is_on_pitch(self, at: Int, side: Side, player: PlayerId) -> B
       made.on == player and made.before <= at and starters.has(made.off)
     }
   }
+}
+
+// Nobody is in two places at once, so a side always has eleven.
+pub proof fn places_have_different_players(record: Record, at: Size, side: Side, a: Slot, b: Slot) {
+  require a != b
+  claim record.player_at(at, side, a) != record.player_at(at, side, b)
+}
+
+// Whoever has left the pitch stays off it.
+pub proof fn nobody_comes_back(
+  record: Record,
+  side: Side,
+  player: PlayerId,
+  earlier: Int,
+  now: Int,
+  later: Int,
+) {
+  require earlier <= now <= later
+  require record.is_on_pitch(earlier, side, player), not record.is_on_pitch(now, side, player)
+  claim not record.is_on_pitch(later, side, player)
 }
 
 // Whether both were on the pitch at once in this match, on the same side.
@@ -155,11 +180,49 @@ pub fn Record.passes(self) -> List<Pair> {
 
   var passes = List<Pair>()
   for at, move in @moves {
+    invariant passes == range_list(0, at).flat_map(done => @passes_in(done))
+
+    spec earlier = passes
     for step in 1..move.chain.size {
+      invariant passes == earlier + @passes_in(at)[..step - 1]
+
       passer = @player_at(at, move.side, move.chain[step - 1])
       passes.push(Pair(passer, @player_at(at, move.side, move.chain[step])))
     }
   }
 
   passes
+}
+
+// Whether this entry calls for a change before the move numbered `at`, unless it's been made. This
+// is stated apart from the code that makes it.
+pub spec fn is_moment_for(entry: Substitution, side: Side, moves: [Move], at: Int) -> Bool {
+  move = moves.get(at) else return false
+  ours = moves[..at].count(each => each.side == side and each.ending == :goal)
+  theirs = moves[..at].count(each => each.side == side.other() and each.ending == :goal)
+  (move.start == :kickoff or move.start == :goal_kick)
+    and move.minute >= entry.minute
+    and match entry.condition {
+      none => true
+      some(:ahead) => ours > theirs
+      some(:behind) => ours < theirs
+      some(:settled) => ours >= theirs + 2 or theirs >= ours + 2
+    }
+}
+
+// Whether the changes are just the plan's, each made at the first moment for it, if one came.
+pub spec fn Record.follows(self, plan: [Substitution]) -> Bool {
+  (every made in @replacements {
+    any entry in plan {
+      entry.on == made.on
+        and entry.off == made.off
+        and is_moment_for(entry, @side_of(entry.off), @moves, made.before)
+    }
+  })
+    and every entry in plan {
+      every at in 0..@moves.size {
+        not is_moment_for(entry, @side_of(entry.off), @moves, at)
+          or any made in @replacements { made.on == entry.on and made.before <= at }
+      }
+    }
 }

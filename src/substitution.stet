@@ -38,6 +38,29 @@ pub type SubstitutionPlan = List<Substitution>
 // Gives the place of each player who isn't in the squad to their understudy, if that one is in the
 // squad and not yet in the lineup.
 pub fn place_understudies(plan: SubstitutionPlan, lineup: Lineup, squad: [PlayerId]) -> Lineup {
+  claim result.formation == lineup.formation
+  claim every slot, id in lineup.players {
+    now = result.players[slot]
+    now == id
+      or (not squad.has(id)
+        and squad.has(now)
+        and not lineup.players.has(now)
+        and any entry in plan { entry.on == now and entry.off == id })
+  }
+
+  claim every entry in plan {
+    every slot, id in lineup.players {
+      if id == entry.off
+          and not squad.has(id)
+          and squad.has(entry.on)
+          and not lineup.players.has(entry.on) {
+        result.players[slot] == entry.on
+      }
+    }
+  }
+
+  claim never panics
+
   var placed = lineup
   for entry in plan {
     slot = lineup.slot_of(entry.off) else continue

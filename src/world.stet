@@ -7,7 +7,7 @@ import random { Rng }
 import ./club { Club, ClubId, TrainingPlan, club_count, our_club, sessions_per_week, village }
 import ./engine
 import ./formation { team_size }
-import ./league { Draw, Match, Season, each_week_has_every_club, matches_per_week }
+import ./league { Draw, Fixture, Match, Season, each_week_has_every_club, matches_per_week }
 import ./lineup { Knowledge, Lineup }
 import ./names
 import ./player { Absence, Excuse, Player, PlayerId, Role, Talent, last_playing_age }
@@ -180,6 +180,22 @@ pub fn World.can_substitute(self, entry: Substitution, sheet: Lineup) -> Bool {
     and not sheet.players.has(entry.on)
 }
 
+// The entries of our plan that are in force for this fixture, if we start with this team.
+pub fn World.plan_for(self, fixture: Fixture, sheet: Lineup) -> SubstitutionPlan {
+  claim every entry: Substitution {
+    result.has(entry)
+      == (@clubs[our_club].substitutions.has(entry)
+        and (fixture.home == our_club or fixture.away == our_club)
+        and sheet.players.has(entry.off)
+        and not sheet.players.has(entry.on)
+        and @players[Int(entry.on)].absence is none)
+  }
+
+  @clubs[our_club].substitutions.filter(
+    entry => fixture.has(our_club) and @can_substitute(entry, sheet)
+  )
+}
+
 // The neighbors in this week's team who know each other least.
 pub fn World.weakest_pairs(self, club: ClubId) -> TrainingPlan {
   claim result.size == 3
@@ -229,6 +245,8 @@ pub fn World.play_fixture(edit self, sheets: [Lineup]) {
   claim @season.matches.last() is some(played)
     and (every id in played.record.home.players { @can_play_for(id, played.fixture.home) })
     and (every id in played.record.away.players { @can_play_for(id, played.fixture.away) })
+  claim @season.matches.last() is some(played)
+    and played.record.follows(@plan_for(played.fixture, sheets[our_club]))
 
   // Each pair gains exactly the passes that the match's record shows between them.
   claim @season.matches.last() is some(played) and every pair: Pair {
@@ -244,9 +262,7 @@ pub fn World.play_fixture(edit self, sheets: [Lineup]) {
 
   fixture = @season.next_fixture()
   var rng = @dice()
-  plan = @clubs[our_club].substitutions.filter(
-    entry => fixture.has(our_club) and @can_substitute(entry, sheets[our_club])
-  )
+  plan = @plan_for(fixture, sheets[our_club])
   record =
     engine.play_match(@knowledge(), sheets[fixture.home], sheets[fixture.away], plan, edit rng)
   @understanding.add_passes(record.passes())
@@ -269,6 +285,10 @@ pub fn World.play_round(edit self, sheets: [Lineup]) {
       and played.record.away == sheets[played.fixture.away]
   }
 
+  claim every played in @season.matches[start..] {
+    played.record.follows(@plan_for(played.fixture, sheets[our_club]))
+  }
+
   claim every club in 0..club_count {
     @season.matches[start..].count(
       played => played.fixture.home == club or played.fixture.away == club
@@ -286,7 +306,7 @@ pub fn World.play_round(edit self, sheets: [Lineup]) {
 
   claim every pair: Pair {
     @understanding.bond(pair).passes == (old @understanding).bond(pair).passes
-      or any sheet in sheets { sheet.players.has(pair.low) and sheet.players.has(pair.high) }
+      or any played in @season.matches[start..] { played.record.had_together(pair) }
   }
 
   for done in 0..matches_per_week {
@@ -301,7 +321,7 @@ pub fn World.play_round(edit self, sheets: [Lineup]) {
 
     invariant every pair: Pair {
       @understanding.bond(pair).passes == (old @understanding).bond(pair).passes
-        or any sheet in sheets { sheet.players.has(pair.low) and sheet.players.has(pair.high) }
+        or any played in @season.matches[start..] { played.record.had_together(pair) }
     }
 
     @play_fixture(sheets)
