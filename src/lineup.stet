@@ -176,8 +176,6 @@ pub fn Knowledge.improve(self, lineup: Lineup, squad: [PlayerId]) -> Lineup {
   loop {
     merit_before = best_merit
     for slot in 0..team_size {
-      invariant best_merit >= merit_before
-
       for at, player in squad {
         invariant best_merit.0 == -@misplaced(best) and not best_merit.1.is_nan()
         invariant best_merit >= merit_before

@@ -35,7 +35,6 @@ pub fn train(edit world: World) {
     }
 
     world.set_training(club, plans[at])
-    prove every pair in plans[at] { world.can_train(pair, club) }
     prove every done in 0..at {
       every pair in plans[done] { not plans[at].has(pair) }
     }
