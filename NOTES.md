@@ -1,5 +1,10 @@
 # Notes
 
+## Open questions
+- The ticket for `rest` sets no limit on rests, but rule 6 needs eleven to play. So a `rest` that
+  would leave fewer is refused, and so is a sale. Should such a sale go through instead, and end a
+  rest? For now the manager chooses whose, with `unrest`.
+
 ## Rules that must always hold
 1. Understanding belongs to one pair of players. It grows only when those two pass to each other in
    a match or train together, and every completed pass counts.
@@ -27,6 +32,9 @@
     we're allowed to sell that player.
 13. Without a plan of substitutions, a game goes exactly as it did before there were any. Rivals make
     none.
+14. A resting player takes no part in that match, and is back for the next, unless they're absent by
+    then.
+15. Without a rest, a game goes exactly as it did before there were any. Rivals rest nobody.
 
 ## Other rules that a player would notice
 - The league has eight clubs. A win is 3 points and a draw 1. Clubs that are level on points, goal
@@ -44,7 +52,8 @@
   the fewest of those. Between teams that are level, it goes by strength, plus the keeper's talent and
   0.3 of each forward's. So if nobody of the right kind is free, the best of the others plays.
 - `auto` and `formation` make one change at a time while the team gets better, so strength alone may
-  fall. They count absent players. `formation` keeps the same eleven, so the bench isn't free to it.
+  fall. They count absent and resting players. `formation` keeps the same eleven, so the bench isn't
+  free to it.
 - `swap` may put anyone anywhere, and they play there. A first choice, whether the manager's or an
   older save's, stands until it's next picked, so nobody in it is free to stand in elsewhere.
 - Up to three pairs train before each match, and a player may be in several. The plan stands until
@@ -54,14 +63,24 @@
 - An absent player's understudy stands in, or else the best substitute, unless `swap` puts another in
   that place. Stand-ins are chosen afresh for each week, before its training. So a session counts in
   that week's match, but can't win a place until the next. The unseen seasons are played the same way.
+- `rest` leaves any fit player of ours out of our next match, and they're treated as absent for it.
+  They keep their first-choice place, but don't start, stand in, come on or sit on the bench, and
+  `coach` goes by the team without them. They still train, and can succeed a player who is sold.
+- A rest ends when that match is played, when the player is sold, or by `unrest`, and in no other
+  way. It rolls no dice, so a resting player is as likely as any other to be absent the week after.
+- `rest NAME` refuses a wrong form first. Then come the name, a season that's over, an absent player,
+  and a rest that would leave fewer than eleven to play. Resting someone twice changes nothing.
+  `rest` alone and `unrest` answer at any time.
+- A sale that would leave fewer than eleven to play, because others are resting, is refused if nothing
+  else stops it. A bid for that player is still shown, and can be taken after an `unrest`.
 - `sub` plans for any reserve to come on for any first-choice player, from a minute of 2 to 90. The
   plan has three entries at most, and a player is in one at most. An entry stands until `unsub` drops
   it or either player leaves the club, and a `swap` doesn't turn it round.
 - `sub` refuses a wrong form first, which includes an unknown condition. Then come the names, the
   minute, two players who aren't a first choice and a reserve, one who is in the plan, and a full plan.
 - An entry is idle, and marked "(not this week)", unless the one to go off starts this week, even as a
-  stand-in, and the one to come on is fit and doesn't start. The game may pick the one to come on as
-  another player's stand-in or successor.
+  stand-in, and the one to come on is fit, isn't resting and doesn't start. The game may pick the one
+  to come on as another player's stand-in or successor.
 - A change is made before the first kickoff or goal kick, by either side, in its minute or later, at
   which its condition holds. The second half's kickoff is in minute 46. `ahead` means that we lead,
   `behind` that we trail, and `settled` that either side leads by two or more. Changes that are due
@@ -100,7 +119,7 @@
   their teams again and release reserves above 16 players. A released player leaves the game, and
   one who is 35 by then counts as retired.
 - Reports are kept for the current season, and final tables for all five. A save from before there
-  were substitutions opens with no plan.
+  were substitutions opens with no plan, and one from before there were rests with none.
 - A save is refused as damaged if its squads, plans or calendar break these rules, if it mentions a
   player who never was, or if it has any of these:
   - an age outside 17 to 35, an absence too long for its excuse, a name that isn't 1 to 20 letters,
@@ -110,6 +129,8 @@
   - a match record that can't be reported, or a pair with fewer passes than this season's records show
   - a change in a match that no plan could have made: a rival's, a fourth, one that isn't before a
     kickoff or goal kick, or one that doesn't bring a new player on for a starter who is still playing
+  - a rest that couldn't have been given: a rival's, an outsider's, an absent player's, the same one
+    twice, one after the season's last match, or one that leaves fewer than eleven to play
   - a final table that's incomplete, out of order or doesn't add up
   - more than a billion passes or sessions for a pair, rolls of the dice, or pounds for the average
     club. That limit rises by a million with each week and each summer.
