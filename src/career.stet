@@ -1,6 +1,6 @@
 // The manager's five seasons: the order of things in each week and each year.
 import bytes { Bytes }
-import ./club { ClubId, TrainingPlan, club_count, our_club, village }
+import ./club { Club, ClubId, Rests, TrainingPlan, club_count, our_club, village }
 import ./league { Fixture, Row, is_final_table, matches_per_week, weeks_per_season }
 import ./lineup { Lineup }
 import ./player { PlayerId }
@@ -32,6 +32,8 @@ pub type Career {
   claim every method { (old @past_tables).is_prefix_of(@past_tables) }
   // Nobody is absent in a window, so that a sale can't leave a club short.
   claim if @world.season.is_window_open() { squads.are_all_fit(@world.players) }
+  // Nobody rests when there's no match to miss.
+  claim if @world.season.is_over() { @world.clubs[our_club].resting.is_empty() }
   // A bid stands, whatever orders we give. This is a claim on changes and not on every career,
   // since an older save may hold a bid that has lapsed.
   claim every method except [play_week, open_window, start_next_season, turn_year] {
@@ -121,10 +123,18 @@ pub fn Career.set_substitutions(edit self, take plan: SubstitutionPlan) {
   @world.set_substitutions(plan)
 }
 
-// A rival's bid for one of our players, for as long as it could go through.
+pub fn Career.set_resting(edit self, take resting: Rests) {
+  proved require squads.can_rest(@world.players, our_club, resting)
+  proved require resting.is_empty() or not @world.season.is_over()
+
+  @world.set_resting(resting)
+}
+
+// A rival's bid for one of our players, for as long as it could go through, if need be after an
+// `unrest`.
 pub fn Career.open_bid(self) -> Deal? {
   bid = try @bid
-  if @world.obstacle(bid) is none { bid } else { none }
+  if @world.obstacle(bid) is none | some(:needed_to_play) { bid } else { none }
 }
 
 pub fn Career.best_offer(self, player: PlayerId) -> Deal {
@@ -133,7 +143,7 @@ pub fn Career.best_offer(self, player: PlayerId) -> Deal {
   // A good bid gets us its price, unless we aren't allowed to sell that player.
   claim if @waiting_bid() is some(bid) and bid.player == player and @is_bid_good() {
     match @world.obstacle(bid) {
-      none => result == bid
+      none | some(:needed_to_play) => result == bid
       some(obstacle) => obstacle is :window_shut | :squad_too_small | :last_keeper
     }
   }
@@ -202,8 +212,8 @@ pub fn Career.play_week(edit self) -> List<Session> {
       }
   }
 
-  // Only the manager deals for our club, or changes its plans.
-  claim @world.clubs[our_club] == old @world.clubs[our_club]
+  // Only the manager deals for our club, or changes its plans, except that every rest ends.
+  claim @world.clubs[our_club] == Club { ..old @world.clubs[our_club], resting: [] }
   claim squads.has_same_members(old @world.players, @world.players, our_club)
 
   // Any bid that a window opens with is good.
@@ -219,6 +229,7 @@ pub fn Career.play_week(edit self) -> List<Session> {
   }
 
   @world.play_round(sheets)
+  @world.set_resting([])
   if @world.season.is_over() {
     @world.end_absences()
   } else if @world.season.is_window_open() {

@@ -185,3 +185,19 @@ test "a sale is refused if the other six can't afford it, though the bidder coul
   expect career.open_bid() is not none
   expect career.transfer(career.best_offer(13)) fails :too_dear
 }
+
+test "a rest lasts one match, and changes nobody else's results and nobody's absences" {
+  var plain = Career(each(1..=3))
+  while not plain.world.season.is_over() {
+    var rested = copy plain
+    fit = plain.world.available(our_club)
+    rested.set_resting(copy fit[..fit.size - 11])
+    _ = plain.play_week()
+    _ = rested.play_week()
+    expect rested.world.clubs[our_club] == plain.world.clubs[our_club]
+    expect rested.world.players.map(each => each.absence)
+      == plain.world.players.map(each => each.absence)
+    expect rested.world.season.matches.filter(played => not played.fixture.has(our_club))
+      == plain.world.season.matches.filter(played => not played.fixture.has(our_club))
+  }
+}

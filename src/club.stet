@@ -1,7 +1,7 @@
 // The clubs of the league.
 import ./formation { Formation }
 import ./lineup { Lineup }
-import ./player { Talent }
+import ./player { PlayerId, Talent }
 import ./substitution { SubstitutionPlan }
 import ./understanding { Pair }
 
@@ -38,10 +38,17 @@ pub type TrainingPlan = List<Pair>
       every b in 0..a { it[a] != it[b] }
     }
 
-// The lineup is the first choice. Absent players keep their places in it.
+// The players who are left out of the next match, in the order that the manager named them.
+pub type Rests = List<PlayerId>
+  where every a in 0..it.size {
+    every b in 0..a { it[a] != it[b] }
+  }
+
+// The lineup is the first choice. Absent and resting players keep their places in it.
 pub data Club {
   funds: Size,
   lineup: Lineup,
   training: TrainingPlan = [],
   substitutions: SubstitutionPlan = [],
+  resting: Rests = [],
 }

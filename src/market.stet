@@ -25,6 +25,7 @@ fn explain(world: World, deal: Deal, obstacle: Obstacle) -> Text {
     :last_keeper => "{name} is the only keeper at {seller}."
     :squad_full => "{buyer} can't have more than {largest_squad} players."
     :too_dear => "{name} costs £{deal.fee}, and {buyer} have £{world.clubs[deal.buyer].funds}."
+    :needed_to_play => "Without {name} we couldn't field eleven. Use `unrest` first."
   }
 }
 

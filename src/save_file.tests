@@ -134,6 +134,28 @@ test "a save is refused if a substitution names an outsider, or is planned by a 
   })
 }
 
+test "a save is refused if it has a rest that couldn't have been given" {
+  var raw = honest(0)
+  ours = copy raw.world.clubs[0].lineup.players
+  raw.world.clubs[0].resting = copy ours[..reserves(raw).size]
+  expect opened(raw).world.available(0).size == 11
+  tour(opened(raw))
+  expect_refused(raw, (edit forged) => forged.world.clubs[0].resting.push(ours[10]))
+
+  theirs = raw.world.clubs[1].lineup.players[0]
+  for outsider in [theirs, PlayerId(raw.world.players.size)] {
+    expect_refused(raw, (edit forged) => { forged.world.clubs[0].resting = [outsider] })
+  }
+
+  expect_refused(raw, (edit forged) => { forged.world.clubs[1].resting = [theirs] })
+  expect_refused(honest(14), (edit forged) => { forged.world.clubs[0].resting = [ours[0]] })
+
+  var with_flu = honest(1)
+  with_flu.world.players[Int(ours[0])].absence = flu
+  expect load(with_flu) is not none
+  expect_refused(with_flu, (edit forged) => { forged.world.clubs[0].resting = [ours[0]] })
+}
+
 test "a save is refused if its calendar is impossible" {
   expect_refused(honest(1), (edit forged) => forged.world.season.matches.truncate(3))
   expect_refused(honest(1), (edit forged) => forged.world.season.matches.swap(0, 1))

@@ -22,6 +22,12 @@ pub spec fn fit_count(players: [Player], club: Int) -> Int {
   players.count(player => player.club == club and player.absence is none)
 }
 
+// Whether these are fit players of this club, without whom it still has eleven.
+pub spec fn can_rest(players: [Player], club: Int, resting: [PlayerId]) -> Bool {
+  (every id in resting { has(players, club, id) and players[Int(id)].absence is none })
+    and fit_count(players, club) - resting.size >= 11
+}
+
 pub spec fn are_all_fit(players: [Player]) -> Bool {
   every player in players { player.absence is none }
 }

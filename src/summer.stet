@@ -22,6 +22,7 @@ pub data SummerNews { player: PlayerId, club: ClubId, change: Change }
 
 pub fn World.pass_summer(edit self, draw: Draw) -> List<SummerNews> {
   require @season.is_over()
+  proved require @clubs[our_club].resting.is_empty()
   claim squads.are_all_fit(@players) and @season.matches.is_empty()
 
   // Nobody changes club over the summer, and everyone who plays on may move again.
@@ -207,4 +208,5 @@ fn mend_plans(edit plans: Club, club: ClubId, players: [Player], understanding: 
   plans.training = plans.training.filter(pair => squad.has(pair.low) and squad.has(pair.high))
   plans.substitutions =
     plans.substitutions.filter(entry => squad.has(entry.on) and squad.has(entry.off))
+  plans.resting = plans.resting.filter(id => squad.has(id))
 }

@@ -14,6 +14,7 @@ pub type Obstacle =
   | last_keeper
   | squad_full
   | too_dear
+  | needed_to_play
 
 // The rules of the market, stated apart from the code that applies them.
 spec fn World.is_barred_by(self, deal: Deal, obstacle: Obstacle) -> Bool {
@@ -29,6 +30,12 @@ spec fn World.is_barred_by(self, deal: Deal, obstacle: Obstacle) -> Bool {
     }
     :squad_full => @players.count(each => each.club == deal.buyer) + 1 > 18
     :too_dear => @clubs[deal.buyer].funds - deal.fee < 0
+    :needed_to_play => {
+      resting = @clubs[deal.seller].resting
+      player.absence is none
+        and not resting.has(deal.player)
+        and squads.fit_count(@players, deal.seller) - resting.size - 1 < 11
+    }
   }
 }
 
@@ -50,6 +57,7 @@ pub fn World.obstacle(self, deal: Deal) -> Obstacle? {
 
   if not @has_room(deal.buyer) { return :squad_full }
   if @clubs[deal.buyer].funds < deal.fee { return :too_dear }
+  if not @can_spare(deal.player, deal.seller) { return :needed_to_play }
   none
 }
 

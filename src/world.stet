@@ -4,7 +4,9 @@ part audit, founding, summer, transfers
 
 import bytes { Bytes }
 import random { Rng }
-import ./club { Club, ClubId, TrainingPlan, club_count, our_club, sessions_per_week, village }
+import ./club {
+  Club, ClubId, Rests, TrainingPlan, club_count, our_club, sessions_per_week, village,
+}
 import ./engine
 import ./formation { team_size }
 import ./league { Draw, Fixture, Match, Season, each_week_has_every_club, matches_per_week }
@@ -29,6 +31,9 @@ pub type World {
   claim every club, plans in @clubs { names_own_players(plans, club, @players) }
   // Only our club plans substitutions.
   claim every club, plans in @clubs { club == our_club or plans.substitutions.is_empty() }
+  // Only our club rests players, and it keeps eleven to play.
+  claim every club, plans in @clubs { club == our_club or plans.resting.is_empty() }
+  claim squads.can_rest(@players, our_club, @clubs[our_club].resting)
   // Understanding changes only on the pitch and the training ground, and never falls.
   claim every method except [play_fixture, play_round, train] {
     identical(@understanding, old @understanding)
@@ -95,33 +100,50 @@ pub fn World.knowledge(self) -> Knowledge {
 
 pub fn World.squad(self, club: ClubId) -> List<PlayerId> { squads.members(@players, club) }
 
-pub fn World.can_play_for(self, id: PlayerId, club: ClubId) -> Bool {
-  claim if result {
-    @players[Int(id)].club == club and @players[Int(id)].absence is none
-  }
-
+fn World.is_fit_at(self, id: PlayerId, club: ClubId) -> Bool {
   @players.get(Int(id)) is some(player) and player.club == club and player.absence is none
 }
 
+pub fn World.is_resting(self, id: PlayerId) -> Bool { @clubs[our_club].resting.has(id) }
+
+pub fn World.can_play_for(self, id: PlayerId, club: ClubId) -> Bool {
+  claim if result {
+    @players[Int(id)].club == club
+      and @players[Int(id)].absence is none
+      and not @clubs[our_club].resting.has(id)
+  }
+
+  @is_fit_at(id, club) and not @is_resting(id)
+}
+
 pub fn World.available(self, club: ClubId) -> List<PlayerId> {
-  claim result.size == squads.fit_count(@players, club) and result.all_distinct(id => id)
+  claim result.size == squads.fit_count(@players, club) - @clubs[club].resting.size
+  claim result.all_distinct(id => id)
   claim every id: PlayerId { result.has(id) == @can_play_for(id, club) }
 
   @squad(club).filter(id => @can_play_for(id, club))
 }
 
-// The eleven who would start today: the first choice, with stand-ins for any who are absent.
+// Whether the club could field eleven in its next match without this player.
+pub fn World.can_spare(self, id: PlayerId, club: ClubId) -> Bool {
+  not @can_play_for(id, club) or @available(club).size > team_size
+}
+
+// The eleven who would start today: the first choice, with stand-ins for any who are absent or
+// resting.
 pub fn World.team_sheet(self, club: ClubId) -> Lineup {
   claim every id in result.players { @can_play_for(id, club) }
   claim never panics
 
-  // Whoever was picked plays in that place, unless they're absent.
+  // Whoever was picked plays in that place, unless they're absent or resting.
   claim result.formation == @clubs[club].lineup.formation
   claim every slot, id in @clubs[club].lineup.players {
-    if @players[Int(id)].absence is none { result.players[slot] == id }
+    if @players[Int(id)].absence is none and not @clubs[club].resting.has(id) {
+      result.players[slot] == id
+    }
   }
 
-  // An understudy stands in, if they're fit and outside the first choice.
+  // An understudy stands in, if they can play and are outside the first choice.
   claim every entry in @clubs[club].substitutions {
     every slot, id in @clubs[club].lineup.players {
       if id == entry.off
@@ -135,7 +157,7 @@ pub fn World.team_sheet(self, club: ClubId) -> Lineup {
 
   // Any other stand-in is of the right kind for that place, if any such player is free.
   claim every slot, id in @clubs[club].lineup.players {
-    @players[Int(id)].absence is none
+    (@players[Int(id)].absence is none and not @clubs[club].resting.has(id))
       or is_understudy(@clubs[club], result.players[slot], id)
       or @knowledge().is_well_filled(result, slot, @available(club))
   }
@@ -173,6 +195,12 @@ pub fn World.set_substitutions(edit self, take plan: SubstitutionPlan) {
   @clubs[our_club].substitutions = plan
 }
 
+pub fn World.set_resting(edit self, take resting: Rests) {
+  proved require squads.can_rest(@players, our_club, resting)
+
+  @clubs[our_club].resting = resting
+}
+
 // Whether an entry of our plan can be carried out in a match that this team starts.
 pub fn World.can_substitute(self, entry: Substitution, sheet: Lineup) -> Bool {
   sheet.players.has(entry.off)
@@ -188,7 +216,8 @@ pub fn World.plan_for(self, fixture: Fixture, sheet: Lineup) -> SubstitutionPlan
         and (fixture.home == our_club or fixture.away == our_club)
         and sheet.players.has(entry.off)
         and not sheet.players.has(entry.on)
-        and @players[Int(entry.on)].absence is none)
+        and @players[Int(entry.on)].absence is none
+        and not @clubs[our_club].resting.has(entry.on))
   }
 
   @clubs[our_club].substitutions.filter(
@@ -225,9 +254,8 @@ pub fn World.train(edit self, club: ClubId) -> List<Pair> {
         == (old @understanding).bond(pair).sessions + result.count(each => each == pair)
   }
 
-  present = @clubs[club].training.filter(
-    pair => @can_play_for(pair.low, club) and @can_play_for(pair.high, club)
-  )
+  present =
+    @clubs[club].training.filter(pair => @is_fit_at(pair.low, club) and @is_fit_at(pair.high, club))
   @understanding.add_sessions(present)
   present
 }
@@ -333,6 +361,8 @@ const absence_chance = 0.035
 // Brings each absence a week nearer its end, and starts new ones, though never so many that a club
 // is short.
 pub fn World.update_absences(edit self) {
+  // The dice are rolled for each available player, so a rest that was left would change the luck.
+  proved require @clubs[our_club].resting.is_empty()
   claim every at, was in old @players { @players[at].club == was.club }
 
   var rng = @dice()

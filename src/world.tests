@@ -77,3 +77,28 @@ test "each obstacle stops a transfer" {
   world.play_fixture(world.team_sheets())
   expect world.transfer(deal(33, 2, 3)) fails :window_shut
 }
+
+test "a resting player misses the match as an absent one does, but still trains" {
+  id = PlayerId(each(0..16))
+  var rested = World(1)
+  rested.set_substitutions([Substitution { on: 13, off: 6, minute: 46 }])
+  var absent = copy rested
+  rested.set_resting([id])
+  absent.players[Int(id)].absence = Absence { excuse: :flu, weeks: 1 }
+  rested.play_round(rested.team_sheets())
+  absent.play_round(absent.team_sheets())
+  expect rested.season == absent.season and rested.understanding == absent.understanding
+
+  pair = Pair(id, if id == 0 { 1 } else { 0 })
+  rested.set_training(0, [pair])
+  expect rested.train(0) == [pair]
+}
+
+test "a sale can't leave fewer than eleven to play, and ends that player's rest" {
+  var world = World(1)
+  world.set_resting([5, 4, 3, 2, 1])
+  expect world.transfer(deal(each(6, 13), 0, 1)) fails :needed_to_play
+  world.transfer(deal(3, 0, 1))
+  expect world.clubs[0].resting == [5, 4, 2, 1] and not world.is_resting(3)
+  expect world.team_sheet(0).players.sorted() == world.available(0)
+}
