@@ -29,6 +29,8 @@ table Verb  | operands: Str   | max_operands: Size | summary: Str {
   swap      | "NAME NAME"     | 2                  | "bring a player in for another, or switch two"
   formation | "SHAPE"         | 1                  | "play 4-4-2, 4-3-3, 3-5-2 or 5-3-2"
   auto      | ""              | 0                  | "let your assistant pick the first choice"
+  rest      | "[NAME]"        | 1                  | "rest a player for one match, or see who's resting"
+  unrest    | "[NAME]"        | 1                  | "take back a player's rest, or everyone's"
   sub       | sub_operands    | 4                  | "plan a substitution, or by itself see the plan"
   unsub     | "[NAME]"        | 1                  | "drop a player's substitution, or all of them"
   train     | "[NAME NAME]"   | 2                  | "pair two for weekly training, or see the plan"
@@ -91,6 +93,11 @@ fn obey(edit career: Career, verb: Verb, operands: [Text]) -> Text {
     }
     :formation => orders.change_formation(edit career, operands.first() else "")
     :auto => orders.pick_strongest(edit career)
+    :rest => match operands.first() {
+      none => team_screens.rests(career.world)
+      some(name) => orders.rest(edit career, name)
+    }
+    :unrest => orders.unrest(edit career, operands.first())
     :sub => match operands {
       [] => team_screens.substitutions(career.world)
       [first, second, minute, ..] => {

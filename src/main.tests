@@ -54,6 +54,18 @@ test "a save keeps the plan, and the changes that were made" with scenarios {
   })
 }
 
+test "a save keeps the rests until the match" with scenarios {
+  with_tool(() => {
+    _ = run_command("--seed 1 --save club", input: "rest hayes\nrest hicks\n")
+    resumed = run_command("--save club", input: "rest\nplay\nrest\n").stdout
+    stand_ins = "Hayes is resting, so Ives stands in.\nHicks is resting, so Dale stands in.\n"
+    expect resumed.contains("{stand_ins}Season 1 of 5, week 1 of 14")
+    expect resumed.contains("Resting: Hayes, Hicks\n{stand_ins}")
+    expect resumed.contains("Nether Wallop 3-4 Fen Drayton") and resumed.contains("147 of 186")
+    expect resumed.ends_with("Resting: nobody\n\n")
+  })
+}
+
 test "a file that isn't a saved game is left alone" with scenarios {
   with_tool(() => {
     write_file("diary", "Dear diary")

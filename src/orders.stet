@@ -1,10 +1,12 @@
-// The manager's orders about the lineup, substitutions and training.
+// The manager's orders about the lineup, rests, substitutions and training.
 import ./career { Career }
 import ./club { our_club, sessions_per_week }
 import ./formation { Formation }
 import ./layout { listed, paragraph }
+import ./league_screens
 import ./lineup { Lineup }
 import ./operands { number_between, our_player, refuse }
+import ./player { PlayerId }
 import ./squads
 import ./substitution {
   Condition, Substitution, earliest_minute, latest_minute, most_substitutions,
@@ -60,13 +62,40 @@ pub fn change_formation(edit career: Career, title: Str) -> Text {
   "{team_screens.pitch(career.world, lineup)}\n{change}"
 }
 
-// Absent players are considered too, so that they don't lose their places for good.
+// Absent and resting players are considered too, so that they don't lose their places for good.
 pub fn pick_strongest(edit career: Career) -> Text {
   current = career.world.clubs[our_club].lineup
   lineup = career.world.knowledge().improve(current, career.world.squad(our_club))
   if lineup == current { return "Your assistant wouldn't change a thing.\n" }
   change = adopt(edit career, lineup)
   "{team_screens.pitch(career.world, lineup)}\n{change}"
+}
+
+pub fn rest(edit career: Career, name: Str) -> Text {
+  id = our_player(career.world, name)
+  if career.world.season.is_over() { fail refuse(league_screens.status(career)) }
+  player = career.world.player(id)
+  if player.absence is not none { fail refuse("{player.surname} is already out.") }
+  if not career.world.can_spare(id, our_club) {
+    fail refuse("Without {player.surname} we couldn't field eleven.")
+  }
+
+  if not career.world.is_resting(id) {
+    career.set_resting(career.world.clubs[our_club].resting + [id])
+  }
+
+  team_screens.rests(career.world)
+}
+
+pub fn unrest(edit career: Career, name: Str?) -> Text {
+  var resting = List<PlayerId>()
+  if name is some(given) {
+    id = our_player(career.world, given)
+    resting = career.world.clubs[our_club].resting.filter(other => other != id)
+  }
+
+  career.set_resting(resting)
+  team_screens.rests(career.world)
 }
 
 pub fn plan_substitution(

@@ -16,9 +16,11 @@ table closeness(level: Level) -> Str {
   else    => "telepathic"
 }
 
-fn remarks(player: Player) -> Text {
+fn remarks(world: World, id: PlayerId) -> Text {
+  player = world.player(id)
   var remarks = List<Text>()
   if player.absence is some(absence) { remarks.push("out {absence.weeks.with_noun("week")}") }
+  if world.is_resting(id) { remarks.push("resting") }
   if player.is_in_last_season() { remarks.push("last season") }
   remarks.join(", ")
 }
@@ -62,21 +64,31 @@ pub fn neighbors(world: World, lineup: Lineup, slot: Slot) -> List<Text> {
     .map(other => "{world.player(other).surname} {world.understanding.level(id, other)}")
 }
 
-// Says who stands in for each absent player.
+// Why the player will miss the next match, if they will.
+fn reason_for_missing(world: World, id: PlayerId) -> Text? {
+  if world.is_resting(id) { return "is resting" }
+  absence = try world.player(id).absence
+  "{absence.excuse.text} ({absence.weeks.with_noun("week")})"
+}
+
+// Says who stands in for each absent or resting player.
 pub fn stand_ins(world: World, club: ClubId) -> Text {
   sheet = world.team_sheet(club)
   var text = ""
   for slot, id in world.clubs[club].lineup.players {
-    player = world.player(id)
-    absence = player.absence else continue
+    reason = reason_for_missing(world, id) else continue
     substitute = world.player(sheet.players[slot]).surname
-    weeks = absence.weeks.with_noun("week")
-    text.add(
-      paragraph("{player.surname} {absence.excuse.text} ({weeks}), so {substitute} stands in.")
-    )
+    text.add(paragraph("{world.player(id).surname} {reason}, so {substitute} stands in."))
   }
 
   text
+}
+
+// Who of ours is resting, and all of this week's stand-ins.
+pub fn rests(world: World) -> Text {
+  names = world.clubs[our_club].resting.map(id => world.player(id).surname)
+  paragraph(if names.is_empty() { "nobody" } else { names.join(", ") }, "Resting: ")
+    + stand_ins(world, our_club)
 }
 
 // Our plan, with a mark on each entry that's idle.
@@ -123,7 +135,7 @@ pub fn lineup(world: World, club: ClubId) -> Text {
       world.knowledge().hole(sheet, slot).to_fixed(1),
       known[0],
       known[known.size - 1],
-      if role == player.role { remarks(player) } else { "really a {player.role.title}" },
+      if role == player.role { remarks(world, id) } else { "really a {player.role.title}" },
     ])
   }
 
@@ -165,7 +177,7 @@ pub fn squad(world: World, club: ClubId) -> Text {
       "{player.talent}",
       hole,
       "£{if club == our_club { player.value() } else { world.asking_price(id, club) }}",
-      remarks(player),
+      remarks(world, id),
     ])
   }
 
