@@ -21,6 +21,7 @@ the same game. Here is a first half-season:
 | Play | `play [WEEKS]`, and `next` when a season is over |
 | See a side | `lineup`, `partners` or `squad`, each with an optional club, and `player NAME` |
 | Pick the team | `swap NAME NAME`, `formation 4-3-3`, `auto` |
+| Leave a player out of one match | `rest NAME`, `rest` to see who is resting, `unrest [NAME]` |
 | Bring reserves on | `sub NAME NAME MINUTE [ahead\|behind\|settled]`, `sub` to see the plan, `unsub [NAME]` |
 | Pair people for training | `train NAME NAME`, `untrain [NAME]`, `coach` |
 | Trade | `market [ROLE]`, and `buy NAME` or `sell NAME`, which show the deal until you add `yes` |
@@ -31,6 +32,8 @@ the same game. Here is a first half-season:
 A new player makes the side worse before making it better. Sign one at a time, train them with their
 neighbors, and start before the veteran whom they'll replace retires. `sub` brings an heir on for part
 of each match, and makes them the understudy who takes over when the veteran is absent or gone.
+`rest` gives the heir a whole match, and the veteran is back for the next. A rest or a sale is refused
+if it would leave fewer than eleven to play.
 
 ## What's proved
 

@@ -161,8 +161,12 @@ const glossary: List<(Text, Text)> = [
   ),
   ("Hole", "The strength that's lost if a stranger takes that place."),
   (
+    "Resting",
+    "A resting player misses the next match only. They're treated as absent for it, but still train. Rest as many as you like, so long as eleven are left to play.",
+  ),
+  (
     "Substitutions",
-    "Plan up to {most_substitutions}, each of any reserve for any first-choice player, named in either order. The plan stands until you change it or one of the two leaves. A change is made before the first kickoff or goal kick, in that minute ({earliest_minute} to {latest_minute}) or later, at which its condition holds: `ahead` if we lead, `behind` if we trail, `settled` if either side leads by two or more. It lasts for that match. An entry is idle, and marked \"(not this week)\", unless the one to go off starts and the one to come on is fit and doesn't.",
+    "Plan up to {most_substitutions}, each of any reserve for any first-choice player, named in either order. The plan stands until you change it or one of the two leaves. A change is made before the first kickoff or goal kick, in that minute ({earliest_minute} to {latest_minute}) or later, at which its condition holds: `ahead` if we lead, `behind` if we trail, `settled` if either side leads by two or more. It lasts for that match. An entry is idle, and marked \"(not this week)\", unless the one to go off starts and the one to come on is on the bench.",
   ),
   (
     "Fresh legs",
@@ -170,7 +174,7 @@ const glossary: List<(Text, Text)> = [
   ),
   (
     "Understudy",
-    "The reserve in a substitution, whatever its minute and condition. If they're fit and outside the first choice, they stand in when that player is absent, and take the place when that player is sold or retires.",
+    "The reserve in a substitution, whatever its minute and condition. If they're fit and outside the first choice, they take the place when that player is sold or retires. Unless they're resting, they also stand in when that player is absent or resting.",
   ),
 ]
 

@@ -733,3 +733,11 @@ test "a sale that would leave fewer than eleven to play waits for an `unrest`, a
   _ = say(edit career, "unrest hale")
   expect flowing(edit career, "sell gill yes").contains("to Cold Ashby for £335.")
 }
+
+test "`help` lists `rest` and `unrest`, and says how long a rest lasts" {
+  var career = fresh()
+  help = flowing(edit career, "help")
+  for words in [" rest [NAME] rest a player", "unrest [NAME] take back", "the next match only"] {
+    expect help.contains(words)
+  }
+}
