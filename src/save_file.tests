@@ -8,7 +8,7 @@ import ./league { Fixture, Match, Row }
 import ./lineup { Lineup }
 import ./player { Absence, Player, PlayerId }
 import ./record { Ending, Interception, Move, Record, Replacement }
-import ./substitution { Substitution }
+import ./substitution { Substitution, SubstitutionPlan }
 import ./understanding { Bond, Pair }
 import ./world { Deal }
 
@@ -546,5 +546,48 @@ test "a save from before there were substitutions opens, with no plan" {
   world = OlderWorld { seed, rolls, players, clubs, understanding, season }
   RawCareer { past_tables, rival_deals, bid, .. } = raw
   older = OlderCareer { world, past_tables, rival_deals, bid }
+  expect decode(with_checksum(bytes.encode(older))) == opened(raw)
+}
+
+// These are saved as the game's own types were before there were rests.
+data UnrestedClub {
+  funds: Size,
+  lineup: Lineup,
+  training: TrainingPlan = [],
+  substitutions: SubstitutionPlan = [],
+}
+
+data UnrestedWorld {
+  seed: Int,
+  rolls: Size = 0,
+  players: List<Player>,
+  clubs: List<UnrestedClub>,
+  understanding: RawUnderstanding,
+  season: RawSeason,
+}
+
+data UnrestedCareer {
+  world: UnrestedWorld,
+  past_tables: List<List<Row>> = [],
+  rival_deals: List<Deal> = [],
+  bid: Deal? = none,
+}
+
+UnrestedCareer is Bytes { is_saved = true }
+
+test "a save from before there were rests opens, with its plan and no rests" {
+  var raw = honest(2)
+  starter = raw.world.clubs[0].lineup.players[0]
+  entry = Substitution { on: PlayerId(reserves(raw)[0]), off: starter, minute: 46 }
+  raw.world.clubs[0].substitutions = [entry]
+  RawWorld { seed, rolls, players, understanding, season, .. } = raw.world
+  clubs = raw.world.clubs.map(club => {
+    Club { funds, lineup, training, substitutions, .. } = club
+    UnrestedClub { funds, lineup, training, substitutions }
+  })
+
+  world = UnrestedWorld { seed, rolls, players, clubs, understanding, season }
+  RawCareer { past_tables, rival_deals, bid, .. } = raw
+  older = UnrestedCareer { world, past_tables, rival_deals, bid }
   expect decode(with_checksum(bytes.encode(older))) == opened(raw)
 }
