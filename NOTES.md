@@ -90,8 +90,8 @@
   Understanding is as it stood when the match began.
 - `report` and `moves` show each change just before the move that follows it, with that move's minute.
 - An entry makes the reserve that player's understudy, whatever its minute and condition, so long as
-  the reserve is fit, still ours and outside the first choice. Understudies are placed first, and then
-  the game fills any other gaps.
+  the reserve is fit, still ours and outside the first choice. One who is resting can succeed, but
+  not stand in. Understudies are placed first, and then the game fills any other gaps.
 - `lineup` and `partners` show this week's team. The holes in `squad` and the neighbors in `player`
   are the first choice's, and `squad` marks a reserve who plays this week as a stand-in.
 - `next` is an order that can change any club's team, through retirements and the rivals' summer

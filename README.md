@@ -41,19 +41,20 @@ Understanding
 - A week adds to each pair exactly the passes that its four records show between them. Each pass
   goes to the two who were in those places during that move, so a pair that was never on the pitch
   together gains none.
-- A week adds one session to each pair in its club's plan who are both at that club and fit, and none
-  to any other. Each rival's plan is three pairs of its own fit players. That they're its three
-  weakest is only tested.
+- A week adds one session to each pair in its club's plan who are both at that club and fit, resting or
+  not, and none to any other. Each rival's plan is three pairs of its own fit players. That they're
+  its three weakest is only tested.
 - Nothing else, such as a transfer or a summer, changes a pair's passes or sessions. They never fall.
   Understanding follows from them by the formula in NOTES.md, so more of them never means less.
 
 Teams
-- Every club always has 14 to 18 players, with a keeper among them and at least eleven fit, through
-  absences, transfers and summers. Its lineup and its plans name only its own players.
+- Every club always has 14 to 18 players, with a keeper among them and at least eleven who are fit and
+  not resting, through absences, rests, transfers and summers. Its lineup and its plans name only its
+  own players.
 - Naming a team never crashes for want of a substitute. Those who start for a club are its
-  own, none is absent, and each fit player in the first choice starts in that place.
-- An understudy who is fit, still ours and outside the first choice stands in for their player, or
-  succeeds one who leaves. That `sell` shows this beforehand is only tested.
+  own, none is absent or resting, and everyone else in the first choice starts in that place.
+- An understudy who is fit, still ours and outside the first choice succeeds a player who leaves.
+  Unless they're resting, they also stand in. That `sell` shows this beforehand is only tested.
 - Any other stand-in or successor is a keeper for goal and an outfield player for any other place,
   unless no such player is left on the bench. That they're the best of their kind, by the measure in
   NOTES.md, is only tested.
@@ -64,6 +65,13 @@ Teams
   with everyone in the same place. A player who was in no team gains passes that week only by coming
   on. That `lineup` prints those teams, and that nobody whom it or `squad` puts on the bench starts,
   is only tested.
+
+Rests
+- A resting player neither starts nor comes on in any match of that week. Playing the week ends every
+  rest, so a first choice is back in their place for the next match, unless they're absent by then.
+- A transfer ends the rest of the player who is sold, and nobody else's. Only fit players of ours
+  rest, and nobody once the season is over. The way from `rest` and `unrest` to who is resting, and
+  from there to the screens, is only tested.
 
 Substitutions
 - The changes in a match's record are just the entries of our plan that weren't idle before that
@@ -85,14 +93,16 @@ The league
 
 Transfers
 - A transfer is refused if the window is shut, the player isn't the seller's, has already moved this
-  season or is its last keeper, the seller would go below 14, the buyer would go above 18, or the
-  buyer lacks the fee. Any other goes through, and the reason for a refusal is always a true one.
-  The prices, and the way from a command to its deal and its message, are only tested.
+  season or is its last keeper, the seller would go below 14, the buyer would go above 18, the
+  buyer lacks the fee, or the seller would have fewer than eleven who are fit and not resting. Any
+  other goes through, and the reason for a refusal is always a true one. The prices, and the way from
+  a command to its deal and its message, are only tested.
 - A transfer moves one player and exactly the fee. One that's refused changes nothing, and nor does
   asking about a deal.
 - When a window opens, a club that bids for a player of ours has the room and the money. No deal or
   other order of ours takes those away or changes the bid, so the offer for that player is the bid
-  whenever we're allowed to sell them. Who buys our other players is only tested.
+  whenever we're allowed to sell them, or only rests stand in the way. Who buys our other players is
+  only tested.
 - However it comes about, a player changes club only before week 1 or before week 8, and once a
   season at most. No club's money falls except by a transfer.
 - The rivals deal only with each other. Playing a week leaves our squad, money, first choice and
@@ -111,8 +121,8 @@ game never crashes is only tested.
   player who is new to the match, for a starter who is still in it.
 - A score is counted from the recorded moves, and every shot ends a chain with at least one pass
   between two different players of that side.
-- A save is refused unless it keeps the rules above about squads, plans and fixtures, and is between
-  weeks. It also has to pass the checks on its players, records, counts and final tables that
+- A save is refused unless it keeps the rules above about squads, plans, rests and fixtures, and is
+  between weeks. It also has to pass the checks on its players, records, counts and final tables that
   NOTES.md lists. That doesn't show that it's honest: a file that's edited to give a club more money
   is played.
 - A career has to pass the same checks before it's saved, so a bug can't replace a good save with one
@@ -128,6 +138,9 @@ game never crashes is only tested.
 - Fresh legs, and that a change takes no time and uses none of the match's luck.
 - A plan outlasts summers and new teams. Without one, a career goes as it did before there were
   substitutions, and a save from then opens.
+- A rest outlasts `swap`, `auto` and `formation`, uses none of the game's luck, and doesn't stop a
+  player from succeeding one who is sold. Without one, a career goes as it did before there were
+  rests, and a save from then opens.
 - Ageing, retirement, income and the length of an absence.
 - Every save that the game writes passes those checks, and any that passes can be played on and
   saved again.

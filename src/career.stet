@@ -177,6 +177,11 @@ pub fn Career.play_week(edit self) -> List<Session> {
     played.record.follows((old @world).plan_for(played.fixture, (old @world).team_sheet(our_club)))
   }
 
+  // A resting player neither starts nor comes on.
+  claim every played in @world.season.matches[old @world.season.matches.size..] {
+    every id in old @world.clubs[our_club].resting { not played.record.involves(id) }
+  }
+
   // Every club plays once, and the earlier results stand.
   claim every club in 0..club_count {
     @world.season.matches[old @world.season.matches.size..].count(
@@ -291,9 +296,15 @@ pub fn Career.start_next_season(edit self) -> List<SummerNews> {
 }
 
 fn Career.turn_year(edit self, years_played: Size) -> List<SummerNews> {
+  proved require @world.season.is_over()
   claim @past_tables == old @past_tables and @world.season.matches.is_empty() and @is_bid_good()
 
-  for club in rivals.all() { @world.pay(club, income(club, @world.season.position(club))) }
+  for club in rivals.all() {
+    invariant @world.clubs[our_club].resting.is_empty()
+
+    @world.pay(club, income(club, @world.season.position(club)))
+  }
+
   news = @world.pass_summer(years_played)
   rivals.pick_teams(edit @world)
   @open_window()

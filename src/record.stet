@@ -151,6 +151,13 @@ pub proof fn nobody_comes_back(
   claim not record.is_on_pitch(later, side, player)
 }
 
+// Whether the player started this match or came on, for either side.
+pub spec fn Record.involves(self, player: PlayerId) -> Bool {
+  @home.players.has(player)
+    or @away.players.has(player)
+    or any made in @replacements { made.on == player }
+}
+
 // Whether both were on the pitch at once in this match, on the same side.
 pub spec fn Record.had_together(self, pair: Pair) -> Bool {
   any at, move in @moves {

@@ -52,6 +52,7 @@ pub fn World.pass_summer(edit self, draw: Draw) -> List<SummerNews> {
       every id in plans.lineup.players { Int(id) < @players.size }
     }
 
+    invariant every plans in @clubs { plans.resting.is_empty() }
     invariant every waiting in club..club_count { has_room_for_a_keeper(@players, waiting) }
 
     for player in promote_youth(edit @players, club, edit youth_dice[club]) {
@@ -62,6 +63,12 @@ pub fn World.pass_summer(edit self, draw: Draw) -> List<SummerNews> {
     mend_plans(edit @clubs[club], club, @players, @understanding)
   }
 
+  // Everyone is fit and nobody is resting, so a legal squad has eleven to play.
+  prove every club in 0..club_count {
+    squads.fit_count(@players, club) == squads.head_count(@players, club)
+  }
+
+  prove squads.is_legal(@players, our_club) and @clubs[our_club].resting.is_empty()
   @season = Season(draw)
   news
 }
@@ -181,6 +188,7 @@ fn mend_plans(edit plans: Club, club: ClubId, players: [Player], understanding: 
   proved require squads.is_legal(players, club) and squads.are_all_fit(players)
   proved require every id in plans.lineup.players { Int(id) < players.size }
   claim names_own_players(plans, club, players) and plans.funds == old plans.funds
+  claim plans.resting == (old plans.resting).filter(id => squads.has(players, club, id))
 
   // An understudy succeeds a player, if they're still at the club and outside the first choice.
   claim every entry in old plans.substitutions {

@@ -85,6 +85,10 @@ pub fn World.transfer(edit self, deal: Deal) {
   }
 
   claim every at, was in old @players { at == Int(deal.player) or @players[at] == was }
+  claim every id: PlayerId {
+    @is_resting(id) == ((old self).is_resting(id) and not (succeeds and id == deal.player))
+  }
+
   claim if succeeds { deal.fee <= (old @clubs)[deal.buyer].funds }
   claim if succeeds { @players.count(player => player.club == deal.seller) >= 14 }
 

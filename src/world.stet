@@ -121,7 +121,29 @@ pub fn World.available(self, club: ClubId) -> List<PlayerId> {
   claim result.all_distinct(id => id)
   claim every id: PlayerId { result.has(id) == @can_play_for(id, club) }
 
-  @squad(club).filter(id => @can_play_for(id, club))
+  squad = @squad(club)
+  proof each_rest_is_counted_once(squad, @clubs[club].resting)
+  proof fit_players_play_or_rest(self, club, squad)
+  squad.filter(id => @can_play_for(id, club))
+}
+
+proof fn each_rest_is_counted_once(squad: [PlayerId], resting: [PlayerId]) {
+  require squad.all_distinct(id => id), resting.all_distinct(id => id)
+  require every id in resting { squad.has(id) }
+  claim squad.count(id => resting.has(id)) == resting.size
+
+  left_out = squad.filter(id => resting.has(id))
+  pigeonhole(left_out, id => id, resting)
+  pigeonhole(resting, id => id, left_out)
+}
+
+proof fn fit_players_play_or_rest(world: World, club: ClubId, ids: [PlayerId]) {
+  require every id in ids { squads.has(world.players, club, id) }
+  claim ids.count(id => world.players[Int(id)].absence is none)
+    == ids.count(id => world.can_play_for(id, club))
+      + ids.count(id => world.clubs[club].resting.has(id))
+
+  if ids.size > 0 { fit_players_play_or_rest(world, club, ids[..ids.size - 1]) }
 }
 
 // Whether the club could field eleven in its next match without this player.
