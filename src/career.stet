@@ -299,11 +299,7 @@ fn Career.turn_year(edit self, years_played: Size) -> List<SummerNews> {
   proved require @world.season.is_over()
   claim @past_tables == old @past_tables and @world.season.matches.is_empty() and @is_bid_good()
 
-  for club in rivals.all() {
-    invariant @world.clubs[our_club].resting.is_empty()
-
-    @world.pay(club, income(club, @world.season.position(club)))
-  }
+  for club in rivals.all() { @world.pay(club, income(club, @world.season.position(club))) }
 
   news = @world.pass_summer(years_played)
   rivals.pick_teams(edit @world)

@@ -42,15 +42,11 @@ pub fn World.pass_summer(edit self, draw: Draw) -> List<SummerNews> {
   }
 
   for club in 0..club_count {
-    invariant squads.are_all_fit(@players)
     invariant @players.size >= before.size
       and every at, was in before { stays_or_leaves(was, @players[at]) }
     invariant every at, was in before { stays_if_ours(was, @players[at]) }
     invariant every done in 0..club { squads.is_legal(@players, done) }
     invariant every done in 0..club { names_own_players(@clubs[done], done, @players) }
-    invariant every plans in @clubs {
-      every id in plans.lineup.players { Int(id) < @players.size }
-    }
 
     invariant every plans in @clubs { plans.resting.is_empty() }
     invariant every waiting in club..club_count { has_room_for_a_keeper(@players, waiting) }
