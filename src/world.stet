@@ -219,6 +219,7 @@ pub fn World.set_substitutions(edit self, take plan: SubstitutionPlan) {
 
 pub fn World.set_resting(edit self, take resting: Rests) {
   proved require squads.can_rest(@players, our_club, resting)
+  claim @clubs[our_club].resting == old resting and @rolls == old @rolls
 
   @clubs[our_club].resting = resting
 }
