@@ -81,6 +81,7 @@ pub fn rest(edit career: Career, name: Str) -> Text {
   }
 
   if not career.world.is_resting(id) {
+    // allow(slow-guard): seven players rest at most
     career.set_resting(career.world.clubs[our_club].resting + [id])
   }
 
@@ -94,6 +95,7 @@ pub fn unrest(edit career: Career, name: Str?) -> Text {
     resting = career.world.clubs[our_club].resting.filter(other => other != id)
   }
 
+  // allow(slow-guard): seven players rest at most
   career.set_resting(resting)
   team_screens.rests(career.world)
 }

@@ -212,5 +212,7 @@ fn mend_plans(edit plans: Club, club: ClubId, players: [Player], understanding: 
   plans.training = plans.training.filter(pair => squad.has(pair.low) and squad.has(pair.high))
   plans.substitutions =
     plans.substitutions.filter(entry => squad.has(entry.on) and squad.has(entry.off))
+
+  // allow(slow-guard): seven players rest at most
   plans.resting = plans.resting.filter(id => squad.has(id))
 }
