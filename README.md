@@ -37,82 +37,78 @@ if it would leave fewer than eleven to play.
 
 ## What's proved
 
+The proofs cover the game's rules, and not its commands or screens. That a command gives the right
+order, and that a screen or a message shows what's so, is only tested.
+
 Understanding
-- A week adds to each pair exactly the passes that its four records show between them. Each pass
-  goes to the two who were in those places during that move, so a pair that was never on the pitch
-  together gains none.
-- A week adds one session to each pair in its club's plan who are both at that club and fit, resting or
-  not, and none to any other. Each rival's plan is three pairs of its own fit players. That they're
-  its three weakest is only tested.
+- Each week, pairs gain exactly one pass for each completed pass in that week's matches. It goes to
+  two teammates who were on the pitch during that move. That it's the right two is only tested.
+- Each week, a pair gains one session if it's in its club's training plan and both are at that club
+  and fit, resting or not. No other pair gains one. Each rival trains three pairs of its own fit
+  players. That they're its three weakest is only tested.
 - Nothing else, such as a transfer or a summer, changes a pair's passes or sessions. They never fall.
   Understanding follows from them by the formula in NOTES.md, so more of them never means less.
 
 Teams
 - Every club always has 14 to 18 players, with a keeper among them and at least eleven who are fit and
-  not resting, through absences, rests, transfers and summers. Its lineup and its plans name only its
-  own players.
-- Naming a team never crashes for want of a substitute. Those who start for a club are its
-  own, none is absent or resting, and everyone else in the first choice starts in that place.
-- An understudy who is fit, still ours and outside the first choice succeeds a player who leaves.
-  Unless they're resting, they also stand in. That `sell` shows this beforehand is only tested.
-- Any other stand-in or successor is a keeper for goal and an outfield player for any other place,
-  unless no such player is left on the bench. That they're the best of their kind, by the measure in
-  NOTES.md, is only tested.
-- The search behind `auto`, `formation` and the rivals' summer picks puts a keeper in goal if it's
-  given one, and none elsewhere while it leaves an outfield player out. Which players it's given, and
+  not resting. Its lineup and its plans name only its own players.
+- A club can always name a team for its next match. Those who start are its own, and none is absent
+  or resting. Everyone else in the first choice starts in their own place.
+- An understudy stands in for an absent or resting player, if the understudy is fit, isn't resting
+  and is outside the first choice.
+- Any other stand-in is a keeper for goal and an outfield player for any other place, unless no such
+  player is left on the bench. Places are filled one at a time, so several stand-ins may not make the
+  best team together. That each is the best for the place being filled is only tested.
+- When the game replaces a player who has left, it picks by those two rules too, except that a resting
+  player may be picked. That a sale or a retirement leads to that pick is only tested.
+- `auto`, `formation` and the rivals' summer picks put a keeper in goal if there's one to choose from,
+  and put none elsewhere while an outfield player is left out. Which players they choose from, and
   where a rival puts a signing, are only tested.
-- Each match is started by the two teams that stood before that week's training, stand-ins included,
-  with everyone in the same place. A player who was in no team gains passes that week only by coming
-  on. That `lineup` prints those teams, and that nobody whom it or `squad` puts on the bench starts,
-  is only tested.
+- Each match is started by the two teams as they stood before that week's training, stand-ins
+  included, with everyone in the same place. Anyone else gains passes that week only by coming on.
 
 Rests
 - A resting player neither starts nor comes on in any match of that week. Playing the week ends every
   rest, so a first choice is back in their place for the next match, unless they're absent by then.
-- A transfer ends the rest of the player who is sold, and nobody else's. Only fit players of ours
-  rest, and nobody once the season is over. The way from `rest` and `unrest` to who is resting, and
-  from there to the screens, is only tested.
+- A transfer ends the rest of the player who is sold, and nobody else's.
+- Only fit players of ours rest, and nobody once the season is over.
 
 Substitutions
-- The changes in a match's record are just the entries of our plan that weren't idle before that
-  week. Each is made before the first kickoff or goal kick, in its minute or later, at which its
-  condition holds, and isn't made if no such moment comes. So there are none without a plan, and
-  rivals have no plan. The order of changes that are due together is only tested, and so is the way
-  from `sub` to the plan, and from the plan to the screen.
-- In any record, a side has eleven different players on the pitch for each move, and nobody who has
-  gone off comes back. That the play goes by those players' talent and understanding, and that the
-  reports name them, is only tested.
+- The only substitutions in a match are the entries of our plan that aren't idle that week. Rivals
+  make none.
+- Each is made before the first kickoff or goal kick, in its minute or later, at which its condition
+  holds, and isn't made if no such moment comes. The order of changes that are due together is only
+  tested.
+- A side has eleven different players on the pitch for each move, and nobody who has gone off comes
+  back. That the play goes by those players' talent and understanding is only tested.
 
 The league
-- Each season's fixtures have every club at home to every other exactly once, and results are entered
-  in that order, with none skipped or repeated. Every club plays exactly once in each week, and a
-  result stands until the summer.
+- Each season's fixtures have every club at home to every other exactly once. They're played in
+  order, with none skipped or repeated. Every club plays exactly once in each week, and a result
+  stands until the summer.
 - The table has each club once, with the wins, draws, losses and goals of the recorded moves, in
-  order of points, goal difference and goals scored. The summer files that table, and it's never
-  rewritten. Printing it is only tested.
+  order of points, goal difference and goals scored. The summer keeps that table as the season's
+  final one, and it's never rewritten.
 
 Transfers
-- A transfer is refused if the window is shut, the player isn't the seller's, has already moved this
-  season or is its last keeper, the seller would go below 14, the buyer would go above 18, the
-  buyer lacks the fee, or the seller would have fewer than eleven who are fit and not resting. Any
-  other goes through, and the reason for a refusal is always a true one. The prices, and the way from
-  a command to its deal and its message, are only tested.
+- A transfer goes through unless one of these is so, and then it's refused for a reason that's true:
+  - the window is shut
+  - the player isn't the seller's, has already moved this season, or is the seller's last keeper
+  - the seller would have fewer than 14 players, or fewer than eleven who are fit and not resting
+  - the buyer would have more than 18, or can't pay
 - A transfer moves one player and exactly the fee. One that's refused changes nothing, and nor does
-  asking about a deal.
-- When a window opens, a club that bids for a player of ours has the room and the money. No deal or
-  other order of ours takes those away or changes the bid, so the offer for that player is the bid
-  whenever we're allowed to sell them, or only rests stand in the way. Who buys our other players is
-  only tested.
-- However it comes about, a player changes club only before week 1 or before week 8, and once a
-  season at most. No club's money falls except by a transfer.
-- The rivals deal only with each other. Playing a week leaves our squad, money, first choice and
+  asking about a deal. The prices are only tested.
+- A club that bids for a player of ours has the room and the money when the window opens. Until it
+  shuts, nothing that we do takes those away or changes the bid. So we're offered that price whenever
+  we may sell the player, or could after an `unrest`. Who buys our other players is only tested.
+- A player changes club only before week 1 or before week 8, and once a season at most. No club's
+  money falls except by a transfer.
+- The rivals never make a deal for us. Playing a week leaves our squad, money, first choice and
   plans as they were, and the summer's aging and releases take nobody of ours under 35.
 
-Saves
-- Checking a save's contents never crashes, whatever the file holds.
-
-Apart from that, and from naming a team, the proofs are about steps that finish. That the rest of the
-game never crashes is only tested.
+Crashes
+- Checking a save's contents never crashes, whatever the file holds, and nor does naming the team for
+  a match. That the rest of the game never crashes is only tested.
 
 ## What's checked as it runs
 
