@@ -40,3 +40,47 @@ Tried, through the built program:
    `swap dale west` get "To choose a stand-in, swap them with the absent player." Doing so, with
    `swap west yates`, leaves Yates on the bench after the rest is over. That's the slip that `rest`
    was added to prevent. An understudy, by `sub`, would keep Yates's place.
+
+## 2027-01-07, second review, at eb66fd8
+
+The code hasn't changed since the review above, so its bug and its questions still stand. This one
+looked elsewhere, through the built program:
+- 3,259 saves written by six older builds, from the first that had `--save`. All opened with the same
+  table, fixtures and last match, and could be played on. 100 careers without rests printed just what
+  an older build printed, half of them with substitutions.
+- 6,000 saves with one to three bytes forged and the checksum mended. Each was refused and left alone,
+  or else was played on and opened again.
+- 300 random careers, checked against NOTES.md by an outside script: prices, bids, who buys, income,
+  aging, absences, ties in the table, the rivals' keepers, and the figures in `report` against `moves`.
+  Also the rivals' training in 30 seasons, and 3,000 careers with no orders. Only the bids disagreed.
+- 200 races of two sales on one save, a save that can't be written, failed output, and odd paths.
+  Nothing was lost. `--save` on a named pipe just waits. A read-only save couldn't be tried as root.
+
+### Bug
+**A window that opens while we have 14 players has no bid, even once we're free to sell.** It's a small
+one, which costs the manager a better price and gives no sign of it.
+
+    printf 'sell hunt yes\nsell pike yes\nplay 7\nbuy neal yes\n\nsell hale\n' | tmp/main --seed 1
+
+- Right answer: a bid for one of our starters, which can be taken once Neal makes us 15. NOTES.md says
+  "In each window one rival that can afford to bids the full asking price for one of our starters",
+  with no exception for the size of our squad. Stoke Parva have £2,785 and room. A bid that's
+  already been made does outlast a spell at 14: `sell hunt yes`, `sell pike yes`, `buy neal yes` and
+  `sell gill` still get the bid of £335.
+- What it did: the winter window showed no bid, before or after the signing, and each of the nine
+  starters who aren't retiring fetched only bare value, such as £325 for Hale. Without `sell pike yes`,
+  Abbots Leigh bid £540 for Hale.
+- It happened in 235 of 3,000 windows, and every one of those opened with 14 players.
+
+### For the owner to decide
+1. **Should trying a formation be able to spoil the first choice?** With `--seed 176`, `formation 4-3-3`
+   and then `formation 4-4-2` take the strength from 108.7 to 95.1, with the same eleven in the same
+   shape and a midfielder at fullback. `auto` gets back only to 100.0, and then "wouldn't change a
+   thing". There's no preview or undo, so the manager has to remember the old places and `swap` them
+   back. Of 600 such round trips, 22 lost more than 3. NOTES.md does say "one change at a time".
+2. **Should several successors be chosen together?** This is question 2 above, but for retirements,
+   where it lasts. With `--seed 241`, `play 7`, `play 7` and `next` put Eames, a midfielder, in defense
+   and Dawes, a defender, in midfield, for a strength of 84.3. `swap dawes eames` makes it 90.3. `next`
+   doesn't say that they're out of position. Two successors were crossed in 11 of 300 idle careers.
+3. **Should the game say that the home side has an advantage?** Each of its pairs is 4 stronger, which
+   isn't in the strength that's shown, and neither `help`, README.md nor NOTES.md mentions it.
