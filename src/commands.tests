@@ -741,3 +741,15 @@ test "`help` lists `rest` and `unrest`, and says how long a rest lasts" {
     expect help.contains(words)
   }
 }
+
+test "going back to a shape brings back the team that we left it with" {
+  var career = Career(176)
+  first = flowing(edit career, "formation 4-3-3")
+  expect first.contains("108.7 becomes 105.0")
+  expect flowing(edit career, "formation 4-4-2").contains("105.0 becomes 108.7")
+  expect flowing(edit career, "formation 3-5-2").contains("108.7 becomes 96.1")
+  expect flowing(edit career, "formation 5-3-2").contains("96.1 becomes 106.6")
+  expect flowing(edit career, "formation 4-3-3") == first.replace("108.7", "106.6")
+  expect flowing(edit career, "formation 4-4-2").contains("105.0 becomes 108.7")
+  expect career.world == Career(176).world
+}
