@@ -1,0 +1,55 @@
+// Changes the formation at arbitrary moments of a career.
+import random { Rng }
+import ./career { Career }
+import ./commands
+import ./formation { Formation }
+import ./world { World }
+
+fn give(edit career: Career, line: Str) { expect commands.respond(edit career, line) is :show(_) }
+
+fn any_shape(edit rng: Rng) -> Formation { Formation.all[rng.below(Formation.all.size)] }
+
+fn any_of_ours(world: World, edit rng: Rng) -> Text {
+  squad = world.squad(0)
+  world.player(squad[rng.below(squad.size)]).surname
+}
+
+fn any_other_order(world: World, edit rng: Rng) -> Text {
+  match rng.below(10) {
+    0..=2 => "swap {any_of_ours(world, edit rng)} {any_of_ours(world, edit rng)}"
+    3 => "sell {any_of_ours(world, edit rng)} yes"
+    4 => "rest {any_of_ours(world, edit rng)}"
+    5 => "auto"
+    else => if world.season.is_over() { "next" } else { "play" }
+  }
+}
+
+// How good the first choice is, by the measure that NOTES.md gives for the "best" team.
+fn measure(world: World) -> (Int, F64) {
+  team = world.clubs[0].lineup
+  var misplaced = 0, finishing = 0
+  for slot, id in team.players {
+    role = team.formation.role(slot)
+    misplaced += Int((world.player(id).role == :keeper) != (role == :keeper))
+    if role == :forward { finishing += world.player(id).talent_as(role) }
+  }
+
+  saving = world.player(team.players[0]).talent_as(:keeper)
+  (-misplaced, world.knowledge().rate(team).total() + F64(saving) + 0.3 * F64(finishing))
+}
+
+test "trying other formations and coming back never leaves a worse team" {
+  set_time_limit(120s)
+  seed = each(1..=4)
+  var career = Career(seed), rng = random.new(seed)
+  while not career.is_over() {
+    before = copy career.world
+    for _ in 0..rng.between(1, 4) { give(edit career, "formation {any_shape(edit rng).title}") }
+    give(edit career, "formation {before.clubs[0].lineup.formation.title}")
+    expect measure(career.world) >= measure(before)
+    expect career.world.clubs[0].lineup.players.sorted() == before.clubs[0].lineup.players.sorted()
+
+    if rng.chance(0.3) { give(edit career, "formation {any_shape(edit rng).title}") }
+    give(edit career, any_other_order(career.world, edit rng))
+  }
+}
