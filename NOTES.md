@@ -30,11 +30,14 @@
     for another place while an outfield player is free. An understudy is the manager's pick.
 12. A bid can be taken at its price until the window shuts, whatever other deals we make, so long as
     we're allowed to sell that player.
-13. Without a plan of substitutions, a game goes exactly as it did before there were any. Rivals make
-    none.
+13. Without a plan of substitutions, a game goes exactly as it did before there were any, except as
+    the rules from 16 on require. Rivals make none.
 14. A resting player takes no part in that match, and is back for the next, unless they're absent by
     then.
-15. Without a rest, a game goes exactly as it did before there were any. Rivals rest nobody.
+15. Without a rest, a game goes exactly as it did before there were any, with the same exceptions.
+    Rivals rest nobody.
+16. Trying other formations and coming back, with no other order between, never leaves a worse team
+    by `auto`'s measure.
 
 ## Other rules that a player would notice
 - The league has eight clubs. A win is 3 points and a draw 1. Clubs that are level on points, goal
@@ -54,6 +57,10 @@
 - `auto` and `formation` make one change at a time while the team gets better, so strength alone may
   fall. They count absent and resting players. `formation` keeps the same eleven, so the bench isn't
   free to it.
+- Going back to a shape starts from the places that the first choice had when we last left it, if
+  they're the same eleven players, however long ago that was. Otherwise, or if we're already in that
+  shape, `formation` starts from their places now, and a change of shape keeps their order from the
+  keeper forward.
 - `swap` may put anyone anywhere, and they play there. A first choice, whether the manager's or an
   older save's, stands until it's next picked, so nobody in it is free to stand in elsewhere.
 - Up to three pairs train before each match, and a player may be in several. The plan stands until
@@ -119,7 +126,8 @@
   their teams again and release reserves above 16 players. A released player leaves the game, and
   one who is 35 by then counts as retired.
 - Reports are kept for the current season, and final tables for all five. A save from before there
-  were substitutions opens with no plan, and one from before there were rests with none.
+  were substitutions opens with no plan, and one from before there were rests with none. One from
+  before shapes were remembered has no places to go back to.
 - A save is refused as damaged if its squads, plans or calendar break these rules, if it mentions a
   player who never was, or if it has any of these:
   - an age outside 17 to 35, an absence too long for its excuse, a name that isn't 1 to 20 letters,
@@ -131,6 +139,7 @@
     kickoff or goal kick, or one that doesn't bring a new player on for a starter who is still playing
   - a rest that couldn't have been given: a rival's, an outsider's, an absent player's, the same one
     twice, one after the season's last match, or one that leaves fewer than eleven to play
+  - places that are remembered for one shape, but are in another
   - a final table that's incomplete, out of order or doesn't add up
   - more than a billion passes or sessions for a pair, rolls of the dice, or pounds for the average
     club. That limit rises by a million with each week and each summer.

@@ -35,6 +35,10 @@ of each match, and makes them the understudy who takes over when the veteran is 
 `rest` gives the heir a whole match, and the veteran is back for the next. A rest or a sale is refused
 if it would leave fewer than eleven to play.
 
+It's safe to try a formation. Going back to a shape starts from the places that the team had when you
+last left it, even seasons ago. That takes the same eleven: if the first choice has other players in
+it, `formation` starts from where they stand now.
+
 ## What's proved
 
 The proofs cover the game's rules, and not its commands or screens. That a command gives the right

@@ -1,6 +1,7 @@
 // The manager's five seasons: the order of things in each week and each year.
 import bytes { Bytes }
 import ./club { Club, ClubId, Rests, TrainingPlan, club_count, our_club, village }
+import ./formation { Formation }
 import ./league { Fixture, Row, is_final_table, matches_per_week, weeks_per_season }
 import ./lineup { Lineup }
 import ./player { PlayerId }
@@ -21,6 +22,7 @@ pub type Career {
   pub readonly past_tables: List<List<Row>> = [],
   pub readonly rival_deals: List<Deal> = [],  // Those of the latest window.
   bid: Deal? = none,
+  former_lineups: Map<Formation, Lineup> = Map(),  // Our first choice when we last left each shape.
 } where past_tables.size < season_count
   // Weeks are played whole.
   claim @world.season.matches.size % matches_per_week == 0
@@ -84,6 +86,9 @@ pub fn Career.is_sound(self) -> Bool {
   @world.is_sound(@largest_count())
     and @past_tables.all(table => is_final_table(table))
     and @rival_deals.all(deal => @world.knows(deal.player))
+    and @former_lineups.all(
+      (shape, lineup) => lineup.formation == shape and lineup.players.all(id => @world.knows(id))
+    )
 }
 
 // The most pounds, passes, sessions or rolls that a save may have, which is far short of an
@@ -103,6 +108,24 @@ pub fn Career.set_lineup(edit self, take lineup: Lineup) {
   proved require every id in lineup.players { squads.has(@world.players, our_club, id) }
 
   @world.set_lineup(our_club, lineup)
+}
+
+// Keeps the same eleven, and improves their places in this shape. It starts from the places that
+// they had when we last left it, if they were the first choice then too.
+pub fn Career.change_formation(edit self, formation: Formation) {
+  current = @world.clubs[our_club].lineup
+  var players = current.players
+  if formation != current.formation {
+    if @former_lineups.get(formation) is some(former) and former.has_same_players(current) {
+      players = former.players
+    }
+
+    @former_lineups[current.formation] = current
+  }
+
+  eleven = @world.squad(our_club).filter(id => current.players.has(id))
+  proof pigeonhole(current.players, id => id, eleven)
+  @world.set_lineup(our_club, @world.knowledge().improve(Lineup { formation, players }, eleven))
 }
 
 pub fn Career.set_training(edit self, take plan: TrainingPlan) {

@@ -1,8 +1,10 @@
 // Changes the formation at arbitrary moments of a career.
+import bytes
 import random { Rng }
 import ./career { Career }
 import ./commands
 import ./formation { Formation }
+import ./lineup { Lineup }
 import ./world { World }
 
 fn give(edit career: Career, line: Str) { expect commands.respond(edit career, line) is :show(_) }
@@ -52,4 +54,32 @@ test "trying other formations and coming back never leaves a worse team" {
     if rng.chance(0.3) { give(edit career, "formation {any_shape(edit rng).title}") }
     give(edit career, any_other_order(career.world, edit rng))
   }
+}
+
+test "`formation` starts from the places that the same eleven last had in that shape" {
+  set_time_limit(120s)
+  seed = each(1..=4)
+  var career = Career(seed), rng = random.new(seed), left = List<Lineup>(), returns = 0
+  while not career.is_over() {
+    shape = any_shape(edit rng)
+    current = copy career.world.clubs[0].lineup
+    var start = Lineup { ..current, formation: shape }
+    if shape != current.formation {
+      if left.last_where(team => team.formation == shape) is some(last)
+          and last.players.sorted() == current.players.sorted() {
+        start = last
+        returns += 1
+      }
+
+      left.push(current)
+    }
+
+    expected = career.world.knowledge().improve(start, current.players.sorted())
+    give(edit career, "formation {shape.title}")
+    expect career.world.clubs[0].lineup == expected
+    for _ in 0..rng.below(3) { give(edit career, any_other_order(career.world, edit rng)) }
+    expect bytes.try_decode<Career>(bytes.encode(career)) == career and career.is_sound()
+  }
+
+  expect 20 <= returns <= left.size - 20
 }

@@ -753,3 +753,13 @@ test "going back to a shape brings back the team that we left it with" {
   expect flowing(edit career, "formation 4-4-2").contains("105.0 becomes 108.7")
   expect career.world == Career(176).world
 }
+
+test "a shape's places are remembered for the eleven who last left it, as they left it" {
+  var career = after_orders(176, ["formation 4-3-3", "swap chalk costa"])
+  expect flowing(edit career, "formation 4-4-2").contains("103.4 becomes 94.3")
+  expect flowing(edit career, "formation 4-3-3").contains("94.3 becomes 103.4")
+  expect flowing(edit career, "swap howe rowe").contains("103.4 becomes 92.9")
+  expect flowing(edit career, "formation 5-3-2").contains("92.9 becomes 106.5")
+  expect flowing(edit career, "formation 4-3-3")
+    .contains("Chalk -0- Rowe -74- Nunn -75- Roach Howe First-choice strength: 106.5 becomes 103.4")
+}

@@ -11,6 +11,11 @@ pub data Lineup { formation: Formation, players: List<PlayerId> }
 
 pub fn Lineup.slot_of(self, player: PlayerId) -> Slot? { try @players.find(player) }
 
+// Whether the two have the same eleven, in whatever places.
+pub fn Lineup.has_same_players(self, other: Lineup) -> Bool {
+  @players.all(id => other.players.has(id)) and other.players.all(id => @players.has(id))
+}
+
 // Puts the player in this slot. One who is already in the team changes places with its holder.
 pub fn Lineup.placing(self, player: PlayerId, slot: Slot) -> Lineup {
   claim result.players[slot] == player

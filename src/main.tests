@@ -66,6 +66,15 @@ test "a save keeps the rests until the match" with scenarios {
   })
 }
 
+test "a save keeps the places of a shape that we've left" with scenarios {
+  with_tool(() => {
+    _ = run_command("--seed 176 --save club", input: "formation 4-3-3\nplay\n")
+    resumed = run_command("--save club", input: "formation 4-4-2\n").stdout
+    expect resumed.contains("Ford -87- Bolt -84- Bragg -85- Bunting")
+    expect resumed.contains("106.3 becomes 109.6")
+  })
+}
+
 test "a file that isn't a saved game is left alone" with scenarios {
   with_tool(() => {
     write_file("diary", "Dear diary")

@@ -7,7 +7,6 @@ import ./league_screens
 import ./lineup { Lineup }
 import ./operands { number_between, our_player, refuse }
 import ./player { PlayerId }
-import ./squads
 import ./substitution {
   Condition, Substitution, earliest_minute, latest_minute, most_substitutions,
 }
@@ -15,15 +14,12 @@ import ./team_screens
 import ./understanding { Pair }
 import ./world { World }
 
-// Makes this the first choice, and says what that does to the side.
-fn adopt(edit career: Career, lineup: Lineup) -> Text {
-  proved require every id in lineup.players { squads.has(career.world.players, our_club, id) }
-
-  before = career.world.knowledge().rate(career.world.clubs[our_club].lineup).total()
-  career.set_lineup(lineup)
-  after = team_screens.strength(career.world, lineup)
+// Says what changing the first choice from `former` has done to the side.
+fn effect(world: World, former: Lineup) -> Text {
+  before = world.knowledge().rate(former).total()
+  after = team_screens.strength(world, world.clubs[our_club].lineup)
   "First-choice strength: {before.to_fixed(1)} becomes {after}\n"
-    + team_screens.stand_ins(career.world, our_club)
+    + team_screens.stand_ins(world, our_club)
 }
 
 pub fn swap_players(edit career: Career, first_name: Str, second_name: Str) -> Text {
@@ -40,7 +36,8 @@ pub fn swap_players(edit career: Career, first_name: Str, second_name: Str) -> T
   name = career.world.player(moved).surname
   other = career.world.player(lineup.players[slot]).surname
   change = if lineup.players.has(moved) { "changes places with" } else { "comes in for" }
-  "{name} {change} {other}.\n" + adopt(edit career, lineup.placing(moved, slot))
+  career.set_lineup(lineup.placing(moved, slot))
+  "{name} {change} {other}.\n{effect(career.world, lineup)}"
 }
 
 fn both_on_bench(world: World) -> Text {
@@ -49,17 +46,14 @@ fn both_on_bench(world: World) -> Text {
   "{reason} To choose a stand-in, swap them with the absent player."
 }
 
-// Keeps the same eleven, and puts them where they fit the new shape best.
 pub fn change_formation(edit career: Career, title: Str) -> Text {
   formation = Formation.all.first_where(
     each => each.title == title or each.title.replace("-", "") == title
   ) else fail refuse("The formations are {listed(Formation.all.map(each => copy each.title))}.")
-  players = career.world.clubs[our_club].lineup.players
-  eleven = career.world.squad(our_club).filter(id => players.has(id))
-  proof pigeonhole(players, id => id, eleven)
-  lineup = career.world.knowledge().improve(Lineup { formation, players }, eleven)
-  change = adopt(edit career, lineup)
-  "{team_screens.pitch(career.world, lineup)}\n{change}"
+  former = career.world.clubs[our_club].lineup
+  career.change_formation(formation)
+  lineup = career.world.clubs[our_club].lineup
+  "{team_screens.pitch(career.world, lineup)}\n{effect(career.world, former)}"
 }
 
 // Absent and resting players are considered too, so that they don't lose their places for good.
@@ -67,8 +61,8 @@ pub fn pick_strongest(edit career: Career) -> Text {
   current = career.world.clubs[our_club].lineup
   lineup = career.world.knowledge().improve(current, career.world.squad(our_club))
   if lineup == current { return "Your assistant wouldn't change a thing.\n" }
-  change = adopt(edit career, lineup)
-  "{team_screens.pitch(career.world, lineup)}\n{change}"
+  career.set_lineup(lineup)
+  "{team_screens.pitch(career.world, lineup)}\n{effect(career.world, current)}"
 }
 
 pub fn rest(edit career: Career, name: Str) -> Text {

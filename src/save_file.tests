@@ -4,6 +4,7 @@ import random
 import system { FakeDisk }
 import ./club { Club, TrainingPlan }
 import ./commands
+import ./formation { Formation }
 import ./league { Fixture, Match, Row }
 import ./lineup { Lineup }
 import ./player { Absence, Player, PlayerId }
@@ -30,6 +31,7 @@ data RawCareer {
   past_tables: List<List<Row>> = [],
   rival_deals: List<Deal> = [],
   bid: Deal? = none,
+  former_lineups: Map<Formation, Lineup> = Map(),
 }
 
 RawCareer is Bytes { is_saved = true }
@@ -154,6 +156,17 @@ test "a save is refused if it has a rest that couldn't have been given" {
   with_flu.world.players[Int(ours[0])].absence = flu
   expect load(with_flu) is not none
   expect_refused(with_flu, (edit forged) => { forged.world.clubs[0].resting = [ours[0]] })
+}
+
+test "a save is refused if it remembers a shape wrongly, but not for a player who has gone" {
+  var raw = honest(1)
+  team = raw.world.clubs[0].lineup
+  raw.former_lineups[:four_four_two] = team.placing(raw.world.clubs[1].lineup.players[0], 3)
+  tour(opened(raw))
+  expect_refused(raw, (edit forged) => { forged.former_lineups[:four_three_three] = team })
+  expect_refused(raw, (edit forged) => {
+    forged.former_lineups[:four_four_two] = team.placing(PlayerId(raw.world.players.size), 3)
+  })
 }
 
 test "a save is refused if its calendar is impossible" {
@@ -315,6 +328,7 @@ fn tour(take career: Career) {
     lines.append(["lineup", "squad", "partners", "report", "moves"].map(verb => "{verb} {club}"))
   }
 
+  lines.extend(["formation 433", "formation 442"])
   lines.extend(["sell {ours} yes", "coach", "auto", "play 7", "next", "play"])
   for line in lines { expect commands.respond(edit career, line) is :show(_) }
   expect decode(encode(career)) == career
@@ -589,5 +603,23 @@ test "a save from before there were rests opens, with its plan and no rests" {
   world = UnrestedWorld { seed, rolls, players, clubs, understanding, season }
   RawCareer { past_tables, rival_deals, bid, .. } = raw
   older = UnrestedCareer { world, past_tables, rival_deals, bid }
+  expect decode(with_checksum(bytes.encode(older))) == opened(raw)
+}
+
+// This is saved as a career was before shapes were remembered.
+data ForgetfulCareer {
+  world: RawWorld,
+  past_tables: List<List<Row>> = [],
+  rival_deals: List<Deal> = [],
+  bid: Deal? = none,
+}
+
+ForgetfulCareer is Bytes { is_saved = true }
+
+test "a save from before shapes were remembered opens, with none" {
+  raw = honest(2)
+  RawCareer { world, past_tables, rival_deals, bid, .. } = raw
+  older = ForgetfulCareer { world, past_tables, rival_deals, bid }
+  expect raw.former_lineups.is_empty()
   expect decode(with_checksum(bytes.encode(older))) == opened(raw)
 }
