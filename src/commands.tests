@@ -763,3 +763,58 @@ test "a shape's places are remembered for the eleven who last left it, as they l
   expect flowing(edit career, "formation 4-3-3")
     .contains("Chalk -0- Rowe -74- Nunn -75- Roach Howe First-choice strength: 106.5 becomes 103.4")
 }
+
+test "selling a stand-in says who plays instead, and not that the first team is untouched" {
+  var career = after_orders(1, ["rest yates"])
+  damage = "for £540. Dale knows Yates 16 here. West stands in for Yates."
+    + " This week's strength goes from 94.0 to 89.6."
+  expect_refusal(career, "sell dale", "{damage} Type `sell dale yes`")
+  expect_refusal(career, "sell hunt", "The first team is untouched. Hunt knows Hayes 28 here. Type")
+  expect flowing(edit career, "sell dale yes").ends_with("{damage} We have £1140 and 15 players.")
+  expect say(edit career, "rest") == "Resting: Yates\nYates is resting, so West stands in.\n"
+}
+
+test "a signing who will stand in is said to, and not to start on the bench" {
+  var career = after_orders(1, ["rest sparks"])
+  prospects = "Neal knows nobody here. In place of Alcock (talent 4), our strength of 108.2 would"
+    + " be 100.4. Neal stands in for Sparks. This week's strength goes from 98.5 to 99.0."
+  expect_refusal(career, "buy neal", "{prospects} Type `buy neal yes`")
+  expect_refusal(
+    career,
+    "buy holt",
+    "and starts on the bench. In place of Hayes (talent 6), our strength of 108.2 would be 102.7. Type",
+  )
+  expect flowing(edit career, "buy neal yes").ends_with("{prospects} We have £305 and 17 players.")
+  expect say(edit career, "rest") == "Resting: Sparks\nSparks is resting, so Neal stands in.\n"
+}
+
+test "selling a first choice names a new stand-in if the successor was standing in, or is resting" {
+  career = after_orders(1, ["rest yates"])
+  expect_refusal(
+    career,
+    "sell gill",
+    "108.2 to 98.8. West stands in for Yates. This week's strength goes from 94.0 to 80.2. Type",
+  )
+  expect_refusal(
+    career,
+    "sell yates",
+    "Dale stepping in, our strength goes from 108.2 to 94.0. Type",
+  )
+  expect_refusal(
+    after_orders(1, ["rest dale"]),
+    "sell yates",
+    "108.2 to 94.0. West stands in for Dale. This week's strength goes from 108.2 to 89.6. Type",
+  )
+}
+
+test "a deal ends with each new stand-in, in the lineup's order, and with none who stays" {
+  var career = after_orders(1, ["rest hale", "rest whittle"])
+  expect_refusal(
+    career,
+    "sell dale",
+    "Hunt stands in for Hale. West stands in for Whittle. This week's strength goes from 85.5 to 81.0.",
+  )
+  expect flowing(edit career, "buy harper yes").contains(
+    "retires after this season. Harper stands in for Hale. This week's strength goes from 85.5 to 86.0."
+  )
+}
