@@ -38,6 +38,7 @@
     Rivals rest nobody.
 16. Trying other formations and coming back, with no other order between, never leaves a worse team
     by `auto`'s measure.
+17. What `buy` and `sell` say about who plays this week agrees with `lineup` after the deal.
 
 ## Other rules that a player would notice
 - The league has eight clubs. A win is 3 points and a draw 1. Clubs that are level on points, goal
@@ -116,8 +117,13 @@
   with room of the other six, and if that club can't take the player, the sale is refused.
 - An older save may hold a bid whose bidder has already lost the room or the money. That bid is off
   until it has them again, and meanwhile the player fetches bare value.
-- A signing starts on the bench. The understudy, or else the best substitute, takes the place of a
-  player who leaves, and that player's training sessions are dropped.
+- A signing joins the reserves, and may stand in at once for a resting player. The understudy, or else
+  the best substitute, takes the place of a player who leaves, and that player's training sessions
+  are dropped.
+- `buy` says that a signing starts on the bench unless they'll stand in, and `sell` says that the first
+  team is untouched unless the player is a first choice or a stand-in. If a deal has anyone stand in
+  for a player for whom they didn't before, it ends by naming each, in `lineup`'s order, and then
+  this week's strength before and after. Its other strengths are the first choice's.
 - We start with £600, and each summer get £300 plus £20 for each club that finished below us. There
   are no wages, and the manager can't be sacked.
 - Players may gain a point of talent each summer up to 23, may lose one from 32, and retire after

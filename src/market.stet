@@ -97,8 +97,31 @@ pub fn listings(world: World, role_word: Str?) -> Text {
   "{finances(world)} The most talented that we can afford:\n{columns("lllrrrll", rows)}"
 }
 
-fn check(world: World, deal: Deal) {
-  if world.obstacle(deal) is some(obstacle) { fail refuse(explain(world, deal, obstacle)) }
+// The world as the deal would leave it. A deal that can't go through is refused.
+fn preview(world: World, deal: Deal) -> World {
+  var after = copy world
+  after.transfer(deal) catch obstacle { fail refuse(explain(world, deal, obstacle)) }
+  after
+}
+
+// Names each stand-in whose job is new since the deal, and what the deal does to this week's team.
+fn new_stand_ins(before: World, after: World) -> Text {
+  announced = before.stand_ins(our_club)
+  sentences = after.stand_ins(our_club).filter(each => not announced.has(each)).map(each => {
+    " {after.player(each.reserve).surname} stands in for {after.player(each.missing).surname}."
+  })
+
+  if sentences.is_empty() { return "" }
+  (was, now) = (this_weeks_strength(before), this_weeks_strength(after))
+  "{sentences.join("")} This week's strength goes from {was} to {now}."
+}
+
+fn this_weeks_strength(world: World) -> Text {
+  world.knowledge().rate(world.team_sheet(our_club)).total().to_fixed(1)
+}
+
+fn starts_this_week(world: World, id: PlayerId) -> Bool {
+  world.team_sheet(our_club).players.has(id)
 }
 
 // Shows the deal's terms and what follows from it, and then makes it or says how to.
@@ -132,7 +155,7 @@ pub fn buy(edit career: Career, name: Str, is_confirmed: Bool) -> Text {
   }
 
   deal = career.world.purchase(id, seller, our_club)
-  check(career.world, deal)
+  signed = preview(career.world, deal)
   player = career.world.player(id)
   warning = if player.is_in_last_season() {
     " {player.surname} retires after this season."
@@ -140,12 +163,13 @@ pub fn buy(edit career: Career, name: Str, is_confirmed: Bool) -> Text {
     ""
   }
 
-  conclude(edit career, deal, is_confirmed, prospects(career.world, id) + warning)
+  consequences = prospects(career.world, signed, id) + warning + new_stand_ins(career.world, signed)
+  conclude(edit career, deal, is_confirmed, consequences)
 }
 
 // What would happen to the side if this player came in for the one in their role who's missed
 // least.
-fn prospects(world: World, id: PlayerId) -> Text {
+fn prospects(world: World, signed: World, id: PlayerId) -> Text {
   lineup = world.clubs[our_club].lineup
   knowledge = world.knowledge()
   slot = lineup.formation.line(world.player(id).role)
@@ -154,7 +178,8 @@ fn prospects(world: World, id: PlayerId) -> Text {
   before = knowledge.rate(lineup).total().to_fixed(1)
   after = knowledge.rate(lineup.placing(id, slot)).total().to_fixed(1)
   rival = world.player(lineup.players[slot])
-  "{world.player(id).surname} knows {best_friend(world, id, world.squad(our_club))} here, and starts on the bench."
+  bench = if starts_this_week(signed, id) { "" } else { ", and starts on the bench" }
+  "{world.player(id).surname} knows {best_friend(world, id, world.squad(our_club))} here{bench}."
     + " In place of {rival.surname} (talent {rival.talent}), our strength of {before} would be {after}."
 }
 
@@ -162,22 +187,21 @@ pub fn sell(edit career: Career, name: Str, is_confirmed: Bool) -> Text {
   claim is_confirmed or identical(career, old career)
 
   deal = career.best_offer(our_player(career.world, name))
-  check(career.world, deal)
-  conclude(edit career, deal, is_confirmed, damage(career, deal))
+  sold = preview(career.world, deal)
+  consequences = damage(career.world, sold, deal.player) + new_stand_ins(career.world, sold)
+  conclude(edit career, deal, is_confirmed, consequences)
 }
 
 // The partnerships that a sale tears up.
-fn damage(career: Career, deal: Deal) -> Text {
-  world = career.world
+fn damage(world: World, sold: World, id: PlayerId) -> Text {
   lineup = world.clubs[our_club].lineup
-  slot = lineup.slot_of(deal.player) else {
-    friend = best_friend(world, deal.player, world.squad(our_club))
-    return "The first team is untouched. {world.player(deal.player).surname} knows {friend} here."
+  slot = lineup.slot_of(id) else {
+    untouched = if starts_this_week(world, id) { "" } else { "The first team is untouched. " }
+    friend = best_friend(world, id, world.squad(our_club))
+    return "{untouched}{world.player(id).surname} knows {friend} here."
   }
 
-  var after = copy world
-  after.transfer(deal) catch _ { panic("the deal was checked") }
-  mended = after.clubs[our_club].lineup
+  mended = sold.clubs[our_club].lineup
   before = world.knowledge().rate(lineup).total().to_fixed(1)
   "That tears up partnerships with {listed(team_screens.neighbors(world, lineup, slot))}."
     + " With {world.player(mended.players[slot]).surname} stepping in, our strength goes from {before}"

@@ -73,12 +73,11 @@ fn reason_for_missing(world: World, id: PlayerId) -> Text? {
 
 // Says who stands in for each absent or resting player.
 pub fn stand_ins(world: World, club: ClubId) -> Text {
-  sheet = world.team_sheet(club)
   var text = ""
-  for slot, id in world.clubs[club].lineup.players {
-    reason = reason_for_missing(world, id) else continue
-    substitute = world.player(sheet.players[slot]).surname
-    text.add(paragraph("{world.player(id).surname} {reason}, so {substitute} stands in."))
+  for each in world.stand_ins(club) {
+    reason = reason_for_missing(world, each.missing) else panic("a first choice who can play does")
+    substitute = world.player(each.reserve).surname
+    text.add(paragraph("{world.player(each.missing).surname} {reason}, so {substitute} stands in."))
   }
 
   text

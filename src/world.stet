@@ -189,6 +189,21 @@ pub fn World.team_sheet(self, club: ClubId) -> Lineup {
   @knowledge().fill_gaps(place_understudies(plans.substitutions, plans.lineup, fit), fit)
 }
 
+pub data StandIn { reserve: PlayerId, missing: PlayerId }
+
+// Who would start today in place of each absent or resting first choice, from the keeper forward.
+pub fn World.stand_ins(self, club: ClubId) -> List<StandIn> {
+  sheet = @team_sheet(club)
+  var stand_ins = List<StandIn>()
+  for slot, id in @clubs[club].lineup.players {
+    if sheet.players[slot] != id {
+      stand_ins.push(StandIn { reserve: sheet.players[slot], missing: id })
+    }
+  }
+
+  stand_ins
+}
+
 // Every club's team sheet, indexed by ClubId.
 pub fn World.team_sheets(self) -> List<Lineup> {
   List.filled_by(club_count, club => @team_sheet(club))
