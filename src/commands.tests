@@ -818,3 +818,13 @@ test "a deal ends with each new stand-in, in the lineup's order, and with none w
     "retires after this season. Harper stands in for Hale. This week's strength goes from 85.5 to 86.0."
   )
 }
+
+test "swapping two reserves gets advice on understudies, if someone is standing in" {
+  var career = fresh()
+  reason = "Neither is in the first-choice eleven."
+  expect flowing(edit career, "swap dale west") == reason
+  advice = "To choose a stand-in, make them the understudy with `sub`, and `unsub` afterwards."
+  _ = say(edit career, "rest yates")
+  expect flowing(edit career, "swap dale west") == "{reason} {advice}"
+  expect_refusal(with_three_absent([]), "swap bains dale", advice)
+}
