@@ -828,3 +828,26 @@ test "swapping two reserves gets advice on understudies, if someone is standing 
   expect flowing(edit career, "swap dale west") == "{reason} {advice}"
   expect_refusal(with_three_absent([]), "swap bains dale", advice)
 }
+
+test "doing as the advice says picks any stand-in for one match, and costs nobody their place" {
+  career = fresh()
+  first_choice = career.world.clubs[our_club].lineup
+  reserves = career.world.squad(our_club).filter(id => not first_choice.players.has(id))
+  for slot, id in first_choice.players {
+    for chosen in reserves {
+      var trying = copy career
+      (missing, reserve) = (career.world.player(id).surname, career.world.player(chosen).surname)
+      _ = say(edit trying, "rest {missing}")
+      advice = flowing(edit trying, "swap dale west")
+        .words()
+        .map(word => word.trim_chars(ascii_set("`,.")).lower_ascii())
+      if advice.has("swap") { _ = say(edit trying, "swap {reserve} {missing}") }
+      if advice.has("sub") { _ = say(edit trying, "sub {reserve} {missing} 90") }
+      _ = say(edit trying, "play")
+      if advice.has("unsub") { _ = say(edit trying, "unsub {reserve}") }
+
+      expect match_of(trying, 0, our_club).record.home == first_choice.placing(chosen, slot)
+      expect trying.world.clubs[our_club] == career.world.clubs[our_club]
+    }
+  }
+}
