@@ -851,3 +851,18 @@ test "doing as the advice says picks any stand-in for one match, and costs nobod
     }
   }
 }
+
+test "a window that opens while we have 14 players has a bid, to be taken once we have 15" {
+  var career = after_orders(1, ["sell hunt yes", "sell pike yes"])
+  expect flowing(edit career, "play 7").contains("Abbots Leigh bid £265 for our Arthur Alcock")
+  expect_refusal(career, "sell alcock yes", "Nether Wallop can't go below 14 players.")
+  _ = say(edit career, "buy neal yes")
+  expect_refusal(career, "sell hale", "to Grange Park for £325.")
+  expect flowing(edit career, "sell alcock yes").contains("to Abbots Leigh for £265.")
+}
+
+test "a bid is still shown after we fall to 14 players" {
+  var career = after_orders(1, ["sell hunt yes", "sell pike yes"])
+  expect flowing(edit career, "").contains("Cold Ashby bid £335 for our Nell Gill")
+  expect_refusal(career, "sell gill yes", "Nether Wallop can't go below 14 players.")
+}
