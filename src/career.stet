@@ -68,8 +68,13 @@ pub spec fn Career.spares_bid(self, deal: Deal) -> Bool {
       and @world.clubs[bid.buyer].funds >= deal.fee + bid.fee)
 }
 
+// Whether a bid stands, or else no rival could make one.
+pub spec fn Career.has_due_bid(self) -> Bool {
+  (@bid is some(bid) and @world.admits_bid(bid)) or not rivals.could_bid(@world)
+}
+
 pub fn Career.new(seed: Int) -> Career {
-  claim result.is_bid_good()
+  claim result.is_bid_good() and result.has_due_bid()
 
   var career = Career { world: World(seed) }
   for year in 1..=earlier_seasons {
@@ -156,6 +161,8 @@ pub fn Career.set_resting(edit self, take resting: Rests) {
 // A rival's bid for one of our players, for as long as it could go through, if need be after an
 // `unrest`.
 pub fn Career.open_bid(self) -> Deal? {
+  claim result == if @bid is some(made) and @world.admits_bid(made) { @bid } else { none }
+
   bid = try @bid
   if @world.obstacle(bid) is none | some(:needed_to_play) { bid } else { none }
 }
@@ -244,8 +251,8 @@ pub fn Career.play_week(edit self) -> List<Session> {
   claim @world.clubs[our_club] == Club { ..old @world.clubs[our_club], resting: [] }
   claim squads.has_same_members(old @world.players, @world.players, our_club)
 
-  // Any bid that a window opens with is good.
-  claim if @world.season.is_window_open() { @is_bid_good() }
+  // A window opens with a bid if a rival could make one, and that bid is good.
+  claim if @world.season.is_window_open() { @has_due_bid() and @is_bid_good() }
 
   // The teams are named first, since training can change who would be the best stand-in.
   sheets = @world.team_sheets()
@@ -293,7 +300,7 @@ fn Career.train_our_club(edit self) -> List<Session> {
 
 fn Career.open_window(edit self) {
   proved require @world.season.is_window_open()
-  claim identical(@world.season, old @world.season) and @is_bid_good()
+  claim identical(@world.season, old @world.season) and @has_due_bid() and @is_bid_good()
   claim @world.clubs[our_club] == old @world.clubs[our_club]
   claim squads.has_same_members(old @world.players, @world.players, our_club)
 
@@ -311,7 +318,7 @@ pub fn income(club: ClubId, position: Size) -> Size {
 pub fn Career.start_next_season(edit self) -> List<SummerNews> {
   require @world.season.is_over() and not @is_over()
   claim @past_tables == old @past_tables + [(old @world).season.table()]
-  claim @world.season.matches.is_empty() and @is_bid_good()
+  claim @world.season.matches.is_empty() and @has_due_bid() and @is_bid_good()
 
   @past_tables.push(@world.season.table())
   @world.pay(our_club, income(our_club, @world.season.position(our_club)))
@@ -320,7 +327,8 @@ pub fn Career.start_next_season(edit self) -> List<SummerNews> {
 
 fn Career.turn_year(edit self, years_played: Size) -> List<SummerNews> {
   proved require @world.season.is_over()
-  claim @past_tables == old @past_tables and @world.season.matches.is_empty() and @is_bid_good()
+  claim @past_tables == old @past_tables and @world.season.matches.is_empty()
+  claim @has_due_bid() and @is_bid_good()
 
   for club in rivals.all() { @world.pay(club, income(club, @world.season.position(club))) }
 

@@ -104,8 +104,20 @@ pub fn trade(edit world: World) -> List<Deal> {
   done
 }
 
+// Whether any of them could bid the asking price for a starter of ours who isn't about to retire.
+pub spec fn could_bid(world: World) -> Bool {
+  any buyer in 1..club_count {
+    any id in world.clubs[our_club].lineup.players {
+      world.players[Int(id)].age < 35 and world.admits_bid(world.purchase(id, our_club, buyer))
+    }
+  }
+}
+
 // One of them offers over the odds for one of our starters, if any can afford to.
 pub fn bid(edit world: World) -> Deal? {
+  claim (result is not none) == could_bid(world)
+  claim if result is some(deal) { world.admits_bid(deal) }
+
   var rng = world.dice()
   bids = all()
     .flat_map(

@@ -266,3 +266,49 @@ test "a bid can be taken at its price, whatever other deals we make in its windo
     _ = say(edit career, if career.world.season.is_over() { "next" } else { "play 7" })
   }
 }
+
+// The bids that NOTES.md allows now, in the words of the window's news.
+fn possible_bids(world: World) -> List<Text> {
+  keepers = world.players.count(each => each.club == 0 and each.role == :keeper)
+  var bids = List<Text>()
+  for id in world.clubs[0].lineup.players {
+    player = world.player(id)
+    if player.age == 35 or player.has_moved or (player.role == :keeper and keepers == 1) {
+      continue
+    }
+
+    price = world.asking_price(id, 0)
+    for club in 1..8 {
+      if world.squad(club).size < 18 and world.clubs[club].funds >= price {
+        bids.push("{club_name(club)} bid £{price} for our {player.full_name()} (")
+      }
+    }
+  }
+
+  bids
+}
+
+test "a window shows a bid just if a rival could make one, whatever the size of our squad" {
+  set_time_limit(120s)
+  seed = each(1..=8)
+  var career = Career(seed), rng = random.new(seed), sizes = Set<Size>()
+  while not career.is_over() {
+    if career.world.season.is_window_open() {
+      sizes.add(career.world.squad(0).size)
+      news = say(edit career, "").words().list().join(" ")
+      bids = possible_bids(career.world)
+      expect news.count(" bid £") == Int(not bids.is_empty())
+      expect bids.is_empty() or bids.any(bid => news.contains(bid))
+
+      is_selling = career.season_number() % 2 == 1
+      for _ in 0..10 {
+        (verb, club) = if is_selling { ("sell", 0) } else { ("buy", 1 + rng.below(7)) }
+        _ = say(edit career, "{verb} {anyone_at(career.world, club, edit rng)} yes")
+      }
+    }
+
+    _ = say(edit career, if career.world.season.is_over() { "next" } else { "play 7" })
+  }
+
+  expect sizes.has(14) and sizes.has(18)
+}

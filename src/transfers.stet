@@ -39,6 +39,14 @@ spec fn World.is_barred_by(self, deal: Deal, obstacle: Obstacle) -> Bool {
   }
 }
 
+// Whether a bid on these terms can stand. A squad that's too small or has too many resting only
+// puts off the sale.
+pub spec fn World.admits_bid(self, deal: Deal) -> Bool {
+  every obstacle: Obstacle {
+    obstacle is :squad_too_small | :needed_to_play or not @is_barred_by(deal, obstacle)
+  }
+}
+
 pub fn World.obstacle(self, deal: Deal) -> Obstacle? {
   // A deal is refused only for a reason that's true, and allowed only if there's none.
   claim if result is some(obstacle) { @is_barred_by(deal, obstacle) }
