@@ -39,6 +39,7 @@
 16. Trying other formations and coming back, with no other order between, never leaves a worse team
     by `auto`'s measure.
 17. What `buy` and `sell` say about who plays this week agrees with `lineup` after the deal.
+18. Every window has a bid if a rival could make one, whatever the size of our squad.
 
 ## Other rules that a player would notice
 - The league has eight clubs. A win is 3 points and a draw 1. Clubs that are level on points, goal
@@ -112,6 +113,9 @@
   the hole. The richest rival with room pays bare value for one of ours, if it has the money. In each
   window one rival that can afford to bids the full asking price for one of our starters who isn't
   about to retire.
+- Having only 14 players is no bar to a bid, and doesn't hide one, but the sale is refused until we
+  have 15. There's no bid for a player who has moved this season or is our last keeper. The bid is made
+  as the window opens, so an older save's open window gains none.
 - While that player is still ours, the bidder is passed over as the buyer of any other, if the
   purchase would leave it without the room or the money for its bid. The buyer is then the richest
   with room of the other six, and if that club can't take the player, the sale is refused.

@@ -158,13 +158,13 @@ pub fn Career.set_resting(edit self, take resting: Rests) {
   @world.set_resting(resting)
 }
 
-// A rival's bid for one of our players, for as long as it could go through, if need be after an
-// `unrest`.
+// A rival's bid for one of our players, for as long as it could go through, if need be after a
+// signing or an `unrest`.
 pub fn Career.open_bid(self) -> Deal? {
   claim result == if @bid is some(made) and @world.admits_bid(made) { @bid } else { none }
 
   bid = try @bid
-  if @world.obstacle(bid) is none | some(:needed_to_play) { bid } else { none }
+  if @world.can_bid(bid) { bid } else { none }
 }
 
 pub fn Career.best_offer(self, player: PlayerId) -> Deal {

@@ -201,3 +201,16 @@ test "a rest lasts one match, and changes nobody else's results and nobody's abs
       == plain.world.season.matches.filter(played => not played.fixture.has(our_club))
   }
 }
+
+test "having 14 players hides no other reason that a bid is off" {
+  // Selling these two leaves us with one keeper.
+  (player, fee, is_open) = each((6, 1200, true), (6, 1201, false), (0, 1200, false))
+  var career = with_bid(PlayerId(player), fee)
+  for id in [11, 12] {
+    career.world.transfer(Deal { player: PlayerId(id), seller: our_club, buyer: 7, fee: 0 })
+  }
+
+  expect career.world.squad_size(our_club) == 14 and (career.open_bid() is not none) == is_open
+  for seller in [2, 3] { give(edit career, seller, 1) }
+  expect career.open_bid() is none
+}

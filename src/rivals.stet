@@ -123,9 +123,7 @@ pub fn bid(edit world: World) -> Deal? {
     .flat_map(
       buyer => world.clubs[our_club].lineup.players.map(id => world.purchase(id, our_club, buyer))
     )
-    .filter(
-      deal => world.obstacle(deal) is none and not world.player(deal.player).is_in_last_season()
-    )
+    .filter(deal => world.can_bid(deal) and not world.player(deal.player).is_in_last_season())
   rng.choice(bids)
 }
 

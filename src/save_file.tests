@@ -518,6 +518,19 @@ test "an older save opens though its bidder can no longer pay" {
   expect career.best_offer(bid.player).fee == career.world.player(bid.player).value()
 }
 
+test "an older save's open window gains no bid" {
+  var raw = honest(0)
+  raw.bid = none
+  var career = opened(raw)
+  for _ in 0..2 {
+    ours = career.world.player(career.world.clubs[0].lineup.players[5]).surname
+    _ = commands.respond(edit career, "sell {ours} yes")
+    expect not commands.welcome_back(career).contains(" bid ")
+  }
+
+  expect career.world.squad_size(0) == 14
+}
+
 // These are saved as the game's own types were before there were substitutions.
 data OlderClub { funds: Size, lineup: Lineup, training: TrainingPlan = [] }
 data OlderRecord { home: Lineup, away: Lineup, moves: List<Move> }

@@ -54,18 +54,28 @@ pub fn World.obstacle(self, deal: Deal) -> Obstacle? {
     every obstacle: Obstacle { not @is_barred_by(deal, obstacle) }
   }
 
+  @first_obstacle(deal, is_only_a_bid: false)
+}
+
+pub fn World.can_bid(self, deal: Deal) -> Bool {
+  claim result == @admits_bid(deal)
+
+  @first_obstacle(deal, is_only_a_bid: true) is none
+}
+
+fn World.first_obstacle(self, deal: Deal, is_only_a_bid: Bool) -> Obstacle? {
   player = @player(deal.player)
   if not @season.is_window_open() { return :window_shut }
   if player.club != deal.seller { return :not_theirs }
   if player.has_moved { return :already_moved }
-  if @squad_size(deal.seller) <= smallest_squad { return :squad_too_small }
+  if not is_only_a_bid and @squad_size(deal.seller) <= smallest_squad { return :squad_too_small }
   if player.role == :keeper and squads.count_in_role(@players, deal.seller, :keeper) == 1 {
     return :last_keeper
   }
 
   if not @has_room(deal.buyer) { return :squad_full }
   if @clubs[deal.buyer].funds < deal.fee { return :too_dear }
-  if not @can_spare(deal.player, deal.seller) { return :needed_to_play }
+  if not is_only_a_bid and not @can_spare(deal.player, deal.seller) { return :needed_to_play }
   none
 }
 
