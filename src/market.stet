@@ -98,9 +98,9 @@ pub fn listings(world: World, role_word: Str?) -> Text {
 }
 
 // The world as the deal would leave it. A deal that can't go through is refused.
-fn preview(world: World, deal: Deal) -> World {
-  var after = copy world
-  after.transfer(deal) catch obstacle { fail refuse(explain(world, deal, obstacle)) }
+fn preview(career: Career, deal: Deal) -> World {
+  var after = copy career.world
+  after.transfer(deal) catch obstacle { fail refuse(explain(career.world, deal, obstacle)) }
   after
 }
 
@@ -155,7 +155,7 @@ pub fn buy(edit career: Career, name: Str, is_confirmed: Bool) -> Text {
   }
 
   deal = career.world.purchase(id, seller, our_club)
-  signed = preview(career.world, deal)
+  signed = preview(career, deal)
   player = career.world.player(id)
   warning = if player.is_in_last_season() {
     " {player.surname} retires after this season."
@@ -187,7 +187,7 @@ pub fn sell(edit career: Career, name: Str, is_confirmed: Bool) -> Text {
   claim is_confirmed or identical(career, old career)
 
   deal = career.best_offer(our_player(career.world, name))
-  sold = preview(career.world, deal)
+  sold = preview(career, deal)
   consequences = damage(career.world, sold, deal.player) + new_stand_ins(career.world, sold)
   conclude(edit career, deal, is_confirmed, consequences)
 }

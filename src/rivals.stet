@@ -104,12 +104,15 @@ pub fn trade(edit world: World) -> List<Deal> {
   done
 }
 
-// Whether any of them could bid the asking price for a starter of ours who isn't about to retire.
+// Whether this rival could bid the asking price for this player, who mustn't be about to retire.
+spec fn could_bid_for(world: World, buyer: ClubId, id: PlayerId) -> Bool {
+  world.players[Int(id)].age < 35 and world.admits_bid(world.purchase(id, our_club, buyer))
+}
+
+// Whether any of them could bid for one of our starters.
 pub spec fn could_bid(world: World) -> Bool {
   any buyer in 1..club_count {
-    any id in world.clubs[our_club].lineup.players {
-      world.players[Int(id)].age < 35 and world.admits_bid(world.purchase(id, our_club, buyer))
-    }
+    any id in world.clubs[our_club].lineup.players { could_bid_for(world, buyer, id) }
   }
 }
 
@@ -118,12 +121,30 @@ pub fn bid(edit world: World) -> Deal? {
   claim (result is not none) == could_bid(world)
   claim if result is some(deal) { world.admits_bid(deal) }
 
-  var rng = world.dice()
-  bids = all()
-    .flat_map(
-      buyer => world.clubs[our_club].lineup.players.map(id => world.purchase(id, our_club, buyer))
-    )
-    .filter(deal => world.can_bid(deal) and not world.player(deal.player).is_in_last_season())
+  var rng = world.dice(), bids = List<Deal>()
+  starters = world.clubs[our_club].lineup.players
+  for buyer in 1..club_count {
+    invariant every deal in bids { world.admits_bid(deal) }
+    invariant bids.is_empty() or could_bid(world)
+    invariant not bids.is_empty() or every done in 1..buyer {
+      every id in starters { not could_bid_for(world, done, id) }
+    }
+
+    for slot, id in starters {
+      invariant every deal in bids { world.admits_bid(deal) }
+      invariant bids.is_empty() or could_bid(world)
+      invariant not bids.is_empty() or every done in 1..buyer {
+        every each in starters { not could_bid_for(world, done, each) }
+      }
+
+      invariant not bids.is_empty()
+        or every done in starters[..slot] { not could_bid_for(world, buyer, done) }
+
+      deal = world.purchase(id, our_club, buyer)
+      if world.can_bid(deal) and not world.player(id).is_in_last_season() { bids.push(deal) }
+    }
+  }
+
   rng.choice(bids)
 }
 
