@@ -166,11 +166,18 @@ spec fn Knowledge.would_mend(self, lineup: Lineup, player: PlayerId, slot: Int) 
     and (slot == keeper_slot or not lineup.players.has(player))
 }
 
+// Whether the team is at least as good as the other, by the measure that a selector goes by.
+pub spec fn Knowledge.is_no_worse(self, team: Lineup, other: Lineup) -> Bool {
+  @knows(team.players) and @knows(other.players) and @merit(team) >= @merit(other)
+}
+
 // Makes one change after another, for as long as a change helps.
 pub fn Knowledge.improve(self, lineup: Lineup, squad: [PlayerId]) -> Lineup {
   proved require has_eleven(squad) and @knows(lineup.players) and @knows(squad)
   claim every player in result.players { squad.has(player) }
   claim every slot in 0..team_size { @is_well_filled(result, slot, squad) }
+  claim result.formation == lineup.formation
+  claim if every player in lineup.players { squad.has(player) } { @is_no_worse(result, lineup) }
 
   // A keeper who was playing elsewhere is free to go in goal too.
   claim if any player in squad { @suits(player, keeper_slot) } {
@@ -178,10 +185,23 @@ pub fn Knowledge.improve(self, lineup: Lineup, squad: [PlayerId]) -> Lineup {
   }
 
   var best = @fill_gaps(lineup, squad), best_merit = @merit(best)
+  spec first = best
+  prove if every player in lineup.players { squad.has(player) } { first == lineup }
   loop {
+    invariant best_merit == @merit(best)
+      and best_merit >= @merit(first)
+      and best.formation == lineup.formation
+
     merit_before = best_merit
     for slot in 0..team_size {
+      invariant best_merit == @merit(best)
+        and best_merit >= @merit(first)
+        and best.formation == lineup.formation
+
       for at, player in squad {
+        invariant best_merit == @merit(best)
+          and best_merit >= @merit(first)
+          and best.formation == lineup.formation
         invariant best_merit.0 == -@misplaced(best) and not best_merit.1.is_nan()
         invariant best_merit >= merit_before
 
