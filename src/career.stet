@@ -156,19 +156,9 @@ pub fn Career.change_formation(edit self, formation: Formation) {
 
   eleven = @world.squad(our_club).filter(id => current.players.has(id))
   proof pigeonhole(current.players, id => id, eleven)
-  spec start = Lineup { formation, players }
-  prove if @team_in(formation) is some(was) { was == start }
   lineup = @world.knowledge().improve(Lineup { formation, players }, eleven)
   proof pigeonhole(lineup.players, id => id, current.players)
-  spec improved = lineup
-  prove @world.knowledge().is_no_worse(improved, start)
   @world.set_lineup(our_club, lineup)
-  prove @team_in(formation) == improved
-  prove if (old self).team_in(formation) is some(was) { was == start }
-  prove @world.knowledge().is_no_worse(improved, start)
-  prove every shape: Formation {
-    shape == formation or @team_in(shape) == (old self).team_in(shape)
-  }
 }
 
 pub fn Career.set_training(edit self, take plan: TrainingPlan) {

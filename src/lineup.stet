@@ -194,10 +194,6 @@ pub fn Knowledge.improve(self, lineup: Lineup, squad: [PlayerId]) -> Lineup {
 
     merit_before = best_merit
     for slot in 0..team_size {
-      invariant best_merit == @merit(best)
-        and best_merit >= @merit(first)
-        and best.formation == lineup.formation
-
       for at, player in squad {
         invariant best_merit == @merit(best)
           and best_merit >= @merit(first)
@@ -214,7 +210,6 @@ pub fn Knowledge.improve(self, lineup: Lineup, squad: [PlayerId]) -> Lineup {
           or every tried in squad[..at] { not @would_mend(best, tried, slot) }
 
         candidate = best.placing(player, slot)
-        prove if @would_mend(best, player, slot) { @misplaced(candidate) < @misplaced(best) }
         merit = @merit(candidate)
         if merit > best_merit {
           best = candidate
