@@ -1,9 +1,7 @@
 # Notes
 
 ## Open questions
-- The ticket for `rest` sets no limit on rests, but rule 6 needs eleven to play. So a `rest` that
-  would leave fewer is refused, and so is a sale. Should such a sale go through instead, and end a
-  rest? For now the manager chooses whose, with `unrest`.
+None.
 
 ## Rules that must always hold
 1. Understanding belongs to one pair of players. It grows only when those two pass to each other in
@@ -30,8 +28,9 @@
     for another place while an outfield player is free. An understudy is the manager's pick.
 12. A bid can be taken at its price until the window shuts, whatever other deals we make, so long as
     we're allowed to sell that player.
-13. Without a plan of substitutions, a game goes exactly as it did before there were any, except as
-    the rules from 16 on require. Rivals make none.
+13. Without a plan of substitutions, a game goes exactly as it did before there were any, except in
+    going back to a shape, in what `buy`, `sell` and `swap` say of stand-ins, and in bids while we
+    have 14 players. Rivals make none.
 14. A resting player takes no part in that match, and is back for the next, unless they're absent by
     then.
 15. Without a rest, a game goes exactly as it did before there were any, with the same exceptions.
@@ -72,6 +71,9 @@
 - An absent player's understudy stands in, or else the best substitute, unless `swap` puts another in
   that place. Stand-ins are chosen afresh for each week, before its training. So a session counts in
   that week's match, but can't win a place until the next. The unseen seasons are played the same way.
+- Stand-ins and successors are chosen one place at a time, even if they'd do better the other way round.
+- `swap` refuses two reserves. If anyone is standing in, it advises choosing a stand-in with `sub`, and
+  `unsub` afterwards, which leaves the first choice as it is.
 - `rest` leaves any fit player of ours out of our next match, and they're treated as absent for it.
   They keep their first-choice place, but don't start, stand in, come on or sit on the bench, and
   `coach` goes by the team without them. They still train, and can succeed a player who is sold.
@@ -81,7 +83,8 @@
   and a rest that would leave fewer than eleven to play. Resting someone twice changes nothing.
   `rest` alone and `unrest` answer at any time.
 - A sale that would leave fewer than eleven to play, because others are resting, is refused if nothing
-  else stops it. A bid for that player is still shown, and can be taken after an `unrest`.
+  else stops it, and ends nobody's rest. A bid for that player is still shown, and can be taken after
+  an `unrest`.
 - `sub` plans for any reserve to come on for any first-choice player, from a minute of 2 to 90. The
   plan has three entries at most, and a player is in one at most. An entry stands until `unsub` drops
   it or either player leaves the club, and a `swap` doesn't turn it round.

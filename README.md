@@ -66,8 +66,11 @@ Teams
 - When the game replaces a player who has left, it picks by those two rules too, except that a resting
   player may be picked. That a sale or a retirement leads to that pick is only tested.
 - `auto`, `formation` and the rivals' summer picks put a keeper in goal if there's one to choose from,
-  and put none elsewhere while an outfield player is left out. Which players they choose from, and
-  where a rival puts a signing, are only tested.
+  and put none elsewhere while an outfield player is left out. Which players `auto` and the rivals
+  choose from, and where a rival puts a signing, are only tested.
+- `formation` keeps the same eleven. Trying other formations and coming back, with no other order
+  between, never leaves a worse team by `auto`'s measure. That the measure is the one in NOTES.md is
+  only tested.
 - Each match is started by the two teams as they stood before that week's training, stand-ins
   included, with everyone in the same place. Anyone else gains passes that week only by coming on.
 
@@ -102,6 +105,10 @@ Transfers
   - the buyer would have more than 18, or can't pay
 - A transfer moves one player and exactly the fee. One that's refused changes nothing, and nor does
   asking about a deal. The prices are only tested.
+- Whatever the size of our squad, a window opens with a bid if a rival has the room and the money to pay
+  the asking price for a first choice of ours who is under 35, hasn't moved this season and isn't our
+  last keeper. Falling to 14 players doesn't withdraw it. That the bid is for such a player, at that
+  price, is only tested.
 - A club that bids for a player of ours has the room and the money when the window opens. Until it
   shuts, nothing that we do takes those away or changes the bid. So we're offered that price whenever
   we may sell the player, or could after an `unrest`. Who buys our other players is only tested.
@@ -137,10 +144,13 @@ Crashes
   `play 7` is the same as seven single weeks.
 - Fresh legs, and that a change takes no time and uses none of the match's luck.
 - A plan outlasts summers and new teams. Without one, a career goes as it did before there were
-  substitutions, and a save from then opens.
+  substitutions, with the exceptions in NOTES.md, and a save from then opens.
 - A rest outlasts `swap`, `auto` and `formation`, uses none of the game's luck, and doesn't stop a
   player from succeeding one who is sold. Without one, a career goes as it did before there were
-  rests, and a save from then opens.
+  rests, with the same exceptions, and a save from then opens.
+- Going back to a shape starts from the same eleven's last places in it, after matches, summers and a
+  save. A save from before shapes were remembered opens.
+- What `buy` and `sell` say about who plays this week agrees with `lineup` after the deal.
 - Ageing, retirement, income and the length of an absence.
 - Every save that the game writes passes those checks, and any that passes can be played on and
   saved again.
