@@ -99,8 +99,10 @@ pub fn listings(world: World, role_word: Str?) -> Text {
 
 // The world as the deal would leave it. A deal that can't go through is refused.
 fn preview(career: Career, deal: Deal) -> World {
-  var after = copy career.world
-  after.transfer(deal) catch obstacle { fail refuse(explain(career.world, deal, obstacle)) }
+  world = career.world
+  if world.obstacle(deal) is some(obstacle) { fail refuse(explain(world, deal, obstacle)) }
+  var after = copy world
+  after.transfer(deal) catch _ { panic("the deal was checked") }
   after
 }
 
