@@ -6,6 +6,7 @@ pub const largest_squad = 18
 
 pub data Deal { player: PlayerId, seller: ClubId, buyer: ClubId, fee: Size } where seller != buyer
 
+// A deal that runs into several is refused for the first.
 pub type Obstacle =
   | window_shut
   | not_theirs
@@ -48,35 +49,44 @@ pub spec fn World.admits_bid(self, deal: Deal) -> Bool {
 }
 
 pub fn World.obstacle(self, deal: Deal) -> Obstacle? {
+  require Int(deal.player) < @players.size
+
   // A deal is refused only for a reason that's true, and allowed only if there's none.
   claim if result is some(obstacle) { @is_barred_by(deal, obstacle) }
   claim if result is none {
     every obstacle: Obstacle { not @is_barred_by(deal, obstacle) }
   }
 
-  @first_obstacle(deal, is_only_a_bid: false)
+  claim never panics
+
+  Obstacle.all.first_where(obstacle => @runs_into(deal, obstacle))
 }
 
+// The two obstacles that a bid may meet are skipped. Excusing them in what `obstacle` returns would
+// be wrong, since a small squad comes first there, and would hide a last keeper or a bidder without
+// the room or the money.
 pub fn World.can_bid(self, deal: Deal) -> Bool {
   claim result == @admits_bid(deal)
 
-  @first_obstacle(deal, is_only_a_bid: true) is none
+  Obstacle.all.all(
+    obstacle => obstacle is :squad_too_small | :needed_to_play or not @runs_into(deal, obstacle)
+  )
 }
 
-fn World.first_obstacle(self, deal: Deal, is_only_a_bid: Bool) -> Obstacle? {
+// Tests for one obstacle. Those after `not_theirs` take it that the player is the seller's.
+pub fn World.runs_into(self, deal: Deal, obstacle: Obstacle) -> Bool {
   player = @player(deal.player)
-  if not @season.is_window_open() { return :window_shut }
-  if player.club != deal.seller { return :not_theirs }
-  if player.has_moved { return :already_moved }
-  if not is_only_a_bid and @squad_size(deal.seller) <= smallest_squad { return :squad_too_small }
-  if player.role == :keeper and squads.count_in_role(@players, deal.seller, :keeper) == 1 {
-    return :last_keeper
+  match obstacle {
+    :window_shut => not @season.is_window_open()
+    :not_theirs => player.club != deal.seller
+    :already_moved => player.has_moved
+    :squad_too_small => @squad_size(deal.seller) <= smallest_squad
+    :last_keeper =>
+      player.role == :keeper and squads.count_in_role(@players, deal.seller, :keeper) == 1
+    :squad_full => not @has_room(deal.buyer)
+    :too_dear => @clubs[deal.buyer].funds < deal.fee
+    :needed_to_play => not @can_spare(deal.player, deal.seller)
   }
-
-  if not @has_room(deal.buyer) { return :squad_full }
-  if @clubs[deal.buyer].funds < deal.fee { return :too_dear }
-  if not is_only_a_bid and not @can_spare(deal.player, deal.seller) { return :needed_to_play }
-  none
 }
 
 pub fn World.squad_size(self, club: ClubId) -> Size { squads.size(@players, club) }
