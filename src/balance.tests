@@ -53,7 +53,7 @@ fn manage(edit career: Career, habit: Habit) {
       career.set_lineup(lineup.placing(career.world.squad(our_club)[week], 1 + 3 * week % 10))
     }
     :dealer => {
-      if career.open_bid() is some(bid) { career.transfer(bid) }
+      if career.shown_bid() is some(bid) { career.transfer(bid) }
       while purchases(career.world).max_by(deal => talent(career.world, deal.player))
           is some(deal) {
         career.transfer(deal)

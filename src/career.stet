@@ -1,4 +1,6 @@
 // The manager's five seasons: the order of things in each week and each year.
+part bids
+
 import bytes { Bytes }
 import ./club { Club, ClubId, Rests, TrainingPlan, club_count, our_club, village }
 import ./formation { Formation }
@@ -9,7 +11,7 @@ import ./rivals
 import ./squads
 import ./substitution { SubstitutionPlan }
 import ./understanding { Level, Pair }
-import ./world { Deal, SummerNews, World }
+import ./world { Deal, Obstacle, SummerNews, World, largest_squad }
 
 pub const season_count = 5
 
@@ -36,45 +38,16 @@ pub type Career {
   claim if @world.season.is_window_open() { squads.are_all_fit(@world.players) }
   // Nobody rests when there's no match to miss.
   claim if @world.season.is_over() { @world.clubs[our_club].resting.is_empty() }
-  // A bid stands, whatever orders we give. This is a claim on changes and not on every career,
-  // since an older save may hold a bid that has lapsed.
+  // No order of ours changes the bid, or takes away the bidder's room or money. This is a claim on
+  // changes and not on every career, since an older save may hold a bid that has lapsed.
   claim every method except [play_week, open_window, start_next_season, turn_year] {
-    @bid == old @bid and if (old self).is_bid_good() { @is_bid_good() }
+    @bid == old @bid and if (old self).bidder_has_means() { @bidder_has_means() }
   }
 
 pub Career is Bytes { is_saved = true }
 
-// The bid for a player of ours who may yet move, if there is one.
-pub spec fn Career.waiting_bid(self) -> Deal? {
-  bid = try @bid
-  is_waiting = bid.seller == our_club
-    and squads.has(@world.players, our_club, bid.player)
-    and not @world.players[Int(bid.player)].has_moved
-  if is_waiting { bid } else { none }
-}
-
-// Whether the bidder has the room and the money for its bid, if that's still waiting.
-pub spec fn Career.is_bid_good(self) -> Bool {
-  bid = @waiting_bid() else return true
-  squads.head_count(@world.players, bid.buyer) < 18 and @world.clubs[bid.buyer].funds >= bid.fee
-}
-
-// Whether the bidder would still have them after this deal, unless the deal is for that player.
-pub spec fn Career.spares_bid(self, deal: Deal) -> Bool {
-  bid = @waiting_bid() else return true
-  deal.buyer != bid.buyer
-    or deal.player == bid.player
-    or (squads.head_count(@world.players, bid.buyer) + 2 <= 18
-      and @world.clubs[bid.buyer].funds >= deal.fee + bid.fee)
-}
-
-// Whether a bid stands, or else no rival could make one.
-pub spec fn Career.has_due_bid(self) -> Bool {
-  (@bid is some(bid) and @world.admits_bid(bid)) or not rivals.could_bid(@world)
-}
-
 pub fn Career.new(seed: Int) -> Career {
-  claim result.is_bid_good() and result.has_due_bid()
+  claim result.bidder_has_means() and result.has_bid_if_possible()
 
   var career = Career { world: World(seed) }
   for year in 1..=earlier_seasons {
@@ -186,36 +159,6 @@ pub fn Career.set_resting(edit self, take resting: Rests) {
   @world.set_resting(resting)
 }
 
-// A rival's bid for one of our players, for as long as it could go through, if need be after a
-// signing or an `unrest`.
-pub fn Career.open_bid(self) -> Deal? {
-  claim result == if @bid is some(made) and @world.admits_bid(made) { @bid } else { none }
-
-  bid = try @bid
-  if @world.can_bid(bid) { bid } else { none }
-}
-
-pub fn Career.best_offer(self, player: PlayerId) -> Deal {
-  claim @spares_bid(result)
-
-  // A good bid gets us its price, unless we aren't allowed to sell that player.
-  claim if @waiting_bid() is some(bid) and bid.player == player and @is_bid_good() {
-    match @world.obstacle(bid) {
-      none | some(:needed_to_play) => result == bid
-      some(obstacle) => obstacle is :window_shut | :squad_too_small | :last_keeper
-    }
-  }
-
-  if @open_bid() is some(bid) and bid.player == player { return bid }
-  rivals.standing_offer(@world, player, @bid)
-}
-
-pub fn Career.transfer(edit self, deal: Deal) {
-  proved require @spares_bid(deal)
-
-  @world.transfer(deal)
-}
-
 // A training session of ours, with the pair's understanding on either side of it.
 pub data Session { pair: Pair, before: Level, after: Level }
 
@@ -279,8 +222,8 @@ pub fn Career.play_week(edit self) -> List<Session> {
   claim @world.clubs[our_club] == Club { ..old @world.clubs[our_club], resting: [] }
   claim squads.has_same_members(old @world.players, @world.players, our_club)
 
-  // A window opens with a bid if a rival could make one, and that bid is good.
-  claim if @world.season.is_window_open() { @has_due_bid() and @is_bid_good() }
+  // A window opens with a bid if a rival could make one, and the bidder can honor it.
+  claim if @world.season.is_window_open() { @has_bid_if_possible() and @bidder_has_means() }
 
   // The teams are named first, since training can change who would be the best stand-in.
   sheets = @world.team_sheets()
@@ -328,12 +271,14 @@ fn Career.train_our_club(edit self) -> List<Session> {
 
 fn Career.open_window(edit self) {
   proved require @world.season.is_window_open()
-  claim identical(@world.season, old @world.season) and @has_due_bid() and @is_bid_good()
+  claim identical(@world.season, old @world.season)
+    and @has_bid_if_possible()
+    and @bidder_has_means()
   claim @world.clubs[our_club] == old @world.clubs[our_club]
   claim squads.has_same_members(old @world.players, @world.players, our_club)
 
   @rival_deals = rivals.trade(edit @world)
-  @bid = rivals.bid(edit @world)
+  @bid = choose_bid(edit @world)
 }
 
 const prize_per_place = 20
@@ -346,7 +291,7 @@ pub fn income(club: ClubId, position: Size) -> Size {
 pub fn Career.start_next_season(edit self) -> List<SummerNews> {
   require @world.season.is_over() and not @is_over()
   claim @past_tables == old @past_tables + [(old @world).season.table()]
-  claim @world.season.matches.is_empty() and @has_due_bid() and @is_bid_good()
+  claim @world.season.matches.is_empty() and @has_bid_if_possible() and @bidder_has_means()
 
   @past_tables.push(@world.season.table())
   @world.pay(our_club, income(our_club, @world.season.position(our_club)))
@@ -356,7 +301,7 @@ pub fn Career.start_next_season(edit self) -> List<SummerNews> {
 fn Career.turn_year(edit self, years_played: Size) -> List<SummerNews> {
   proved require @world.season.is_over()
   claim @past_tables == old @past_tables and @world.season.matches.is_empty()
-  claim @has_due_bid() and @is_bid_good()
+  claim @has_bid_if_possible() and @bidder_has_means()
 
   for club in rivals.all() { @world.pay(club, income(club, @world.season.position(club))) }
 

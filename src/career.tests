@@ -70,12 +70,12 @@ test "rivals trade among themselves, and money changes hands but isn't made, in 
   expect deals > 0
 }
 
-test "a bid beats the standing offer, and lapses when the window shuts" {
+test "a bid beats the bare value, and lapses when the window shuts" {
   var career = Career(1)
-  bid = career.open_bid() else panic("a rival can afford one of our starters")
+  bid = career.shown_bid() else panic("a rival can afford one of our starters")
   expect career.best_offer(bid.player) == bid and bid.fee > career.world.player(bid.player).value()
   _ = career.play_week()
-  expect career.open_bid() is none
+  expect career.shown_bid() is none
 }
 
 test "the season's income arrives in the summer" {
@@ -165,7 +165,7 @@ test "a bidder keeps its last place for its bid, until that player has gone" {
 test "a bid for our last keeper is kept for when we've signed another" {
   var career = with_bid(0, 1200)
   career.transfer(career.best_offer(11))
-  expect career.open_bid() is none and career.best_offer(13).buyer != 1
+  expect career.shown_bid() is none and career.best_offer(13).buyer != 1
   career.transfer(career.best_offer(13))
   career.transfer(Deal { player: career.world.squad(7)[0], seller: 7, buyer: our_club, fee: 0 })
   career.transfer(career.best_offer(0))
@@ -182,7 +182,7 @@ test "a sale is refused if the other six can't afford it, though the bidder coul
     give(edit career, buyer, 1)
   }
 
-  expect career.open_bid() is not none
+  expect career.shown_bid() is not none
   expect career.transfer(career.best_offer(13)) fails :too_dear
 }
 
@@ -210,7 +210,7 @@ test "having 14 players hides no other reason that a bid is off" {
     career.world.transfer(Deal { player: PlayerId(id), seller: our_club, buyer: 7, fee: 0 })
   }
 
-  expect career.world.squad_size(our_club) == 14 and (career.open_bid() is not none) == is_open
+  expect career.world.squad_size(our_club) == 14 and (career.shown_bid() is not none) == is_open
   for seller in [2, 3] { give(edit career, seller, 1) }
-  expect career.open_bid() is none
+  expect career.shown_bid() is none
 }

@@ -48,7 +48,7 @@ pub fn news(career: Career) -> Text {
     )
   }
 
-  if career.open_bid() is some(bid) {
+  if career.shown_bid() is some(bid) {
     player = world.player(bid.player)
     offer = "{club_name(bid.buyer)} bid £{bid.fee} for our {team_screens.introduce(player)}."
     text.add(paragraph("{offer} See `sell {player.surname.lower_ascii()}`.", "  - "))
@@ -128,7 +128,7 @@ fn starts_this_week(world: World, id: PlayerId) -> Bool {
 
 // Shows the deal's terms and what follows from it, and then makes it or says how to.
 fn conclude(edit career: Career, deal: Deal, is_confirmed: Bool, consequences: Str) -> Text {
-  proved require career.spares_bid(deal)
+  proved require career.spares_bidder(deal)
   claim is_confirmed or identical(career, old career)
 
   player = career.world.player(deal.player)

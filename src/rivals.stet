@@ -1,10 +1,11 @@
-// How the other seven clubs are run. They keep to the same rules as the manager.
+// How the other seven clubs are run. They keep to the same rules as the manager. Their offers for
+// our players are in bids.stet.
 import ./club { ClubId, club_count, our_club, village }
 import ./formation { Slot }
 import ./player { PlayerId }
 import ./squads
 import ./understanding { Pair }
-import ./world { Deal, World, largest_squad }
+import ./world { Deal, World }
 
 pub fn all() -> List<ClubId> {
   claim every club in result { club != our_club }
@@ -102,68 +103,4 @@ pub fn trade(edit world: World) -> List<Deal> {
   }
 
   done
-}
-
-// Whether this rival could bid the asking price for this player, who mustn't be about to retire.
-spec fn could_bid_for(world: World, buyer: ClubId, id: PlayerId) -> Bool {
-  world.players[Int(id)].age < 35 and world.admits_bid(world.purchase(id, our_club, buyer))
-}
-
-// Whether any of them could bid for one of our starters.
-pub spec fn could_bid(world: World) -> Bool {
-  any buyer in 1..club_count {
-    any id in world.clubs[our_club].lineup.players { could_bid_for(world, buyer, id) }
-  }
-}
-
-// One of them offers over the odds for one of our starters, if any can afford to.
-pub fn bid(edit world: World) -> Deal? {
-  claim (result is not none) == could_bid(world)
-  claim if result is some(deal) { world.admits_bid(deal) }
-
-  var rng = world.dice(), bids = List<Deal>()
-  starters = world.clubs[our_club].lineup.players
-  for buyer in 1..club_count {
-    invariant every deal in bids { world.admits_bid(deal) }
-    invariant bids.is_empty() or could_bid(world)
-    invariant not bids.is_empty() or every done in 1..buyer {
-      every id in starters { not could_bid_for(world, done, id) }
-    }
-
-    for slot, id in starters {
-      invariant every deal in bids { world.admits_bid(deal) }
-      invariant bids.is_empty() or could_bid(world)
-      invariant not bids.is_empty() or every done in 1..buyer {
-        every each in starters { not could_bid_for(world, done, each) }
-      }
-
-      invariant not bids.is_empty()
-        or every done in starters[..slot] { not could_bid_for(world, buyer, done) }
-
-      deal = world.purchase(id, our_club, buyer)
-      if world.can_bid(deal) and not world.player(id).is_in_last_season() { bids.push(deal) }
-    }
-  }
-
-  rng.choice(bids)
-}
-
-// The richest with room in its squad will always pay a player's bare value, unless that would spoil
-// its own bid.
-pub fn standing_offer(world: World, player: PlayerId, latest_bid: Deal?) -> Deal {
-  fee = world.player(player).value()
-  all()
-      .map(buyer => Deal { player, seller: our_club, buyer, fee })
-      .filter(offer => not (latest_bid is some(made) and spoils(world, offer, made)))
-      .max_by(offer => (world.has_room(offer.buyer), world.clubs[offer.buyer].funds))
-    else panic("only one of our rivals has bid")
-}
-
-// Whether this purchase would leave a bidder without the room or the money for a player whom we
-// still have.
-fn spoils(world: World, purchase: Deal, made: Deal) -> Bool {
-  if purchase.buyer != made.buyer or purchase.player == made.player { return false }
-  if world.player(made.player).club != our_club { return false }
-  world.squad_size(made.buyer) + 1 >= largest_squad
-    or world.clubs[made.buyer].funds - purchase.fee < made.fee
 }

@@ -250,7 +250,7 @@ test "a bid can be taken at its price, whatever other deals we make in its windo
   seed = each(1..=8)
   var career = Career(seed), rng = random.new(seed)
   while not career.is_over() {
-    if career.open_bid() is some(bid) {
+    if career.shown_bid() is some(bid) {
       for _ in 0..10 {
         var dealing = copy career
         for _ in 0..6 {

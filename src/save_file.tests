@@ -514,7 +514,7 @@ test "an older save opens though its bidder can no longer pay" {
   bid = raw.bid else panic("a rival can afford one of our starters")
   raw.world.clubs[bid.buyer].funds = bid.fee - 1
   career = opened(raw)
-  expect career.open_bid() is none
+  expect career.shown_bid() is none
   expect career.best_offer(bid.player).fee == career.world.player(bid.player).value()
 }
 

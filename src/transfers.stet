@@ -18,7 +18,7 @@ pub type Obstacle =
   | needed_to_play
 
 // The rules of the market, stated apart from the code that applies them.
-spec fn World.is_barred_by(self, deal: Deal, obstacle: Obstacle) -> Bool {
+pub spec fn World.is_barred_by(self, deal: Deal, obstacle: Obstacle) -> Bool {
   player = @players.get(Int(deal.player)) else return obstacle == :not_theirs
   match obstacle {
     // A week has four matches, and the windows are before week 1 and before week 8.
@@ -40,14 +40,6 @@ spec fn World.is_barred_by(self, deal: Deal, obstacle: Obstacle) -> Bool {
   }
 }
 
-// Whether a bid on these terms can stand. A squad that's too small or has too many resting only
-// puts off the sale.
-pub spec fn World.admits_bid(self, deal: Deal) -> Bool {
-  every obstacle: Obstacle {
-    obstacle is :squad_too_small | :needed_to_play or not @is_barred_by(deal, obstacle)
-  }
-}
-
 pub fn World.obstacle(self, deal: Deal) -> Obstacle? {
   require Int(deal.player) < @players.size
 
@@ -60,17 +52,6 @@ pub fn World.obstacle(self, deal: Deal) -> Obstacle? {
   claim never panics
 
   Obstacle.all.first_where(obstacle => @runs_into(deal, obstacle))
-}
-
-// The two obstacles that a bid may meet are skipped. Excusing them in what `obstacle` returns would
-// be wrong, since a small squad comes first there, and would hide a last keeper or a bidder without
-// the room or the money.
-pub fn World.can_bid(self, deal: Deal) -> Bool {
-  claim result == @admits_bid(deal)
-
-  Obstacle.all.all(
-    obstacle => obstacle is :squad_too_small | :needed_to_play or not @runs_into(deal, obstacle)
-  )
 }
 
 // Tests for one obstacle. Those after `not_theirs` take it that the player is the seller's.
