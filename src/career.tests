@@ -136,8 +136,8 @@ fn with_bid(player: PlayerId, fee: Size) -> Career {
   Career { world: World(1), bid: Deal { player, seller: our_club, buyer: 1, fee } }
 }
 
-// Moves one of the seller's reserves, for nothing.
-fn give(edit career: Career, seller: ClubId, buyer: ClubId) {
+// The buyer pays nothing.
+fn move_a_reserve(edit career: Career, seller: ClubId, buyer: ClubId) {
   player = career.world.squad(seller).last_where(id => not career.world.player(id).has_moved)
     else panic("a club has players who haven't moved")
   career.world.transfer(Deal { player, seller, buyer, fee: 0 })
@@ -153,7 +153,7 @@ test "a bidder is passed over just when a purchase would leave it short of its b
 
 test "a bidder keeps its last place for its bid, until that player has gone" {
   var career = with_bid(6, 100)
-  give(edit career, 7, 1)
+  move_a_reserve(edit career, 7, 1)
   expect career.best_offer(13).buyer == 2
 
   // This is the same squad of 17, with the bid taken.
@@ -179,7 +179,7 @@ test "a sale is refused if the other six can't afford it, though the bidder coul
   for buyer in 2..8 {
     fee = career.world.clubs[buyer].funds
     career.world.transfer(Deal { player: PlayerId(16 + buyer), seller: 1, buyer, fee })
-    give(edit career, buyer, 1)
+    move_a_reserve(edit career, buyer, 1)
   }
 
   expect career.shown_bid() is not none
@@ -211,6 +211,6 @@ test "having 14 players hides no other reason that a bid is off" {
   }
 
   expect career.world.squad_size(our_club) == 14 and (career.shown_bid() is not none) == is_open
-  for seller in [2, 3] { give(edit career, seller, 1) }
+  for seller in [2, 3] { move_a_reserve(edit career, seller, 1) }
   expect career.shown_bid() is none
 }

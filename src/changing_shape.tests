@@ -2,25 +2,18 @@
 import bytes
 import random { Rng }
 import ./career { Career }
-import ./commands
 import ./formation { Formation }
 import ./lineup { Lineup }
+import ./playing { any_surname_at, say }
 import ./world { World }
-
-fn give(edit career: Career, line: Str) { expect commands.respond(edit career, line) is :show(_) }
 
 fn any_shape(edit rng: Rng) -> Formation { Formation.all[rng.below(Formation.all.size)] }
 
-fn any_of_ours(world: World, edit rng: Rng) -> Text {
-  squad = world.squad(0)
-  world.player(squad[rng.below(squad.size)]).surname
-}
-
 fn any_other_order(world: World, edit rng: Rng) -> Text {
   match rng.below(10) {
-    0..=2 => "swap {any_of_ours(world, edit rng)} {any_of_ours(world, edit rng)}"
-    3 => "sell {any_of_ours(world, edit rng)} yes"
-    4 => "rest {any_of_ours(world, edit rng)}"
+    0..=2 => "swap {any_surname_at(world, 0, edit rng)} {any_surname_at(world, 0, edit rng)}"
+    3 => "sell {any_surname_at(world, 0, edit rng)} yes"
+    4 => "rest {any_surname_at(world, 0, edit rng)}"
     5 => "auto"
     else => if world.season.is_over() { "next" } else { "play" }
   }
@@ -46,13 +39,19 @@ test "trying other formations and coming back never leaves a worse team" {
   var career = Career(seed), rng = random.new(seed)
   while not career.is_over() {
     before = copy career.world
-    for _ in 0..rng.between(1, 4) { give(edit career, "formation {any_shape(edit rng).title}") }
-    give(edit career, "formation {before.clubs[0].lineup.formation.title}")
+    for _ in 0..rng.between(1, 4) {
+      _ = say(edit career, "formation {any_shape(edit rng).title}")
+    }
+
+    _ = say(edit career, "formation {before.clubs[0].lineup.formation.title}")
     expect measure(career.world) >= measure(before)
     expect career.world.clubs[0].lineup.players.sorted() == before.clubs[0].lineup.players.sorted()
 
-    if rng.chance(0.3) { give(edit career, "formation {any_shape(edit rng).title}") }
-    give(edit career, any_other_order(career.world, edit rng))
+    if rng.chance(0.3) {
+      _ = say(edit career, "formation {any_shape(edit rng).title}")
+    }
+
+    _ = say(edit career, any_other_order(career.world, edit rng))
   }
 }
 
@@ -75,9 +74,12 @@ test "`formation` starts from the places that the same eleven last had in that s
     }
 
     expected = career.world.knowledge().improve(start, current.players.sorted())
-    give(edit career, "formation {shape.title}")
+    _ = say(edit career, "formation {shape.title}")
     expect career.world.clubs[0].lineup == expected
-    for _ in 0..rng.below(3) { give(edit career, any_other_order(career.world, edit rng)) }
+    for _ in 0..rng.below(3) {
+      _ = say(edit career, any_other_order(career.world, edit rng))
+    }
+
     expect bytes.try_decode<Career>(bytes.encode(career)) == career and career.is_sound()
   }
 

@@ -1,12 +1,8 @@
+import ./playing { flowing, say }
 import ./understanding { Pair }
 import ./world { World }
 
 fn fresh() -> Career { Career(1) }
-
-fn say(edit career: Career, line: Str) -> Text {
-  :show(text) = respond(edit career, line) else panic("the game was left")
-  text
-}
 
 // Expects the line to be refused with these words, and to change nothing.
 fn expect_refusal(career: Career, line: Str, reason: Str) {
@@ -187,11 +183,6 @@ fn after_orders(seed: Int, lines: [Str]) -> Career {
   var career = Career(seed)
   for line in lines { _ = say(edit career, line) }
   career
-}
-
-// The answer, with one space between its words.
-fn flowing(edit career: Career, line: Str) -> Text {
-  say(edit career, line).words().list().join(" ")
 }
 
 // Week 2 of league 17, where one more week of training would make Mason a better stand-in than

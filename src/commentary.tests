@@ -1,5 +1,6 @@
 import ./career { Career }
 import ./league
+import ./playing { single_spaced }
 import ./record { Interception, Record, Replacement }
 
 const founded: World = World(1)
@@ -35,7 +36,7 @@ test "a report tells the goal as it was recorded" {
   }
 
   played = Match { fixture: league.Fixture { home: 0, away: 1 }, record }
-  text = report(founded, played).words().list().join(" ")
+  text = single_spaced(report(founded, played))
   expect text.starts_with("Nether Wallop 1-0 Grange Park 1' GOAL for Nether Wallop, 1-0")
   expect text.contains("{surname(6)} reads {surname(26)}'s pass in midfield.")
   expect text.contains("{surname(7)} plays the old trick with {surname(10)}, who thumps it in")
@@ -90,7 +91,7 @@ test "`moves` shows each change before the next move, and names whoever was on t
 
 test "a report's keepers and passing figures are those of whoever was on the pitch" {
   played = match_with_changes()
-  text = report(founded, played).words().list().join(" ")
+  text = single_spaced(report(founded, played))
   (before, some(after)) = text.cut_text("50' SUB for") else panic("there was a change")
   expect before.contains("beats {surname(0)} from") and after.contains("beats {surname(11)} from")
   traffic = Broadcast { played, world: founded }.traffic(:away)
@@ -106,7 +107,7 @@ test "the reports of a season show every goal, with its whole chain of passes" {
     goals = played.record.moves.filter(move => move.ending == :goal)
     for text in [report(career.world, played), every_move(career.world, played)] {
       expect text.count("GOAL") == goals.size
-      flowing = text.words().list().join(" ")
+      flowing = single_spaced(text)
       for goal in goals {
         players = goal.chain.map(slot => played.record.lineup(goal.side).players[slot])
         expect flowing.contains(players.map(id => career.world.player(id).surname).join(" > "))

@@ -1,26 +1,14 @@
 // Makes arbitrary deals while players rest, and holds what each says against `lineup`.
 import random { Rng }
 import ./career { Career }
-import ./commands
-import ./world { World }
-
-// The answer, with one space between its words.
-fn say(edit career: Career, line: Str) -> Text {
-  :show(text) = commands.respond(edit career, line) else panic("nobody said to quit")
-  text.words().list().join(" ")
-}
-
-fn anyone_at(world: World, club: Int, edit rng: Rng) -> Text {
-  squad = world.squad(club)
-  world.player(squad[rng.below(squad.size)]).surname
-}
+import ./playing { any_surname_at, flowing, say }
 
 // What our `lineup` screen shows. `team` is its pitch and table, and each stand-in is in the words
 // that a deal would use.
 data Shown { strength: Text, team: Text, bench: Text, stand_ins: List<Text> }
 
 fn read_lineup(edit career: Career) -> Shown {
-  screen = say(edit career, "lineup")
+  screen = flowing(edit career, "lineup")
   (team, some(bench)) = screen.cut_text("Bench:") else panic("a lineup has a bench")
   (_, some(rating)) = team.cut_text("Strength ") else panic("a lineup has a strength")
   words = bench.words().list()
@@ -38,9 +26,9 @@ fn read_lineup(edit career: Career) -> Shown {
 fn check_deal(edit career: Career, verb: Str, name: Str) -> Size {
   before = read_lineup(edit career)
   first_choice = career.world.clubs[0].lineup.players.map(id => career.world.player(id).surname)
-  (asked, _) = say(edit career, "{verb} {name}").cut_text(" Type `")
+  (asked, _) = flowing(edit career, "{verb} {name}").cut_text(" Type `")
   terms = asked.strip_prefix("We can ") else return 0
-  expect say(edit career, "{verb} {name} yes").starts_with("Done: we {terms} We have £")
+  expect flowing(edit career, "{verb} {name} yes").starts_with("Done: we {terms} We have £")
   after = read_lineup(edit career)
 
   expect terms.contains("starts on the bench") == after.bench.contains(" {name} (")
@@ -63,9 +51,9 @@ test "what `buy` and `sell` say about who plays this week agrees with `lineup` a
     for _ in 0..if career.world.season.is_window_open() { 8 } else { 0 } {
       var dealing = copy career
       for _ in 0..12 {
-        ours = anyone_at(dealing.world, 0, edit rng)
-        other = anyone_at(dealing.world, 0, edit rng)
-        theirs = anyone_at(dealing.world, 1 + rng.below(7), edit rng)
+        ours = any_surname_at(dealing.world, 0, edit rng)
+        other = any_surname_at(dealing.world, 0, edit rng)
+        theirs = any_surname_at(dealing.world, 1 + rng.below(7), edit rng)
         match rng.below(10) {
           0..=3 => _ = say(edit dealing, "rest {ours}")
           4 => _ = say(edit dealing, "sub {ours} {other} 60")

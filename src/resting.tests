@@ -3,20 +3,9 @@
 import bytes
 import random { Rng }
 import ./career { Career }
-import ./commands
 import ./player { PlayerId }
+import ./playing { any_player_at, any_surname_at, flowing, say }
 import ./world { World }
-
-fn say(edit career: Career, line: Str) -> Text {
-  :show(text) = commands.respond(edit career, line) else panic("nobody said to quit")
-  expect text.lines().all(each => each.char_count() <= 80)
-  text
-}
-
-fn any_at(world: World, club: Int, edit rng: Rng) -> PlayerId {
-  squad = world.squad(club)
-  squad[rng.below(squad.size)]
-}
 
 fn ready_to_play(world: World, resting: [PlayerId]) -> List<PlayerId> {
   world.squad(0).filter(id => world.player(id).absence is none and not resting.has(id))
@@ -24,10 +13,10 @@ fn ready_to_play(world: World, resting: [PlayerId]) -> List<PlayerId> {
 
 // Gives any order that doesn't move the calendar on, and returns its answer.
 fn give_any_order(edit career: Career, edit resting: List<PlayerId>, edit rng: Rng) -> Text {
-  id = any_at(career.world, 0, edit rng)
+  id = any_player_at(career.world, 0, edit rng)
   name = copy career.world.player(id).surname
-  other = career.world.player(any_at(career.world, 0, edit rng)).surname
-  theirs = career.world.player(any_at(career.world, 1 + rng.below(7), edit rng)).surname
+  other = any_surname_at(career.world, 0, edit rng)
+  theirs = any_surname_at(career.world, 1 + rng.below(7), edit rng)
   ready = ready_to_play(career.world, resting)
   order = match rng.below(20) {
     0..=9 => {
@@ -53,7 +42,7 @@ fn give_any_order(edit career: Career, edit resting: List<PlayerId>, edit rng: R
 
 fn check_rests(take career: Career, resting: [PlayerId]) {
   names = resting.map(id => career.world.player(id).surname)
-  shown = say(edit career, "rest").words().list().join(" ")
+  shown = flowing(edit career, "rest")
   expect shown.starts_with("Resting: {if names.is_empty() { "nobody" } else { names.join(", ") }}")
   expect shown.count(" is resting, so ")
     == career.world.clubs[0].lineup.players.count(id => resting.has(id))

@@ -2,27 +2,17 @@
 import random { Rng }
 import ./career { Career }
 import ./club { club_name }
-import ./commands
 import ./lineup { Lineup }
 import ./player { PlayerId, Role }
+import ./playing { any_surname_at, flowing, say }
 import ./understanding { Pair }
 import ./world { Deal, World }
 
-fn say(edit career: Career, line: Str) -> Text {
-  :show(text) = commands.respond(edit career, line) else panic("nobody said to quit")
-  text
-}
-
-fn anyone_at(world: World, club: Int, edit rng: Rng) -> Text {
-  squad = world.players.filter(player => player.club == club)
-  squad[rng.below(squad.size)].surname
-}
-
 // Most orders in an open window are deals, so that the limits on squads and money are reached.
 fn any_order(world: World, edit rng: Rng) -> Text {
-  ours = anyone_at(world, 0, edit rng)
-  other = anyone_at(world, 0, edit rng)
-  theirs = anyone_at(world, 1 + rng.below(7), edit rng)
+  ours = any_surname_at(world, 0, edit rng)
+  other = any_surname_at(world, 0, edit rng)
+  theirs = any_surname_at(world, 1 + rng.below(7), edit rng)
   club = ["", "grange", "mill", "piddle"][rng.below(4)]
   if world.season.is_window_open() and rng.chance(0.85) {
     deals = [
@@ -173,7 +163,7 @@ test "the rules hold through a whole career of arbitrary orders" {
   while not career.is_over() {
     before = copy career
     order = any_order(career.world, edit rng)
-    for line in say(edit career, order).lines() { expect line.char_count() <= 80 }
+    _ = say(edit career, order)
     check_teams(before, career.world)
     check_understanding(before.world, career.world)
     check_clubs(career.world)
@@ -255,7 +245,7 @@ test "a bid can be taken at its price, whatever other deals we make in its windo
         var dealing = copy career
         for _ in 0..6 {
           (verb, club) = if rng.chance(0.6) { ("sell", 0) } else { ("buy", 1 + rng.below(7)) }
-          name = anyone_at(dealing.world, club, edit rng)
+          name = any_surname_at(dealing.world, club, edit rng)
           if name == dealing.world.player(bid.player).surname { continue }
           _ = say(edit dealing, "{verb} {name} yes")
           check_bid(dealing, bid)
@@ -295,7 +285,7 @@ test "a window shows a bid just if a rival could make one, whatever the size of 
   while not career.is_over() {
     if career.world.season.is_window_open() {
       sizes.add(career.world.squad(0).size)
-      news = say(edit career, "").words().list().join(" ")
+      news = flowing(edit career, "")
       bids = possible_bids(career.world)
       expect news.count(" bid £") == Int(not bids.is_empty())
       expect bids.is_empty() or bids.any(bid => news.contains(bid))
@@ -303,7 +293,7 @@ test "a window shows a bid just if a rival could make one, whatever the size of 
       is_selling = career.season_number() % 2 == 1
       for _ in 0..10 {
         (verb, club) = if is_selling { ("sell", 0) } else { ("buy", 1 + rng.below(7)) }
-        _ = say(edit career, "{verb} {anyone_at(career.world, club, edit rng)} yes")
+        _ = say(edit career, "{verb} {any_surname_at(career.world, club, edit rng)} yes")
       }
     }
 

@@ -3,16 +3,11 @@
 import random { Rng }
 import ./career { Career }
 import ./club { club_name }
-import ./commands
 import ./league { Match }
+import ./playing { any_surname_at, say, single_spaced }
 import ./record { Side }
 import ./understanding { Bond, Pair }
 import ./world { World }
-
-fn say(edit career: Career, line: Str) -> Text {
-  :show(text) = commands.respond(edit career, line) else panic("nobody said to quit")
-  text
-}
 
 // A line of the plan, as it's shown.
 data Entry { on: PlayerId, off: PlayerId, minute: Int, condition: Text, is_idle: Bool }
@@ -110,7 +105,7 @@ fn check_week(edit career: Career) -> Size {
   played = matches.first_where(each => each.fixture.has(0)) else panic("we play every week")
   expected = replay(before, world, played)
   expect report.count("SUB") == expected.changes
-  moves = say(edit career, "moves").lines()[1..].join(" ").words().list().join(" ")
+  moves = single_spaced(say(edit career, "moves").lines()[1..].join(" "))
   expect " {moves}" == expected.words
 
   ours = before.world.squad(0)
@@ -156,14 +151,9 @@ fn check_departures(before: World, after: World) {
   }
 }
 
-fn any_of_ours(world: World, edit rng: Rng) -> Text {
-  squad = world.squad(0)
-  world.player(squad[rng.below(squad.size)]).surname
-}
-
 fn any_order(world: World, edit rng: Rng) -> Text {
-  one = any_of_ours(world, edit rng)
-  other = any_of_ours(world, edit rng)
+  one = any_surname_at(world, 0, edit rng)
+  other = any_surname_at(world, 0, edit rng)
   minute = [2, 45, 46, 47, 90, rng.between(2, 90), rng.between(2, 90)][rng.below(7)]
   condition = ["", "", "ahead", "behind", "settled"][rng.below(5)]
   match rng.below(20) {
