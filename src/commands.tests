@@ -1,15 +1,9 @@
+import ./commands/helpers {
+  after_orders, ask, changes_in, expect_preview, expect_refusal, fresh, name, our_first_match,
+  with_five_resting, with_three_absent,
+}
 import ./playing { flowing, say }
 import ./understanding { Pair }
-import ./world { World }
-
-fn fresh() -> Career { Career(1) }
-
-// Expects the line to be refused with these words, and to change nothing.
-fn expect_refusal(career: Career, line: Str, reason: Str) {
-  var after = copy career
-  expect say(edit after, line).replace("\n", " ").contains(reason)
-  expect after == career
-}
 
 test "mistakes are explained" {
   expect_refusal(fresh(), "dance", "no command `dance`")
@@ -66,15 +60,12 @@ test "the screens show that the side depends on its central midfield" {
   }
 }
 
-// Our founders are numbered by their first places, with the bench from 11 on.
-fn name(id: Size) -> Text { World(1).players[id].surname }
-
 test "the manager picks the lineup, and it's the one that plays" {
   var career = fresh()
   expect say(edit career, "swap {name(6)} {name(13)}").contains("{name(13)} comes in for {name(6)}")
   expect say(edit career, "swap {name(1)} {name(2)}").contains("changes places with")
   _ = say(edit career, "play")
-  played = match_of(career, 0, our_club)
+  played = our_first_match(career)
   lineup = played.record.lineup(if played.fixture.home == our_club { :home } else { :away })
   expect lineup.players[6] == 13 and lineup.players[1] == 2 and lineup.players[2] == 1
 
@@ -116,7 +107,7 @@ test "a training plan holds three pairs, and repeats each week" {
 
 test "a sale shows its damage first, and happens only on a yes" {
   var career = fresh()
-  expect_refusal(career, "sell {name(6)}", "That tears up partnerships with")
+  expect_preview(career, "sell {name(6)}", "That tears up partnerships with")
   expect_refusal(career, "sell {name(6)} no", "Write it as `sell NAME [yes]`.")
   expect say(edit career, "sell {name(6)} yes").starts_with("Done")
   expect career.world.player(6).club != our_club
@@ -128,7 +119,7 @@ test "whoever the market lists can be bought at that price" {
   var career = fresh()
   [_, surname, _, _, _, talent, price, ..] =
     say(edit career, "market fw").lines()[2].words().list() else panic("a listing has nine columns")
-  expect_refusal(career, "buy {surname}", "talent {talent}) from")
+  expect_preview(career, "buy {surname}", "talent {talent}) from")
   expect say(edit career, "buy {surname} yes").starts_with("Done")
   expect price == "£{600 - career.world.clubs[our_club].funds}"
   expect_refusal(career, "buy {surname}", "already ours")
@@ -176,13 +167,7 @@ test "a buyer is warned of a player's last season" {
   career = fresh()
   veteran = career.world.players.first_where(player => player.age == 35 and player.club == 2)
     else panic("Abbots Leigh have a player of 35")
-  expect_refusal(career, "buy {veteran.surname}", "retires after this season")
-}
-
-fn after_orders(seed: Int, lines: [Str]) -> Career {
-  var career = Career(seed)
-  for line in lines { _ = say(edit career, line) }
-  career
+  expect_preview(career, "buy {veteran.surname}", "retires after this season")
 }
 
 // Week 2 of league 17, where one more week of training would make Mason a better stand-in than
@@ -427,14 +412,6 @@ test "the plan outlasts matches, summers and new teams, but an entry goes with e
   expect career.world.clubs[our_club].substitutions == plan[2..]
 }
 
-// Week 2 of league 4, in which Wyatt, Judd and Mensah are absent. Left to itself, the game has
-// Wade, Kirk and Adeyemi stand in for them.
-fn with_three_absent(lines: [Str]) -> Career {
-  var career = after_orders(4, ["play"])
-  for line in lines { _ = say(edit career, line) }
-  career
-}
-
 test "an understudy stands in, and then the game fills the other gaps" {
   var career =
     with_three_absent(["sub bains judd 80 ahead", "sub wade pugh 46", "sub dale dunn 20 behind"])
@@ -468,7 +445,7 @@ test "an understudy who is absent, or in the first choice, doesn't stand in" {
 test "an understudy takes the place of a player who is sold, as `sell` shows beforehand" {
   var career = after_orders(1, ["sub pike yates 60", "sub hunt barlow 70"])
   damage = "With Pike stepping in, our strength goes from 108.2 to 86.4."
-  expect_refusal(career, "sell yates", damage)
+  expect_preview(career, "sell yates", damage)
   expect flowing(edit career, "sell yates yes").contains(damage)
   expect flowing(edit career, "sub") == "Substitutions: 1 of 3 planned Hunt for Barlow from 70'"
   expect flowing(edit career, "sell hunt yes").contains("The first team is untouched.")
@@ -493,11 +470,6 @@ test "an understudy who retires in the same summer succeeds nobody" {
   var career = after_orders(1, ["swap west hicks", "sub hicks yates 60", "play 7", "play 7"])
   expect flowing(edit career, "next").contains("Dale comes in for Yates.")
   expect say(edit career, "sub") == "Substitutions: 0 of 3 planned\n"
-}
-
-// The lines of an answer that show a change.
-fn changes_in(answer: Str) -> List<Text> {
-  answer.lines().filter(line => line.contains("SUB")).map(line => copy line)
 }
 
 test "substitutes come on when the plan says, and have the passes from then on" {
@@ -690,16 +662,11 @@ test "a resting player can succeed one who is sold, and a rest ends with a sale"
   expect say(edit career, "rest") == "Resting: nobody\n"
 }
 
-// Five of our sixteen, with both keepers among them.
-fn with_five_resting() -> Career {
-  after_orders(1, ["rest hayes", "rest ives", "rest yates", "rest hale", "rest pike"])
-}
-
 test "a rest that would leave fewer than eleven to play is refused" {
   var career = with_five_resting()
   expect_refusal(career, "rest gill", "Without Gill we couldn't field eleven.")
   expect_refusal(career, "rest dale", "Without Dale we couldn't field eleven.")
-  expect_refusal(career, "rest yates", "Resting: Hayes, Ives, Yates, Hale, Pike")
+  expect ask(career, "rest yates").contains("Resting: Hayes, Ives, Yates, Hale, Pike")
   expect say(edit career, "lineup").contains("Bench: nobody")
   expect say(edit career, "play").contains("Results, week 1")
 
@@ -759,8 +726,8 @@ test "selling a stand-in says who plays instead, and not that the first team is 
   var career = after_orders(1, ["rest yates"])
   damage = "for £540. Dale knows Yates 16 here. West stands in for Yates."
     + " This week's strength goes from 94.0 to 89.6."
-  expect_refusal(career, "sell dale", "{damage} Type `sell dale yes`")
-  expect_refusal(career, "sell hunt", "The first team is untouched. Hunt knows Hayes 28 here. Type")
+  expect_preview(career, "sell dale", "{damage} Type `sell dale yes`")
+  expect_preview(career, "sell hunt", "The first team is untouched. Hunt knows Hayes 28 here. Type")
   expect flowing(edit career, "sell dale yes").ends_with("{damage} We have £1140 and 15 players.")
   expect say(edit career, "rest") == "Resting: Yates\nYates is resting, so West stands in.\n"
 }
@@ -769,8 +736,8 @@ test "a signing who will stand in is said to, and not to start on the bench" {
   var career = after_orders(1, ["rest sparks"])
   prospects = "Neal knows nobody here. In place of Alcock (talent 4), our strength of 108.2 would"
     + " be 100.4. Neal stands in for Sparks. This week's strength goes from 98.5 to 99.0."
-  expect_refusal(career, "buy neal", "{prospects} Type `buy neal yes`")
-  expect_refusal(
+  expect_preview(career, "buy neal", "{prospects} Type `buy neal yes`")
+  expect_preview(
     career,
     "buy holt",
     "and starts on the bench. In place of Hayes (talent 6), our strength of 108.2 would be 102.7. Type",
@@ -781,17 +748,17 @@ test "a signing who will stand in is said to, and not to start on the bench" {
 
 test "selling a first choice names a new stand-in if the successor was standing in, or is resting" {
   career = after_orders(1, ["rest yates"])
-  expect_refusal(
+  expect_preview(
     career,
     "sell gill",
     "108.2 to 98.8. West stands in for Yates. This week's strength goes from 94.0 to 80.2. Type",
   )
-  expect_refusal(
+  expect_preview(
     career,
     "sell yates",
     "Dale stepping in, our strength goes from 108.2 to 94.0. Type",
   )
-  expect_refusal(
+  expect_preview(
     after_orders(1, ["rest dale"]),
     "sell yates",
     "108.2 to 94.0. West stands in for Dale. This week's strength goes from 108.2 to 89.6. Type",
@@ -800,7 +767,7 @@ test "selling a first choice names a new stand-in if the successor was standing 
 
 test "a deal ends with each new stand-in, in the lineup's order, and with none who stays" {
   var career = after_orders(1, ["rest hale", "rest whittle"])
-  expect_refusal(
+  expect_preview(
     career,
     "sell dale",
     "Hunt stands in for Hale. West stands in for Whittle. This week's strength goes from 85.5 to 81.0.",
@@ -837,7 +804,7 @@ test "doing as the advice says picks any stand-in for one match, and costs nobod
       _ = say(edit trying, "play")
       if advice.has("unsub") { _ = say(edit trying, "unsub {reserve}") }
 
-      expect match_of(trying, 0, our_club).record.home == first_choice.placing(chosen, slot)
+      expect our_first_match(trying).record.home == first_choice.placing(chosen, slot)
       expect trying.world.clubs[our_club] == career.world.clubs[our_club]
     }
   }
@@ -848,7 +815,7 @@ test "a window that opens while we have 14 players has a bid, to be taken once w
   expect flowing(edit career, "play 7").contains("Abbots Leigh bid £265 for our Arthur Alcock")
   expect_refusal(career, "sell alcock yes", "Nether Wallop can't go below 14 players.")
   _ = say(edit career, "buy neal yes")
-  expect_refusal(career, "sell hale", "to Grange Park for £325.")
+  expect_preview(career, "sell hale", "to Grange Park for £325.")
   expect flowing(edit career, "sell alcock yes").contains("to Abbots Leigh for £265.")
 }
 
