@@ -1,6 +1,6 @@
 import ./commands/helpers {
-  after_orders, ask, changes_in, expect_preview, expect_refusal, fresh, name, our_first_match,
-  with_five_resting, with_three_absent,
+  after_orders, ask, changes_in, expect_refusal, fresh, name, our_first_match, with_five_resting,
+  with_three_absent,
 }
 import ./playing { flowing, say }
 import ./understanding { Pair }
@@ -105,29 +105,6 @@ test "a training plan holds three pairs, and repeats each week" {
   expect say(edit career, "coach").contains("3 of 3")
 }
 
-test "a sale shows its damage first, and happens only on a yes" {
-  var career = fresh()
-  expect_preview(career, "sell {name(6)}", "That tears up partnerships with")
-  expect_refusal(career, "sell {name(6)} no", "Write it as `sell NAME [yes]`.")
-  expect say(edit career, "sell {name(6)} yes").starts_with("Done")
-  expect career.world.player(6).club != our_club
-  expect career.world.clubs[our_club].funds == 600 + fresh().world.player(6).value()
-  expect_refusal(career, "buy {name(6)} yes", "already moved once")
-}
-
-test "whoever the market lists can be bought at that price" {
-  var career = fresh()
-  [_, surname, _, _, _, talent, price, ..] =
-    say(edit career, "market fw").lines()[2].words().list() else panic("a listing has nine columns")
-  expect_preview(career, "buy {surname}", "talent {talent}) from")
-  expect say(edit career, "buy {surname} yes").starts_with("Done")
-  expect price == "£{600 - career.world.clubs[our_club].funds}"
-  expect_refusal(career, "buy {surname}", "already ours")
-
-  _ = say(edit career, "play")
-  expect_refusal(career, each("market", "sell {name(6)} yes"), "before week 1 and before week 8")
-}
-
 test "the career ends with a verdict after five seasons, and can still be looked at" {
   var career = fresh(), last = ""
   for _ in 0..5 {
@@ -161,13 +138,6 @@ test "any command answers, whatever its operands" (lines: List<(Verb, Text)>) {
   for (verb, operands) in lines.first_items(20) {
     expect respond(edit career, "{verb.name} {operands}") != :show("")
   }
-}
-
-test "a buyer is warned of a player's last season" {
-  career = fresh()
-  veteran = career.world.players.first_where(player => player.age == 35 and player.club == 2)
-    else panic("Abbots Leigh have a player of 35")
-  expect_preview(career, "buy {veteran.surname}", "retires after this season")
 }
 
 // Week 2 of league 17, where one more week of training would make Mason a better stand-in than
@@ -254,14 +224,6 @@ test "`auto` may give up strength for a better keeper, and `help` says why" {
     .contains("leaves out shooting and saving, which `auto` counts")
 }
 
-test "a fit keeper on the bench succeeds one who is sold" {
-  var career = Career(93)
-  expect flowing(edit career, "sell russell").contains("With Fox stepping in")
-  expect flowing(edit career, "sell russell yes").contains("goes from 112.2 to 105.6.")
-  shown = flowing(edit career, "lineup")
-  expect shown.contains("GK Fox 3") and shown.contains("Bench: Moon (DF 5)")
-}
-
 test "a rival's keeper plays in goal, though a midfielder knows the defenders better" {
   var career = Career(4)
   shown = flowing(edit career, "lineup piddle")
@@ -297,22 +259,6 @@ test "`swap` may misplace players, who play there until `auto` puts them right" 
   expect shown.contains("GK Moon 1") and shown.contains("DF Fox 1 0.2 Abbott 4")
   expect flowing(edit career, "auto")
     .contains("Rigby -70- Dawes Russell First-choice strength: 99.4 becomes 112.6")
-}
-
-test "a small sale doesn't take the place that a bidder needs" {
-  var career = Career(243)
-  expect flowing(edit career, "").contains("Grange Park bid £530 for our Col Voss")
-  expect flowing(edit career, "sell sharp").contains("to Abbots Leigh for £20.")
-  expect flowing(edit career, "sell sharp yes").contains("to Abbots Leigh for £20.")
-  sale = flowing(edit career, "sell voss yes")
-  expect sale.contains("to Grange Park for £530.")
-    and sale.contains("We have £1150 and 14 players.")
-}
-
-test "a bidder that can manage both buys both" {
-  var career = Career(6)
-  expect flowing(edit career, "sell mudd yes").contains("to Abbots Leigh for £45.")
-  expect flowing(edit career, "sell crane yes").contains("to Abbots Leigh for £215.")
 }
 
 // In league 1, Dale, Pike, Hunt, West and Ives are our reserves.
@@ -440,19 +386,6 @@ test "an understudy who is absent, or in the first choice, doesn't stand in" {
   var picked = with_three_absent(["sub bains judd 60", "swap bains dunn"])
   expect flowing(edit picked, "lineup").contains("Mason -0- Bains")
   expect not say(edit picked, "").contains("Bains stands in")
-}
-
-test "an understudy takes the place of a player who is sold, as `sell` shows beforehand" {
-  var career = after_orders(1, ["sub pike yates 60", "sub hunt barlow 70"])
-  damage = "With Pike stepping in, our strength goes from 108.2 to 86.4."
-  expect_preview(career, "sell yates", damage)
-  expect flowing(edit career, "sell yates yes").contains(damage)
-  expect flowing(edit career, "sub") == "Substitutions: 1 of 3 planned Hunt for Barlow from 70'"
-  expect flowing(edit career, "sell hunt yes").contains("The first team is untouched.")
-  expect say(edit career, "sub") == "Substitutions: 0 of 3 planned\n"
-  shown = flowing(edit career, "lineup")
-  expect shown.contains("Gill -85- Dhillon -0- Pike -0- Hicks")
-  expect shown.ends_with("Bench: Ives (GK 5), West (MF 4), Dale (MF 7)")
 }
 
 test "an understudy succeeds a player who retires, before the game fills another gap" {
@@ -652,16 +585,6 @@ test "once a season is over, a rest is refused as `play` is" {
   }
 }
 
-test "a resting player can succeed one who is sold, and a rest ends with a sale" {
-  var career = after_orders(1, ["rest dale"])
-  expect flowing(edit career, "sell yates yes")
-    .contains("With Dale stepping in, our strength goes from 108.2 to 94.0.")
-  expect say(edit career, "rest") == "Resting: Dale\nDale is resting, so West stands in.\n"
-  expect flowing(edit career, "sell dale yes")
-    .contains("With West stepping in, our strength goes from 94.0 to 89.6.")
-  expect say(edit career, "rest") == "Resting: nobody\n"
-}
-
 test "a rest that would leave fewer than eleven to play is refused" {
   var career = with_five_resting()
   expect_refusal(career, "rest gill", "Without Gill we couldn't field eleven.")
@@ -676,20 +599,6 @@ test "a rest that would leave fewer than eleven to play is refused" {
     "rest dunn",
     "Without Dunn we couldn't field eleven.",
   )
-}
-
-test "a sale that would leave fewer than eleven to play waits for an `unrest`, and so does a bid" {
-  var career = with_five_resting()
-  expect_refusal(
-    career,
-    each("sell gill", "sell gill yes"),
-    "Without Gill we couldn't field eleven. Use `unrest` first.",
-  )
-  expect flowing(edit career, "").contains("Cold Ashby bid £335 for our Nell Gill")
-  expect say(edit career, "sell pike yes").starts_with("Done")
-  expect_refusal(career, "sell gill yes", "Without Gill we couldn't field eleven.")
-  _ = say(edit career, "unrest hale")
-  expect flowing(edit career, "sell gill yes").contains("to Cold Ashby for £335.")
 }
 
 test "`help` lists `rest` and `unrest`, and says how long a rest lasts" {
@@ -720,61 +629,6 @@ test "a shape's places are remembered for the eleven who last left it, as they l
   expect flowing(edit career, "formation 5-3-2").contains("92.9 becomes 106.5")
   expect flowing(edit career, "formation 4-3-3")
     .contains("Chalk -0- Rowe -74- Nunn -75- Roach Howe First-choice strength: 106.5 becomes 103.4")
-}
-
-test "selling a stand-in says who plays instead, and not that the first team is untouched" {
-  var career = after_orders(1, ["rest yates"])
-  damage = "for £540. Dale knows Yates 16 here. West stands in for Yates."
-    + " This week's strength goes from 94.0 to 89.6."
-  expect_preview(career, "sell dale", "{damage} Type `sell dale yes`")
-  expect_preview(career, "sell hunt", "The first team is untouched. Hunt knows Hayes 28 here. Type")
-  expect flowing(edit career, "sell dale yes").ends_with("{damage} We have £1140 and 15 players.")
-  expect say(edit career, "rest") == "Resting: Yates\nYates is resting, so West stands in.\n"
-}
-
-test "a signing who will stand in is said to, and not to start on the bench" {
-  var career = after_orders(1, ["rest sparks"])
-  prospects = "Neal knows nobody here. In place of Alcock (talent 4), our strength of 108.2 would"
-    + " be 100.4. Neal stands in for Sparks. This week's strength goes from 98.5 to 99.0."
-  expect_preview(career, "buy neal", "{prospects} Type `buy neal yes`")
-  expect_preview(
-    career,
-    "buy holt",
-    "and starts on the bench. In place of Hayes (talent 6), our strength of 108.2 would be 102.7. Type",
-  )
-  expect flowing(edit career, "buy neal yes").ends_with("{prospects} We have £305 and 17 players.")
-  expect say(edit career, "rest") == "Resting: Sparks\nSparks is resting, so Neal stands in.\n"
-}
-
-test "selling a first choice names a new stand-in if the successor was standing in, or is resting" {
-  career = after_orders(1, ["rest yates"])
-  expect_preview(
-    career,
-    "sell gill",
-    "108.2 to 98.8. West stands in for Yates. This week's strength goes from 94.0 to 80.2. Type",
-  )
-  expect_preview(
-    career,
-    "sell yates",
-    "Dale stepping in, our strength goes from 108.2 to 94.0. Type",
-  )
-  expect_preview(
-    after_orders(1, ["rest dale"]),
-    "sell yates",
-    "108.2 to 94.0. West stands in for Dale. This week's strength goes from 108.2 to 89.6. Type",
-  )
-}
-
-test "a deal ends with each new stand-in, in the lineup's order, and with none who stays" {
-  var career = after_orders(1, ["rest hale", "rest whittle"])
-  expect_preview(
-    career,
-    "sell dale",
-    "Hunt stands in for Hale. West stands in for Whittle. This week's strength goes from 85.5 to 81.0.",
-  )
-  expect flowing(edit career, "buy harper yes").contains(
-    "retires after this season. Harper stands in for Hale. This week's strength goes from 85.5 to 86.0."
-  )
 }
 
 test "swapping two reserves gets advice on understudies, if someone is standing in" {
@@ -808,19 +662,4 @@ test "doing as the advice says picks any stand-in for one match, and costs nobod
       expect trying.world.clubs[our_club] == career.world.clubs[our_club]
     }
   }
-}
-
-test "a window that opens while we have 14 players has a bid, to be taken once we have 15" {
-  var career = after_orders(1, ["sell hunt yes", "sell pike yes"])
-  expect flowing(edit career, "play 7").contains("Abbots Leigh bid £265 for our Arthur Alcock")
-  expect_refusal(career, "sell alcock yes", "Nether Wallop can't go below 14 players.")
-  _ = say(edit career, "buy neal yes")
-  expect_preview(career, "sell hale", "to Grange Park for £325.")
-  expect flowing(edit career, "sell alcock yes").contains("to Abbots Leigh for £265.")
-}
-
-test "a bid is still shown after we fall to 14 players" {
-  var career = after_orders(1, ["sell hunt yes", "sell pike yes"])
-  expect flowing(edit career, "").contains("Cold Ashby bid £335 for our Nell Gill")
-  expect_refusal(career, "sell gill yes", "Nether Wallop can't go below 14 players.")
 }
