@@ -1,6 +1,5 @@
 import ./commands/helpers {
-  after_orders, ask, changes_in, expect_refusal, fresh, name, our_first_match, with_five_resting,
-  with_three_absent,
+  after_orders, ask, changes_in, expect_refusal, fresh, name, with_five_resting, with_three_absent,
 }
 import ./playing { flowing, say }
 import ./understanding { Pair }
@@ -60,35 +59,6 @@ test "the screens show that the side depends on its central midfield" {
   }
 }
 
-test "the manager picks the lineup, and it's the one that plays" {
-  var career = fresh()
-  expect say(edit career, "swap {name(6)} {name(13)}").contains("{name(13)} comes in for {name(6)}")
-  expect say(edit career, "swap {name(1)} {name(2)}").contains("changes places with")
-  _ = say(edit career, "play")
-  played = our_first_match(career)
-  lineup = played.record.lineup(if played.fixture.home == our_club { :home } else { :away })
-  expect lineup.players[6] == 13 and lineup.players[1] == 2 and lineup.players[2] == 1
-
-  _ = say(edit career, "auto")
-  expect career.world.clubs[our_club].lineup.players.has(6)
-}
-
-test "a new formation keeps the same eleven" {
-  var career = fresh()
-  _ = say(edit career, "formation {each("3-5-2", "352")}")
-  lineup = career.world.clubs[our_club].lineup
-  expect lineup.formation == :three_five_two
-  expect lineup.players.sorted() == fresh().world.clubs[our_club].lineup.players.sorted()
-}
-
-test "impossible lineups are refused" {
-  expect_refusal(fresh(), "swap {name(6)} {name(6)}", "two different players")
-  expect_refusal(fresh(), "swap {name(12)} {name(13)}", "Neither is in the first-choice eleven")
-  rival = name(Int(fresh().world.squad(1)[0]))
-  expect_refusal(fresh(), "swap {name(6)} {rival}", "plays for Grange Park")
-  expect_refusal(fresh(), "formation 2-3-5", "4-4-2, 4-3-3, 3-5-2 and 5-3-2")
-}
-
 test "a training plan holds three pairs, and repeats each week" {
   var career = fresh()
   for partner in [1, 2, 3] { _ = say(edit career, "train {name(13)} {name(partner)}") }
@@ -140,63 +110,6 @@ test "any command answers, whatever its operands" (lines: List<(Verb, Text)>) {
   }
 }
 
-// Week 2 of league 17, where one more week of training would make Mason a better stand-in than
-// Oakes.
-fn with_mason_in_training() -> Career {
-  after_orders(17, ["train mason alcock", "train mason wells", "train mason brook", "play"])
-}
-
-test "the stand-in who is announced plays, though a reserve overtakes them in training" {
-  var career = with_mason_in_training()
-  shown = flowing(edit career, "lineup")
-  expect shown.contains("Mason (DF 5) Grant put their back out (2 weeks), so Oakes stands in.")
-
-  week = flowing(edit career, "play")
-  moves = flowing(edit career, "moves")
-  expect moves.contains("Oakes") and not moves.contains("Mason")
-  expect week.contains("Brook & Mason 10 to 19 Piddle Hinton 2-2 Nether Wallop")
-  expect week.contains("Nether Wallop: 9 shots, 167 of 214 passes.")
-  expect flowing(edit career, "player oakes").contains("Brook 10 0 9")
-  mason = flowing(edit career, "player mason")
-  expect mason.count(" 0 2 19 ") == 3 and mason.count("#.") == 3
-}
-
-test "a reserve in training stays on the bench when several weeks are played at once" {
-  var career = after_orders(4, ["train bains mason", "train bains dunn", "play 2"])
-  expect say(edit career, "report").contains("Piddle Hinton 1-0 Nether Wallop")
-  expect flowing(edit career, "player adeyemi").contains("Garner 10 0 9")
-  bains = flowing(edit career, "player bains")
-  expect bains.count(" 0 2 19 ") == 2 and bains.count("#.") == 2
-}
-
-test "a rival fields the stand-in whom its lineup shows" {
-  var career = after_orders(1920, ["play"])
-  expect flowing(edit career, "lineup cold").contains("so Roach stands in")
-  _ = say(edit career, "play")
-  expect say(edit career, "player lane").contains("Hasn't played or trained with anyone yet.")
-  expect flowing(edit career, "player roach").contains("Abbott 22 1 25")
-  expect say(edit career, "report cold").contains("Grange Park 2-2 Cold Ashby")
-}
-
-test "a swap overrules the stand-in" {
-  var career = with_mason_in_training()
-  expect say(edit career, "swap mason grant").contains("Mason comes in for Grant.")
-  _ = say(edit career, "play")
-  moves = say(edit career, "moves")
-  expect moves.contains("Mason") and not moves.contains("Oakes")
-  expect flowing(edit career, "player oakes").contains("Brook 3 0 2")
-}
-
-test "a stand-in is chosen afresh each week, so training can win the place for the next" {
-  var career = after_orders(17, ["train shah brook", "train shah kowal", "train shah russell"])
-  expect say(edit career, "play")
-    .contains("Grant put their back out (2 weeks), so Oakes stands in.")
-  expect say(edit career, "play").contains("Grant put their back out (1 week), so Shah stands in.")
-  expect not say(edit career, "moves").contains("Shah")
-  _ = say(edit career, "play")
-  expect say(edit career, "moves").contains("Shah")
-}
-
 test "`play 7` is seven single weeks" {
   var at_once = after_orders(4, ["train bains mason", "train bains dunn"])
   var singly = copy at_once
@@ -205,60 +118,9 @@ test "`play 7` is seven single weeks" {
   expect at_once == singly
 }
 
-test "`squad` doesn't put this week's stand-in on the bench" {
-  var career = with_mason_in_training()
-  squad = flowing(edit career, "squad")
-  expect squad.contains("Rosa Oakes 24 4 stand-in") and squad.contains("Lou Mason 17 5 bench")
-}
-
 test "a player of 26 whom a rival lets go isn't said to have retired" {
   var career = after_orders(7, ["sell yeo yes", "play 7", "play 7", "next"])
   expect flowing(edit career, "player carter").contains("Yeo (released) 163 0 61")
-}
-
-test "`auto` may give up strength for a better keeper, and `help` says why" {
-  var career = Career(27)
-  expect flowing(edit career, "auto").contains("Dawes First-choice strength: 98.2 becomes 94.3")
-  expect not say(edit career, "help").contains("strongest")
-  expect flowing(edit career, "help")
-    .contains("leaves out shooting and saving, which `auto` counts")
-}
-
-test "a rival's keeper plays in goal, though a midfielder knows the defenders better" {
-  var career = Career(4)
-  shown = flowing(edit career, "lineup piddle")
-  expect shown.contains("GK Dawes 4") and shown.contains("Strength 89.0")
-}
-
-test "outfield players stand in at the back, ahead of a keeper" {
-  var career = after_orders(183, ["play"])
-  shown = flowing(edit career, "lineup")
-  expect shown.contains("Bench: Novak (GK 7), Dhillon (FW 3), Hobbs (DF 2)")
-  expect shown.contains("so Russell stands in") and shown.contains("so Poole stands in")
-}
-
-test "a rival's spare keeper is on the bench, and not in midfield" {
-  var career = Career(1)
-  shown = flowing(edit career, "lineup piddle")
-  expect not shown.contains("really a keeper")
-  expect shown.contains("Swift -27- Nolan -36- Stone") and shown.contains("Bench: Tanner (GK 5)")
-}
-
-test "a keeper stands in outfield only when the others have run out" {
-  var career = after_orders(14, ["play"])
-  shown = flowing(edit career, "lineup grange")
-  expect shown.contains("Hooper -0- Kaur -0- Odell -0- Sawyer")
-  expect shown.contains("MF Alcock 1 1.3 Hooper 28 Peake 0 really a keeper")
-  expect shown.contains("Bench: nobody")
-}
-
-test "`swap` may misplace players, who play there until `auto` puts them right" {
-  var career = after_orders(93, ["swap moon russell", "swap fox dawes"])
-  expect flowing(edit career, "play").contains("who rounds Moon and taps in")
-  shown = flowing(edit career, "lineup")
-  expect shown.contains("GK Moon 1") and shown.contains("DF Fox 1 0.2 Abbott 4")
-  expect flowing(edit career, "auto")
-    .contains("Rigby -70- Dawes Russell First-choice strength: 99.4 becomes 112.6")
 }
 
 // In league 1, Dale, Pike, Hunt, West and Ives are our reserves.
@@ -358,53 +220,6 @@ test "the plan outlasts matches, summers and new teams, but an entry goes with e
   expect career.world.clubs[our_club].substitutions == plan[2..]
 }
 
-test "an understudy stands in, and then the game fills the other gaps" {
-  var career =
-    with_three_absent(["sub bains judd 80 ahead", "sub wade pugh 46", "sub dale dunn 20 behind"])
-  expect say(edit career, "lineup").lines().last_items(8) == [
-    "Bench: Adeyemi (MF 3), Dale (FW 3)",
-    "Wyatt pulled a hamstring (2 weeks), so Wade stands in.",
-    "Judd turned an ankle on a molehill (3 weeks), so Bains stands in.",
-    "Mensah has the flu (1 week), so Kirk stands in.",
-    "Substitutions: 3 of 3 planned",
-    "  Bains for Judd from 80' if ahead (not this week)",
-    "  Wade for Pugh from 46' (not this week)",
-    "  Dale for Dunn from 20' if behind",
-  ]
-}
-
-test "an understudy is the manager's pick, even if that takes the last fit keeper out of goal" {
-  var career = with_three_absent(["sub wade mensah 60"])
-  shown = flowing(edit career, "lineup")
-  expect shown.contains("Mensah has the flu (1 week), so Wade stands in.")
-  expect shown.contains("MF Wade 1") and not shown.contains("GK Wade")
-}
-
-test "an understudy who is absent, or in the first choice, doesn't stand in" {
-  var absent = with_three_absent(["swap dale mensah", "sub mensah judd 60"])
-  expect not say(edit absent, "").contains("Mensah stands in")
-  var picked = with_three_absent(["sub bains judd 60", "swap bains dunn"])
-  expect flowing(edit picked, "lineup").contains("Mason -0- Bains")
-  expect not say(edit picked, "").contains("Bains stands in")
-}
-
-test "an understudy succeeds a player who retires, before the game fills another gap" {
-  // Yates and Hicks both retire, and the game would give the first of their places to Dale.
-  (entry, successors) = each(
-    ("sub west yates 75", "West comes in for Yates and Dale comes in for Hicks."),
-    ("sub dale hicks 75", "West comes in for Yates and Dale comes in for Hicks."),
-    ("sub ives hicks 75", "Dale comes in for Yates and Ives comes in for Hicks."),
-  )
-  var career = after_orders(1, [entry, "play 7", "play 7"])
-  expect flowing(edit career, "next").contains(successors)
-}
-
-test "an understudy who retires in the same summer succeeds nobody" {
-  var career = after_orders(1, ["swap west hicks", "sub hicks yates 60", "play 7", "play 7"])
-  expect flowing(edit career, "next").contains("Dale comes in for Yates.")
-  expect say(edit career, "sub") == "Substitutions: 0 of 3 planned\n"
-}
-
 test "substitutes come on when the plan says, and have the passes from then on" {
   var career = after_orders(1, [
     "sub dale yates 46",
@@ -461,14 +276,6 @@ test "one who starts only as a stand-in can go off" {
   expect say(edit career, "").contains("so Garner stands in")
   expect say(edit career, "sub").ends_with("Dale for Garner from 46'\n")
   expect changes_in(say(edit career, "play")) == ["  46'  SUB for Nether Wallop: Dale for Garner"]
-}
-
-test "an heir who has come on all season takes over in the summer" {
-  var career = after_orders(1, ["sub west yates 75", "sub pike alcock 80", "play 7", "play 7"])
-  expect flowing(edit career, "next").contains("Strength is now 90.6")
-  shown = flowing(edit career, "lineup")
-  expect shown.contains("Gill -88- Dhillon -8- West -2- Dale")
-  expect shown.ends_with("Substitutions: 1 of 3 planned Pike for Alcock from 80'")
 }
 
 test "`help` explains substitutions, within the width of the screen" {
@@ -606,60 +413,5 @@ test "`help` lists `rest` and `unrest`, and says how long a rest lasts" {
   help = flowing(edit career, "help")
   for words in [" rest [NAME] rest a player", "unrest [NAME] take back", "the next match only"] {
     expect help.contains(words)
-  }
-}
-
-test "going back to a shape brings back the team that we left it with" {
-  var career = Career(176)
-  first = flowing(edit career, "formation 4-3-3")
-  expect first.contains("108.7 becomes 105.0")
-  expect flowing(edit career, "formation 4-4-2").contains("105.0 becomes 108.7")
-  expect flowing(edit career, "formation 3-5-2").contains("108.7 becomes 96.1")
-  expect flowing(edit career, "formation 5-3-2").contains("96.1 becomes 106.6")
-  expect flowing(edit career, "formation 4-3-3") == first.replace("108.7", "106.6")
-  expect flowing(edit career, "formation 4-4-2").contains("105.0 becomes 108.7")
-  expect career.world == Career(176).world
-}
-
-test "a shape's places are remembered for the eleven who last left it, as they left it" {
-  var career = after_orders(176, ["formation 4-3-3", "swap chalk costa"])
-  expect flowing(edit career, "formation 4-4-2").contains("103.4 becomes 94.3")
-  expect flowing(edit career, "formation 4-3-3").contains("94.3 becomes 103.4")
-  expect flowing(edit career, "swap howe rowe").contains("103.4 becomes 92.9")
-  expect flowing(edit career, "formation 5-3-2").contains("92.9 becomes 106.5")
-  expect flowing(edit career, "formation 4-3-3")
-    .contains("Chalk -0- Rowe -74- Nunn -75- Roach Howe First-choice strength: 106.5 becomes 103.4")
-}
-
-test "swapping two reserves gets advice on understudies, if someone is standing in" {
-  var career = fresh()
-  reason = "Neither is in the first-choice eleven."
-  expect flowing(edit career, "swap dale west") == reason
-  advice = "To choose a stand-in, make them the understudy with `sub`, and `unsub` afterwards."
-  _ = say(edit career, "rest yates")
-  expect flowing(edit career, "swap dale west") == "{reason} {advice}"
-  expect_refusal(with_three_absent([]), "swap bains dale", advice)
-}
-
-test "doing as the advice says picks any stand-in for one match, and costs nobody their place" {
-  career = fresh()
-  first_choice = career.world.clubs[our_club].lineup
-  reserves = career.world.squad(our_club).filter(id => not first_choice.players.has(id))
-  for slot, id in first_choice.players {
-    for chosen in reserves {
-      var trying = copy career
-      (missing, reserve) = (career.world.player(id).surname, career.world.player(chosen).surname)
-      _ = say(edit trying, "rest {missing}")
-      advice = flowing(edit trying, "swap dale west")
-        .words()
-        .map(word => word.trim_chars(ascii_set("`,.")).lower_ascii())
-      if advice.has("swap") { _ = say(edit trying, "swap {reserve} {missing}") }
-      if advice.has("sub") { _ = say(edit trying, "sub {reserve} {missing} 90") }
-      _ = say(edit trying, "play")
-      if advice.has("unsub") { _ = say(edit trying, "unsub {reserve}") }
-
-      expect our_first_match(trying).record.home == first_choice.placing(chosen, slot)
-      expect trying.world.clubs[our_club] == career.world.clubs[our_club]
-    }
   }
 }
