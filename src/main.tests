@@ -3,6 +3,7 @@ import server/scenarios {
   becomes_true, check_all_or_nothing, read_file, read_file_bytes, run_command, start_command,
   write_file,
 }
+import ./save_file/helpers { save_without_our_row }
 
 fn with_tool(scene: fn()) { scenarios.run(main, autostart: false, scene) }
 
@@ -85,7 +86,7 @@ test "a file that isn't a saved game is left alone" with scenarios {
 }
 
 test "a forged save is refused and left alone, though its checksum is right" with scenarios {
-  forged = save_file.save_without_our_row()
+  forged = save_without_our_row()
   with_tool(() => {
     write_file("game", forged)
     refused = run_command("--save game", input: "play\n")

@@ -1,53 +1,28 @@
-// Forges saves that have a valid checksum, as someone with an editor could.
 import bytes { Bytes }
 import random
 import system { FakeDisk }
 import ./club { Club, TrainingPlan }
 import ./commands
-import ./formation { Formation }
-import ./league { Fixture, Match, Row }
+import ./league { Fixture, Row }
 import ./lineup { Lineup }
 import ./player { Absence, Player, PlayerId }
 import ./record { Ending, Interception, Move, Record, Replacement }
+import ./save_file/helpers {
+  RawCareer, RawSeason, RawUnderstanding, RawWorld, honest, load, opened, reserves, tour,
+}
 import ./substitution { Substitution, SubstitutionPlan }
 import ./understanding { Bond, Pair }
 import ./world { Deal }
 
-// These are saved as the game's own types are, but have no private fields and keep no rules.
-data RawSeason { draw: Int, matches: List<Match> = [] }
-data RawUnderstanding { bonds: Map<Pair, Bond> = Map() }
-
-data RawWorld {
-  seed: Int,
-  rolls: Size = 0,
-  players: List<Player>,
-  clubs: List<Club>,
-  understanding: RawUnderstanding,
-  season: RawSeason,
+// A file that holds these bytes as its career.
+pub fn with_checksum(body: [u8]) -> List<u8> {
+  concat([heading, crc.crc32(0, body).be_bytes(), body])
 }
 
-data RawCareer {
-  world: RawWorld,
-  past_tables: List<List<Row>> = [],
-  rival_deals: List<Deal> = [],
-  bid: Deal? = none,
-  former_lineups: Map<Formation, Lineup> = Map(),
-}
+pub fn decode_body(body: [u8]) -> Career? { decode(with_checksum(body)) }
 
-RawCareer is Bytes { is_saved = true }
-
-// The second season of league 1, after this many weeks.
-fn honest(weeks: Size) -> RawCareer {
-  var career = Career(1)
-  for _ in 0..14 { _ = career.play_week() }
-  _ = career.start_next_season()
-  for _ in 0..weeks { _ = career.play_week() }
-  bytes.try_decode<RawCareer>(bytes.encode(career)) else panic("the raw types match the game's")
-}
-
-fn with_checksum(body: [u8]) -> List<u8> { concat([heading, crc.crc32(0, body).be_bytes(), body]) }
-
-fn load(raw: RawCareer) -> Career? { decode(with_checksum(bytes.encode(raw))) }
+// What the next sitting would get, if this career were saved.
+pub fn reopened(career: Career) -> Career? { decode(encode(career)) }
 
 fn expect_refused(raw: RawCareer, forge: fn(edit RawCareer)) {
   var forged = copy raw
@@ -55,30 +30,7 @@ fn expect_refused(raw: RawCareer, forge: fn(edit RawCareer)) {
   expect load(forged) is none
 }
 
-// A save that would have crashed the game at the end of the career, for main's tests.
-pub fn save_without_our_row() -> List<u8> {
-  var raw = honest(0)
-  raw.past_tables[0].retain(row => row.club != 0)
-  with_checksum(bytes.encode(raw))
-}
-
-// Where our reserves are in the list of players.
-fn reserves(raw: RawCareer) -> List<Int> {
-  var places = List<Int>()
-  for at, player in raw.world.players {
-    if player.club == 0 and not raw.world.clubs[0].lineup.players.has(PlayerId(at)) {
-      places.push(at)
-    }
-  }
-
-  places
-}
-
 const flu = Absence { excuse: :flu, weeks: 1 }
-
-test "a save that's only been copied through the raw types is read" {
-  expect load(honest(each(0, 1, 7, 14))) is not none
-}
 
 test "a save is refused if a club's squad breaks the rules" {
   raw = honest(1)
@@ -310,30 +262,6 @@ test "a save is refused if a final table doesn't add up" {
   })
 }
 
-// Looks at every screen, makes each kind of order, and plays on into the next season. What it
-// would save then has to open.
-fn tour(take career: Career) {
-  _ = commands.welcome_back(career)
-  ours = career.world.player(career.world.squad(0)[0]).surname
-  var lines: List<Text> = [
-    "table 1",
-    "table",
-    "fixtures",
-    "results",
-    "market",
-    "player {ours}",
-    "train",
-  ]
-  for club in ["nether", "grange", "abbots", "mill", "stoke", "fen", "cold", "piddle"] {
-    lines.append(["lineup", "squad", "partners", "report", "moves"].map(verb => "{verb} {club}"))
-  }
-
-  lines.extend(["formation 433", "formation 442"])
-  lines.extend(["sell {ours} yes", "coach", "auto", "play 7", "next", "play"])
-  for line in lines { expect commands.respond(edit career, line) is :show(_) }
-  expect decode(encode(career)) == career
-}
-
 test "a save with any byte forged is refused, or else can be played" {
   set_time_limit(120s)
 
@@ -351,7 +279,7 @@ test "a save with any byte forged is refused, or else can be played" {
   for _ in 0..200 {
     var forged = copy body
     forged[rng.below(forged.size)] ^= 1 << rng.below(8)
-    tour(decode(with_checksum(forged)) else continue)
+    tour(decode_body(forged) else continue)
     played_on += 1
   }
 
@@ -368,11 +296,9 @@ test "a career is read back exactly, after every week and every summer" {
       _ = career.play_week()
     }
 
-    expect decode(encode(career)) == career
+    expect reopened(career) == career
   }
 }
-
-fn opened(raw: RawCareer) -> Career { load(raw) else panic("the save is accepted") }
 
 test "a save that's edited to hold £999,999,999 still opens after a sale" {
   var raw = honest(0)
@@ -380,7 +306,7 @@ test "a save that's edited to hold £999,999,999 still opens after a sale" {
   var career = opened(raw)
   _ = commands.respond(edit career, "sell dhillon yes")
   expect career.world.clubs[0].funds > 1_000_000_000
-  expect decode(encode(career)) is not none
+  expect reopened(career) is not none
 }
 
 // Plays to the end, with a sale in each window, and opens what would be saved after each order.
@@ -389,7 +315,7 @@ fn expect_every_save_to_open(take career: Career) {
     ours = career.world.player(career.world.clubs[0].lineup.players[5]).surname
     for line in ["sell {ours} yes", "coach", "play", "play 7", "next"] {
       _ = commands.respond(edit career, line)
-      expect decode(encode(career)) is not none
+      expect reopened(career) is not none
     }
   }
 }
@@ -573,7 +499,7 @@ test "a save from before there were substitutions opens, with no plan" {
   world = OlderWorld { seed, rolls, players, clubs, understanding, season }
   RawCareer { past_tables, rival_deals, bid, .. } = raw
   older = OlderCareer { world, past_tables, rival_deals, bid }
-  expect decode(with_checksum(bytes.encode(older))) == opened(raw)
+  expect decode_body(bytes.encode(older)) == opened(raw)
 }
 
 // These are saved as the game's own types were before there were rests.
@@ -616,7 +542,7 @@ test "a save from before there were rests opens, with its plan and no rests" {
   world = UnrestedWorld { seed, rolls, players, clubs, understanding, season }
   RawCareer { past_tables, rival_deals, bid, .. } = raw
   older = UnrestedCareer { world, past_tables, rival_deals, bid }
-  expect decode(with_checksum(bytes.encode(older))) == opened(raw)
+  expect decode_body(bytes.encode(older)) == opened(raw)
 }
 
 // This is saved as a career was before shapes were remembered.
@@ -634,5 +560,5 @@ test "a save from before shapes were remembered opens, with none" {
   RawCareer { world, past_tables, rival_deals, bid, .. } = raw
   older = ForgetfulCareer { world, past_tables, rival_deals, bid }
   expect raw.former_lineups.is_empty()
-  expect decode(with_checksum(bytes.encode(older))) == opened(raw)
+  expect decode_body(bytes.encode(older)) == opened(raw)
 }
