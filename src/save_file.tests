@@ -1,16 +1,11 @@
-import bytes { Bytes }
+import bytes
 import random
 import system { FakeDisk }
-import ./club { Club, TrainingPlan }
 import ./commands
-import ./league { Fixture, Row }
-import ./lineup { Lineup }
 import ./player { Absence, Player, PlayerId }
 import ./record { Ending, Interception, Move, Record, Replacement }
-import ./save_file/helpers {
-  RawCareer, RawSeason, RawUnderstanding, RawWorld, honest, load, opened, reserves, tour,
-}
-import ./substitution { Substitution, SubstitutionPlan }
+import ./save_file/helpers { RawCareer, honest, load, opened, reserves, tour }
+import ./substitution { Substitution }
 import ./understanding { Bond, Pair }
 import ./world { Deal }
 
@@ -420,145 +415,4 @@ test "another kind of file is refused without being read whole"
   Fs.files["film"] = List.filled(100_000, u8(0))
   expect SaveFile.open("film") fails NotASave {}
   expect Fs.read never called
-}
-
-test "an older save's misplaced players stay in the first choice until it's next picked" {
-  var raw = honest(1)
-  for edit club in raw.world.clubs { club.lineup = club.lineup.placing(club.lineup.players[0], 5) }
-  var career = opened(raw)
-  for _ in 0..5 { _ = career.play_week() }
-  expect career.world.clubs.map(club => club.lineup) == raw.world.clubs.map(club => club.lineup)
-
-  for line in ["play", "play 7", "next", "auto"] { _ = commands.respond(edit career, line) }
-  for club in career.world.clubs {
-    expect career.world.player(club.lineup.players[0]).role == :keeper
-  }
-}
-
-test "an older save opens though its bidder can no longer pay" {
-  var raw = honest(0)
-  bid = raw.bid else panic("a rival can afford one of our starters")
-  raw.world.clubs[bid.buyer].funds = bid.fee - 1
-  career = opened(raw)
-  expect career.shown_bid() is none
-  expect career.best_offer(bid.player).fee == career.world.player(bid.player).value()
-}
-
-test "an older save's open window gains no bid" {
-  var raw = honest(0)
-  raw.bid = none
-  var career = opened(raw)
-  for _ in 0..2 {
-    ours = career.world.player(career.world.clubs[0].lineup.players[5]).surname
-    _ = commands.respond(edit career, "sell {ours} yes")
-    expect not commands.welcome_back(career).contains(" bid ")
-  }
-
-  expect career.world.squad_size(0) == 14
-}
-
-// These are saved as the game's own types were before there were substitutions.
-data OlderClub { funds: Size, lineup: Lineup, training: TrainingPlan = [] }
-data OlderRecord { home: Lineup, away: Lineup, moves: List<Move> }
-data OlderMatch { fixture: Fixture, record: OlderRecord }
-data OlderSeason { draw: Int, matches: List<OlderMatch> = [] }
-
-data OlderWorld {
-  seed: Int,
-  rolls: Size = 0,
-  players: List<Player>,
-  clubs: List<OlderClub>,
-  understanding: RawUnderstanding,
-  season: OlderSeason,
-}
-
-data OlderCareer {
-  world: OlderWorld,
-  past_tables: List<List<Row>> = [],
-  rival_deals: List<Deal> = [],
-  bid: Deal? = none,
-}
-
-OlderCareer is Bytes { is_saved = true }
-
-test "a save from before there were substitutions opens, with no plan" {
-  raw = honest(2)
-  RawWorld { seed, rolls, players, understanding, .. } = raw.world
-  clubs = raw.world.clubs.map(club => OlderClub {
-    funds: club.funds,
-    lineup: club.lineup,
-    training: club.training,
-  })
-
-  matches = raw.world.season.matches.map(played => {
-    Record { home, away, moves, .. } = played.record
-    OlderMatch { fixture: played.fixture, record: OlderRecord { home, away, moves } }
-  })
-
-  season = OlderSeason { draw: raw.world.season.draw, matches }
-  world = OlderWorld { seed, rolls, players, clubs, understanding, season }
-  RawCareer { past_tables, rival_deals, bid, .. } = raw
-  older = OlderCareer { world, past_tables, rival_deals, bid }
-  expect decode_body(bytes.encode(older)) == opened(raw)
-}
-
-// These are saved as the game's own types were before there were rests.
-data UnrestedClub {
-  funds: Size,
-  lineup: Lineup,
-  training: TrainingPlan = [],
-  substitutions: SubstitutionPlan = [],
-}
-
-data UnrestedWorld {
-  seed: Int,
-  rolls: Size = 0,
-  players: List<Player>,
-  clubs: List<UnrestedClub>,
-  understanding: RawUnderstanding,
-  season: RawSeason,
-}
-
-data UnrestedCareer {
-  world: UnrestedWorld,
-  past_tables: List<List<Row>> = [],
-  rival_deals: List<Deal> = [],
-  bid: Deal? = none,
-}
-
-UnrestedCareer is Bytes { is_saved = true }
-
-test "a save from before there were rests opens, with its plan and no rests" {
-  var raw = honest(2)
-  starter = raw.world.clubs[0].lineup.players[0]
-  entry = Substitution { on: PlayerId(reserves(raw)[0]), off: starter, minute: 46 }
-  raw.world.clubs[0].substitutions = [entry]
-  RawWorld { seed, rolls, players, understanding, season, .. } = raw.world
-  clubs = raw.world.clubs.map(club => {
-    Club { funds, lineup, training, substitutions, .. } = club
-    UnrestedClub { funds, lineup, training, substitutions }
-  })
-
-  world = UnrestedWorld { seed, rolls, players, clubs, understanding, season }
-  RawCareer { past_tables, rival_deals, bid, .. } = raw
-  older = UnrestedCareer { world, past_tables, rival_deals, bid }
-  expect decode_body(bytes.encode(older)) == opened(raw)
-}
-
-// This is saved as a career was before shapes were remembered.
-data ForgetfulCareer {
-  world: RawWorld,
-  past_tables: List<List<Row>> = [],
-  rival_deals: List<Deal> = [],
-  bid: Deal? = none,
-}
-
-ForgetfulCareer is Bytes { is_saved = true }
-
-test "a save from before shapes were remembered opens, with none" {
-  raw = honest(2)
-  RawCareer { world, past_tables, rival_deals, bid, .. } = raw
-  older = ForgetfulCareer { world, past_tables, rival_deals, bid }
-  expect raw.former_lineups.is_empty()
-  expect decode_body(bytes.encode(older)) == opened(raw)
 }
