@@ -76,11 +76,27 @@ test "a save keeps the places of a shape that we've left" with scenarios {
   })
 }
 
+test "a `--seed` that isn't the saved game's is refused, and the game is left alone"
+    with scenarios {
+  with_tool(() => {
+    first = run_command("--seed 8 --save club", input: "coach\n").stdout
+    (_, some(plan)) = first.cut_text("Training: 3 of 3") else panic("`coach` shows the plan")
+    expect plan.contains("Mead & Joyce     133         0  57")
+    saved = read_file_bytes("club")
+
+    refused = run_command("--seed 9 --save club", input: "play\n")
+    expect refused.exit_code == 2 and refused.stdout == "" and refused.stderr.contains("league 8")
+    expect read_file_bytes("club") == saved
+    expect run_command("--save club", input: "train\n").stdout.ends_with(plan)
+  })
+}
+
 test "a file that isn't a saved game is left alone" with scenarios {
   with_tool(() => {
     write_file("diary", "Dear diary")
     refused = run_command("--save diary", input: "play\n")
     expect refused.exit_code == 1 and refused.stderr.contains("isn't a saved game")
+    expect refused.stdout == "" and refused.stderr.contains("damaged")
     expect read_file("diary") == "Dear diary"
   })
 }

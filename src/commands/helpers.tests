@@ -41,6 +41,11 @@ pub fn changes_in(answer: Str) -> List<Text> {
   answer.lines().filter(line => line.contains("SUB")).map(line => copy line)
 }
 
+// Expects just this answer, which is given without its last newline.
+pub fn expect_answer(edit career: Career, line: Str, answer: Str) {
+  expect say(edit career, line) == "{answer}\n"
+}
+
 // Expects the line to change nothing, and returns its answer on one line.
 pub fn ask(career: Career, line: Str) -> Text {
   var after = copy career
