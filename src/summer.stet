@@ -178,41 +178,3 @@ fn release_reserves(edit players: List<Player>, club: ClubId, lineup: Lineup) {
     players[Int(id)].club = none
   }
 }
-
-// Takes those who have left the club out of its lineup and its plans.
-fn mend_plans(edit plans: Club, club: ClubId, players: [Player], understanding: Understanding) {
-  proved require squads.is_legal(players, club) and squads.are_all_fit(players)
-  proved require every id in plans.lineup.players { Int(id) < players.size }
-  claim names_own_players(plans, club, players) and plans.funds == old plans.funds
-  claim plans.resting == (old plans.resting).filter(id => squads.has(players, club, id))
-
-  // An understudy succeeds a player, if they're still at the club and outside the first choice.
-  claim every entry in old plans.substitutions {
-    every slot, id in old plans.lineup.players {
-      if id == entry.off
-          and not squads.has(players, club, id)
-          and squads.has(players, club, entry.on)
-          and not (old plans).lineup.players.has(entry.on) {
-        plans.lineup.players[slot] == entry.on
-      }
-    }
-  }
-
-  // Any other successor is of the right kind for that place, if any such player is free.
-  spec knowledge = Knowledge { players, understanding }
-  claim every slot, id in old plans.lineup.players {
-    squads.has(players, club, id)
-      or is_understudy(old plans, plans.lineup.players[slot], id)
-      or knowledge.is_well_filled(plans.lineup, slot, squads.members(players, club))
-  }
-
-  squad = squads.members(players, club)
-  placed = place_understudies(plans.substitutions, plans.lineup, squad)
-  plans.lineup = Knowledge { players, understanding }.fill_gaps(placed, squad)
-  plans.training = plans.training.filter(pair => squad.has(pair.low) and squad.has(pair.high))
-  plans.substitutions =
-    plans.substitutions.filter(entry => squad.has(entry.on) and squad.has(entry.off))
-
-  // allow(slow-guard): seven players rest at most
-  plans.resting = plans.resting.filter(id => squad.has(id))
-}

@@ -1,6 +1,6 @@
 // The league's players and clubs, and each thing that can happen to them. The calendar that decides
 // when it happens is in career.stet.
-part audit, founding, summer, transfers
+part audit, founding, plans, summer, team_sheets, transfers
 
 import bytes { Bytes }
 import random { Rng }
@@ -66,22 +66,6 @@ pub type World {
 
 pub World is Bytes
 
-pub spec fn names_own_players(plans: Club, club: Int, players: [Player]) -> Bool {
-  (every id in plans.lineup.players { squads.has(players, club, id) })
-    and (every pair in plans.training {
-      squads.has(players, club, pair.low) and squads.has(players, club, pair.high)
-    })
-    and every entry in plans.substitutions {
-      squads.has(players, club, entry.on) and squads.has(players, club, entry.off)
-    }
-}
-
-// Whether the manager has picked `reserve` to follow `starter`, and the pick is free to.
-spec fn is_understudy(plans: Club, reserve: PlayerId, starter: PlayerId) -> Bool {
-  not plans.lineup.players.has(reserve)
-    and any entry in plans.substitutions { entry.on == reserve and entry.off == starter }
-}
-
 // Each event has its own generator, so that the whole world follows from the seed and the orders.
 pub fn World.dice(edit self) -> Rng {
   @rolls += 1
@@ -102,165 +86,6 @@ pub fn World.squad(self, club: ClubId) -> List<PlayerId> { squads.members(@playe
 
 fn World.is_fit_at(self, id: PlayerId, club: ClubId) -> Bool {
   @players.get(Int(id)) is some(player) and player.club == club and player.absence is none
-}
-
-pub fn World.is_resting(self, id: PlayerId) -> Bool { @clubs[our_club].resting.has(id) }
-
-pub fn World.can_play_for(self, id: PlayerId, club: ClubId) -> Bool {
-  claim if result {
-    @players[Int(id)].club == club
-      and @players[Int(id)].absence is none
-      and not @clubs[our_club].resting.has(id)
-  }
-
-  @is_fit_at(id, club) and not @is_resting(id)
-}
-
-pub fn World.available(self, club: ClubId) -> List<PlayerId> {
-  claim result.size == squads.fit_count(@players, club) - @clubs[club].resting.size
-  claim result.all_distinct(id => id)
-  claim every id: PlayerId { result.has(id) == @can_play_for(id, club) }
-
-  squad = @squad(club)
-  proof each_rest_is_counted_once(squad, @clubs[club].resting)
-  proof fit_players_play_or_rest(self, club, squad)
-  squad.filter(id => @can_play_for(id, club))
-}
-
-proof fn each_rest_is_counted_once(squad: [PlayerId], resting: [PlayerId]) {
-  require squad.all_distinct(id => id), resting.all_distinct(id => id)
-  require every id in resting { squad.has(id) }
-  claim squad.count(id => resting.has(id)) == resting.size
-
-  left_out = squad.filter(id => resting.has(id))
-  pigeonhole(left_out, id => id, resting)
-  pigeonhole(resting, id => id, left_out)
-}
-
-proof fn fit_players_play_or_rest(world: World, club: ClubId, ids: [PlayerId]) {
-  require every id in ids { squads.has(world.players, club, id) }
-  claim ids.count(id => world.players[Int(id)].absence is none)
-    == ids.count(id => world.can_play_for(id, club))
-      + ids.count(id => world.clubs[club].resting.has(id))
-
-  if ids.size > 0 { fit_players_play_or_rest(world, club, ids[..ids.size - 1]) }
-}
-
-// Whether the club could field eleven in its next match without this player.
-pub fn World.can_spare(self, id: PlayerId, club: ClubId) -> Bool {
-  not @can_play_for(id, club) or @available(club).size > team_size
-}
-
-// The eleven who would start today: the first choice, with stand-ins for any who are absent or
-// resting.
-pub fn World.team_sheet(self, club: ClubId) -> Lineup {
-  claim every id in result.players { @can_play_for(id, club) }
-  claim never panics
-
-  // Whoever was picked plays in that place, unless they're absent or resting.
-  claim result.formation == @clubs[club].lineup.formation
-  claim every slot, id in @clubs[club].lineup.players {
-    if @players[Int(id)].absence is none and not @clubs[club].resting.has(id) {
-      result.players[slot] == id
-    }
-  }
-
-  // An understudy stands in, if they can play and are outside the first choice.
-  claim every entry in @clubs[club].substitutions {
-    every slot, id in @clubs[club].lineup.players {
-      if id == entry.off
-          and not @can_play_for(id, club)
-          and @can_play_for(entry.on, club)
-          and not @clubs[club].lineup.players.has(entry.on) {
-        result.players[slot] == entry.on
-      }
-    }
-  }
-
-  // Any other stand-in is of the right kind for that place, if any such player is free.
-  claim every slot, id in @clubs[club].lineup.players {
-    (@players[Int(id)].absence is none and not @clubs[club].resting.has(id))
-      or is_understudy(@clubs[club], result.players[slot], id)
-      or @knowledge().is_well_filled(result, slot, @available(club))
-  }
-
-  plans = @clubs[club]
-  fit = @available(club)
-  @knowledge().fill_gaps(place_understudies(plans.substitutions, plans.lineup, fit), fit)
-}
-
-pub data StandIn { reserve: PlayerId, missing: PlayerId }
-
-// Who would start today in place of each absent or resting first choice, from the keeper forward.
-pub fn World.stand_ins(self, club: ClubId) -> List<StandIn> {
-  sheet = @team_sheet(club)
-  var stand_ins = List<StandIn>()
-  for slot, id in @clubs[club].lineup.players {
-    if sheet.players[slot] != id {
-      stand_ins.push(StandIn { reserve: sheet.players[slot], missing: id })
-    }
-  }
-
-  stand_ins
-}
-
-// Every club's team sheet, indexed by ClubId.
-pub fn World.team_sheets(self) -> List<Lineup> {
-  List.filled_by(club_count, club => @team_sheet(club))
-}
-
-pub fn World.set_lineup(edit self, club: ClubId, take lineup: Lineup) {
-  proved require every id in lineup.players { squads.has(@players, club, id) }
-  claim every other in 0..club_count { other == club or @clubs[other] == (old @clubs)[other] }
-
-  @clubs[club].lineup = lineup
-}
-
-pub fn World.set_training(edit self, club: ClubId, take plan: TrainingPlan) {
-  proved require every pair in plan {
-    squads.has(@players, club, pair.low) and squads.has(@players, club, pair.high)
-  }
-
-  @clubs[club].training = plan
-}
-
-pub fn World.set_substitutions(edit self, take plan: SubstitutionPlan) {
-  proved require every entry in plan {
-    squads.has(@players, our_club, entry.on) and squads.has(@players, our_club, entry.off)
-  }
-
-  @clubs[our_club].substitutions = plan
-}
-
-pub fn World.set_resting(edit self, take resting: Rests) {
-  proved require squads.can_rest(@players, our_club, resting)
-  claim @clubs[our_club].resting == old resting and @rolls == old @rolls
-
-  @clubs[our_club].resting = resting
-}
-
-// Whether an entry of our plan can be carried out in a match that this team starts.
-pub fn World.can_substitute(self, entry: Substitution, sheet: Lineup) -> Bool {
-  sheet.players.has(entry.off)
-    and @can_play_for(entry.on, our_club)
-    and not sheet.players.has(entry.on)
-}
-
-// The entries of our plan that are in force for this fixture, if we start with this team.
-pub fn World.plan_for(self, fixture: Fixture, sheet: Lineup) -> SubstitutionPlan {
-  claim every entry: Substitution {
-    result.has(entry)
-      == (@clubs[our_club].substitutions.has(entry)
-        and (fixture.home == our_club or fixture.away == our_club)
-        and sheet.players.has(entry.off)
-        and not sheet.players.has(entry.on)
-        and @players[Int(entry.on)].absence is none
-        and not @clubs[our_club].resting.has(entry.on))
-  }
-
-  @clubs[our_club].substitutions.filter(
-    entry => fixture.has(our_club) and @can_substitute(entry, sheet)
-  )
 }
 
 // The neighbors in this week's team who know each other least.
