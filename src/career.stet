@@ -1,17 +1,18 @@
 // The manager's five seasons: the order of things in each week and each year.
-part bids
+part audit, bids
 
 import bytes { Bytes }
 import ./club { Club, ClubId, Rests, TrainingPlan, club_count, our_club, village }
 import ./formation { Formation }
-import ./league { Fixture, Row, is_final_table, matches_per_week, weeks_per_season }
+import ./league { Fixture, Match, Row, is_final_table, matches_per_week, weeks_per_season }
 import ./lineup { Lineup }
-import ./player { PlayerId }
+import ./names
+import ./player { Player, PlayerId, last_playing_age }
 import ./rivals
 import ./squads
 import ./substitution { SubstitutionPlan }
 import ./understanding { Level, Pair }
-import ./world { Deal, Obstacle, SummerNews, World, largest_squad }
+import ./world { Deal, Obstacle, SummerNews, World, largest_squad, youth_age }
 
 pub const season_count = 5
 
@@ -56,25 +57,6 @@ pub fn Career.new(seed: Int) -> Career {
   }
 
   career
-}
-
-// Whether a career that was read from a file is fit to be played on.
-pub fn Career.is_sound(self) -> Bool {
-  if @bid is some(bid) and not @world.knows(bid.player) { return false }
-  @world.is_sound(@largest_count())
-    and @past_tables.all(table => is_final_table(table))
-    and @rival_deals.all(deal => @world.knows(deal.player))
-    and @former_lineups.all(
-      (shape, lineup) => lineup.formation == shape and lineup.players.all(id => @world.knows(id))
-    )
-}
-
-// The most pounds, passes, sessions or rolls that a save may have, which is far short of an
-// overflow. It rises with each week and each summer, and faster than any of them can, so a career
-// that was edited to start at the limit stays within it.
-fn Career.largest_count(self) -> Size {
-  steps = (weeks_per_season + 1) * @past_tables.size + @world.season.weeks_played()
-  1_000_000_000 + 1_000_000 * steps
 }
 
 // Seasons are numbered from 1.

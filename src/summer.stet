@@ -4,7 +4,7 @@ part of world
 const oldest_to_improve = 23
 const youngest_to_decline = 32
 const change_chance = 0.4
-const youth_age = 17
+pub const youth_age = 17
 
 // The youth team fills a squad up to this size, with whichever role is furthest below its share.
 const usual_squad_size = 16

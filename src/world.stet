@@ -1,6 +1,6 @@
 // The league's players and clubs, and the rules that always hold of them. Each thing that can
 // happen to them is in one of the parts, and the calendar that decides when is in career.stet.
-part absences, audit, founding, matches, plans, summer, team_sheets, training, transfers
+part absences, founding, matches, plans, summer, team_sheets, training, transfers
 
 import bytes { Bytes }
 import random { Rng }
@@ -9,17 +9,17 @@ import ./club {
 }
 import ./engine
 import ./formation { team_size }
-import ./league { Draw, Fixture, Match, Season, each_week_has_every_club, matches_per_week }
+import ./league { Draw, Fixture, Season, each_week_has_every_club, matches_per_week }
 import ./lineup { Knowledge, Lineup }
 import ./names
-import ./player { Absence, Excuse, Player, PlayerId, Role, Talent, last_playing_age }
+import ./player { Absence, Excuse, Player, PlayerId, Role, Talent }
 import ./squads
 import ./substitution { Substitution, SubstitutionPlan, place_understudies }
 import ./understanding { Pair, Understanding }
 
 pub type World {
   pub readonly seed: Int,
-  rolls: Size = 0,
+  pub readonly rolls: Size = 0,
   pub readonly players: List<Player>,  // A PlayerId is a place in this list, which only grows.
   pub readonly clubs: List<Club>,
   pub readonly understanding: Understanding,
