@@ -108,7 +108,7 @@ fn obey(edit career: Career, verb: Verb, operands: [Text]) -> Text {
     }
     :unsub => orders.drop_substitutions(edit career, operands.first())
     :train => match operands {
-      [] => orders.training_plan(career.world)
+      [] => team_screens.training_plan(career.world)
       [first, second] => orders.train(edit career, first, second)
       else => fail usage(verb)
     }

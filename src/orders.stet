@@ -2,7 +2,7 @@
 import ./career { Career }
 import ./club { our_club, sessions_per_week }
 import ./formation { Formation }
-import ./layout { listed, paragraph }
+import ./layout { listed }
 import ./league_screens
 import ./lineup { Lineup }
 import ./operands { number_between, our_player, refuse }
@@ -138,16 +138,6 @@ pub fn drop_substitutions(edit career: Career, name: Str?) -> Text {
   team_screens.substitutions(career.world)
 }
 
-pub fn training_plan(world: World) -> Text {
-  plan = world.clubs[our_club].training
-  heading = "Training: {plan.size} of {sessions_per_week} weekly sessions in use"
-  if plan.is_empty() {
-    return paragraph("{heading}. Try `train NAME NAME`, or `coach`.")
-  }
-
-  "{heading}\n{team_screens.partnerships(world, plan)}"
-}
-
 pub fn train(edit career: Career, first_name: Str, second_name: Str) -> Text {
   first = our_player(career.world, first_name)
   second = our_player(career.world, second_name)
@@ -164,7 +154,7 @@ pub fn train(edit career: Career, first_name: Str, second_name: Str) -> Text {
 
   // allow(slow-guard): a plan has three pairs at most
   career.set_training(plan + [pair])
-  training_plan(career.world)
+  team_screens.training_plan(career.world)
 }
 
 pub fn untrain(edit career: Career, name: Str?) -> Text {
@@ -175,10 +165,10 @@ pub fn untrain(edit career: Career, name: Str?) -> Text {
   }
 
   career.set_training(plan)
-  training_plan(career.world)
+  team_screens.training_plan(career.world)
 }
 
 pub fn train_weakest(edit career: Career) -> Text {
   career.set_training(career.world.weakest_pairs(our_club))
-  training_plan(career.world)
+  team_screens.training_plan(career.world)
 }

@@ -1,5 +1,5 @@
-// A club's players, its lineup, and the partnerships that it depends on.
-import ./club { ClubId, club_name, our_club }
+// A club's players, its lineup and its plans, and the partnerships that it depends on.
+import ./club { ClubId, club_name, our_club, sessions_per_week }
 import ./formation { Slot, team_size }
 import ./layout { bar, columns, listed, paragraph, screen_width }
 import ./lineup { Lineup }
@@ -103,6 +103,16 @@ pub fn substitutions(world: World) -> Text {
   }
 
   text
+}
+
+pub fn training_plan(world: World) -> Text {
+  plan = world.clubs[our_club].training
+  heading = "Training: {plan.size} of {sessions_per_week} weekly sessions in use"
+  if plan.is_empty() {
+    return paragraph("{heading}. Try `train NAME NAME`, or `coach`.")
+  }
+
+  "{heading}\n{partnerships(world, plan)}"
 }
 
 // Says who has taken the place of each player who has left our lineup.
