@@ -1,12 +1,13 @@
 // The manager's buying and selling. Each deal is described first, and done only on a `yes`.
 import ./career { Career }
 import ./club { club_name, our_club }
+import ./formation { Slot }
 import ./layout { columns, listed, paragraph }
 import ./league { winter_break_after }
 import ./operands { chosen_player, our_player, refuse }
 import ./player { PlayerId, Role }
 import ./rivals
-import ./team_screens
+import ./team_screens { strength }
 import ./world { Deal, Obstacle, World, largest_squad, smallest_squad }
 
 const listings_shown = 15
@@ -106,28 +107,27 @@ fn preview(career: Career, deal: Deal) -> World {
   after
 }
 
-// Names each stand-in whose job is new since the deal, and what the deal does to this week's team.
-fn new_stand_ins(before: World, after: World) -> Text {
+// A sentence for each stand-in whose job is new since the deal, and then one on this week's
+// strength. There are none if the deal makes no new stand-in.
+fn new_stand_ins(before: World, after: World) -> List<Text> {
   announced = before.stand_ins(our_club)
   sentences = after.stand_ins(our_club).filter(each => not announced.has(each)).map(each => {
-    " {after.player(each.reserve).surname} stands in for {after.player(each.missing).surname}."
+    "{after.player(each.reserve).surname} stands in for {after.player(each.missing).surname}."
   })
 
-  if sentences.is_empty() { return "" }
-  (was, now) = (this_weeks_strength(before), this_weeks_strength(after))
-  "{sentences.join("")} This week's strength goes from {was} to {now}."
-}
-
-fn this_weeks_strength(world: World) -> Text {
-  world.knowledge().rate(world.team_sheet(our_club)).total().to_fixed(1)
+  if sentences.is_empty() { return [] }
+  was = strength(before, before.team_sheet(our_club))
+  now = strength(after, after.team_sheet(our_club))
+  sentences + ["This week's strength goes from {was} to {now}."]
 }
 
 fn starts_this_week(world: World, id: PlayerId) -> Bool {
   world.team_sheet(our_club).players.has(id)
 }
 
-// Shows the deal's terms and what follows from it, and then makes it or says how to.
-fn conclude(edit career: Career, deal: Deal, is_confirmed: Bool, consequences: Str) -> Text {
+// Shows the deal's terms and the sentences on what follows from it, as one paragraph. Then makes
+// the deal, or says how to.
+fn conclude(edit career: Career, deal: Deal, is_confirmed: Bool, consequences: [Text]) -> Text {
   proved require career.spares_bidder(deal)
   claim is_confirmed or identical(career, old career)
 
@@ -138,14 +138,15 @@ fn conclude(edit career: Career, deal: Deal, is_confirmed: Bool, consequences: S
     ("sell", "to {club_name(deal.buyer)}")
   }
 
-  terms = "{team_screens.introduce(player)} {other} for £{deal.fee}"
+  terms = "{team_screens.introduce(player)} {other} for £{deal.fee}."
+  description = "{verb} {terms} {consequences.join(" ")}"
   if not is_confirmed {
     how = "Type `{verb} {player.surname.lower_ascii()} yes` to go ahead."
-    return paragraph("We can {verb} {terms}. {consequences}") + "{how}\n"
+    return paragraph("We can {description}") + "{how}\n"
   }
 
   career.transfer(deal) catch _ { panic("the deal was checked") }
-  paragraph("Done: we {verb} {terms}. {consequences}") + "{finances(career.world)}\n"
+  paragraph("Done: we {description}") + "{finances(career.world)}\n"
 }
 
 pub fn buy(edit career: Career, name: Str, is_confirmed: Bool) -> Text {
@@ -159,30 +160,34 @@ pub fn buy(edit career: Career, name: Str, is_confirmed: Bool) -> Text {
   deal = career.world.purchase(id, seller, our_club)
   signed = preview(career, deal)
   player = career.world.player(id)
-  warning = if player.is_in_last_season() {
-    " {player.surname} retires after this season."
-  } else {
-    ""
+  var consequences = prospects(career.world, signed, id)
+  if player.is_in_last_season() {
+    consequences.push("{player.surname} retires after this season.")
   }
 
-  consequences = prospects(career.world, signed, id) + warning + new_stand_ins(career.world, signed)
+  consequences.append(new_stand_ins(career.world, signed))
   conclude(edit career, deal, is_confirmed, consequences)
 }
 
-// What would happen to the side if this player came in for the one in their role who's missed
-// least.
-fn prospects(world: World, signed: World, id: PlayerId) -> Text {
+// Who a signing knows here, and what would happen to the side if they came in for the one in their
+// role who's missed least.
+fn prospects(world: World, signed: World, id: PlayerId) -> List<Text> {
   lineup = world.clubs[our_club].lineup
   knowledge = world.knowledge()
   slot = lineup.formation.line(world.player(id).role)
       .max_by(slot => knowledge.rate(lineup.placing(id, slot)).total())
     else panic("every line has players")
-  before = knowledge.rate(lineup).total().to_fixed(1)
-  after = knowledge.rate(lineup.placing(id, slot)).total().to_fixed(1)
-  rival = world.player(lineup.players[slot])
-  bench = if starts_this_week(signed, id) { "" } else { ", and starts on the bench" }
-  "{world.player(id).surname} knows {best_friend(world, id, world.squad(our_club))} here{bench}."
-    + " In place of {rival.surname} (talent {rival.talent}), our strength of {before} would be {after}."
+  (was, now) = (strength(world, lineup), strength(world, lineup.placing(id, slot)))
+  holder = world.player(lineup.players[slot])
+  known = knows_here(world, id)
+  [
+    if starts_this_week(signed, id) { "{known}." } else { "{known}, and starts on the bench." },
+    "In place of {holder.surname} (talent {holder.talent}), our strength of {was} would be {now}.",
+  ]
+}
+
+fn knows_here(world: World, id: PlayerId) -> Text {
+  "{world.player(id).surname} knows {best_friend(world, id, world.squad(our_club))} here"
 }
 
 pub fn sell(edit career: Career, name: Str, is_confirmed: Bool) -> Text {
@@ -190,22 +195,28 @@ pub fn sell(edit career: Career, name: Str, is_confirmed: Bool) -> Text {
 
   deal = career.best_offer(our_player(career.world, name))
   sold = preview(career, deal)
-  consequences = damage(career.world, sold, deal.player) + new_stand_ins(career.world, sold)
-  conclude(edit career, deal, is_confirmed, consequences)
-}
-
-// The partnerships that a sale tears up.
-fn damage(world: World, sold: World, id: PlayerId) -> Text {
-  lineup = world.clubs[our_club].lineup
-  slot = lineup.slot_of(id) else {
-    untouched = if starts_this_week(world, id) { "" } else { "The first team is untouched. " }
-    friend = best_friend(world, id, world.squad(our_club))
-    return "{untouched}{world.player(id).surname} knows {friend} here."
+  loss = match career.world.clubs[our_club].lineup.slot_of(deal.player) {
+    some(slot) => loss_of_first_choice(career.world, sold, slot)
+    none => loss_of_reserve(career.world, deal.player)
   }
 
+  conclude(edit career, deal, is_confirmed, loss + new_stand_ins(career.world, sold))
+}
+
+// The partnerships that selling the player in this slot tears up, and who succeeds them.
+fn loss_of_first_choice(world: World, sold: World, slot: Slot) -> List<Text> {
+  lineup = world.clubs[our_club].lineup
   mended = sold.clubs[our_club].lineup
-  before = world.knowledge().rate(lineup).total().to_fixed(1)
-  "That tears up partnerships with {listed(team_screens.neighbors(world, lineup, slot))}."
-    + " With {world.player(mended.players[slot]).surname} stepping in, our strength goes from {before}"
-    + " to {world.knowledge().rate(mended).total().to_fixed(1)}."
+  successor = world.player(mended.players[slot])
+  (was, now) = (strength(world, lineup), strength(world, mended))
+  [
+    "That tears up partnerships with {listed(team_screens.neighbors(world, lineup, slot))}.",
+    "With {successor.surname} stepping in, our strength goes from {was} to {now}.",
+  ]
+}
+
+// Selling a reserve leaves the first team as it is, unless they're standing in this week.
+fn loss_of_reserve(world: World, id: PlayerId) -> List<Text> {
+  known = "{knows_here(world, id)}."
+  if starts_this_week(world, id) { [known] } else { ["The first team is untouched.", known] }
 }

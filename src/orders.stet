@@ -16,10 +16,9 @@ import ./world { World }
 
 // Says what changing the first choice from `former` has done to the side.
 fn effect(world: World, former: Lineup) -> Text {
-  before = world.knowledge().rate(former).total()
-  after = team_screens.strength(world, world.clubs[our_club].lineup)
-  "First-choice strength: {before.to_fixed(1)} becomes {after}\n"
-    + team_screens.stand_ins(world, our_club)
+  before = team_screens.strength(world, former)
+  after = team_screens.strength_in_parts(world, world.clubs[our_club].lineup)
+  "First-choice strength: {before} becomes {after}\n" + team_screens.stand_ins(world, our_club)
 }
 
 pub fn swap_players(edit career: Career, first_name: Str, second_name: Str) -> Text {

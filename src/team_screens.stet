@@ -30,6 +30,10 @@ pub fn introduce(player: Player) -> Text {
 }
 
 pub fn strength(world: World, lineup: Lineup) -> Text {
+  world.knowledge().rate(lineup).total().to_fixed(1)
+}
+
+pub fn strength_in_parts(world: World, lineup: Lineup) -> Text {
   rating = world.knowledge().rate(lineup)
   parts = "talent {rating.talent.to_fixed(1)} + understanding {rating.understanding.to_fixed(1)}"
   "{rating.total().to_fixed(1)} ({parts})"
@@ -127,7 +131,7 @@ pub fn successors(world: World, before: Lineup) -> Text {
   }
 
   team = if changes.is_empty() { "The team is unchanged." } else { "{listed(changes)}." }
-  paragraph("{team} Strength is now {strength(world, now)}.")
+  paragraph("{team} Strength is now {strength_in_parts(world, now)}.")
 }
 
 pub fn lineup(world: World, club: ClubId) -> Text {
@@ -153,7 +157,8 @@ pub fn lineup(world: World, club: ClubId) -> Text {
     "{player.surname} ({player.role.code} {player.talent})"
   })
 
-  heading = "{club_name(club)}, {sheet.formation.title}. Strength {strength(world, sheet)}\n"
+  heading =
+    "{club_name(club)}, {sheet.formation.title}. Strength {strength_in_parts(world, sheet)}\n"
   bench_line = paragraph(if bench.is_empty() { "nobody" } else { bench.join(", ") }, "Bench: ")
   plan = if world.clubs[club].substitutions.is_empty() { "" } else { substitutions(world) }
   [
