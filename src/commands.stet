@@ -92,7 +92,7 @@ fn obey(edit career: Career, verb: Verb, operands: [Text]) -> Text {
       orders.swap_players(edit career, first, second)
     }
     :formation => orders.change_formation(edit career, operands.first() else "")
-    :auto => orders.pick_strongest(edit career)
+    :auto => orders.let_assistant_pick(edit career)
     :rest => match operands.first() {
       none => team_screens.rests(career.world)
       some(name) => orders.rest(edit career, name)

@@ -94,7 +94,8 @@ pub spec fn Knowledge.is_well_filled(self, lineup: Lineup, slot: Int, squad: [Pl
     or every player in squad { lineup.players.has(player) or not @suits(player, slot) }
 }
 
-// Picks the substitute who does best in this slot, if there is one.
+// Picks the player from outside the lineup who does best in this slot, as a stand-in or a
+// successor.
 pub fn Knowledge.best_for(self, lineup: Lineup, slot: Slot, squad: [PlayerId]) -> PlayerId? {
   proved require @knows(lineup.players) and @knows(squad)
   claim if result is some(player) { squad.has(player) and not lineup.players.has(player) }
@@ -152,8 +153,8 @@ pub fn Knowledge.fill_gaps(self, take lineup: Lineup, squad: [PlayerId]) -> Line
   for slot in 0..team_size {
     if squad.has(filled.players[slot]) { continue }
     proof someone_is_free(filled, slot, squad)
-    substitute = @best_for(filled, slot, squad) else panic("a squad has at least eleven players")
-    filled = filled.placing(substitute, slot)
+    chosen = @best_for(filled, slot, squad) else panic("a squad has at least eleven players")
+    filled = filled.placing(chosen, slot)
   }
 
   filled

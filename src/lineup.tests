@@ -12,7 +12,7 @@ fn with_club(passes: Size, check: fn(Knowledge, Lineup)) {
   check(Knowledge { players, understanding }, lineup)
 }
 
-test "a starter changes places, and a substitute sends someone to the bench" {
+test "a starter changes places, and a reserve sends someone to the bench" {
   with_club(0, (_, lineup) => {
     expect lineup.placing(PlayerId(1), 2).players[..4] == [0, 2, 1, 3]
     expect lineup.placing(star, 2).players[..4] == [0, 1, 11, 3]
@@ -33,7 +33,7 @@ test "a hole is what the side loses with a stranger in that place" {
   })
 }
 
-test "a gap is filled by the substitute who suits it" {
+test "a gap is filled by the reserve who suits it" {
   with_club(100, (knowledge, lineup) => {
     expect knowledge.fill_gaps(lineup, ids(1, 13)) == lineup.placing(spare_keeper, 0)
     expect knowledge.fill_gaps(lineup, ids(0, 13)) == lineup

@@ -55,8 +55,9 @@ pub fn change_formation(edit career: Career, title: Str) -> Text {
   "{team_screens.pitch(career.world, lineup)}\n{effect(career.world, former)}"
 }
 
-// Absent and resting players are considered too, so that they don't lose their places for good.
-pub fn pick_strongest(edit career: Career) -> Text {
+// The assistant counts shooting and saving as well as strength, so the strength may fall. Absent
+// and resting players are considered too, so that they don't lose their places for good.
+pub fn let_assistant_pick(edit career: Career) -> Text {
   current = career.world.clubs[our_club].lineup
   lineup = career.world.knowledge().improve(current, career.world.squad(our_club))
   if lineup == current { return "Your assistant wouldn't change a thing.\n" }

@@ -80,8 +80,8 @@ pub fn stand_ins(world: World, club: ClubId) -> Text {
   var text = ""
   for each in world.stand_ins(club) {
     reason = reason_for_missing(world, each.missing) else panic("a first choice who can play does")
-    substitute = world.player(each.reserve).surname
-    text.add(paragraph("{world.player(each.missing).surname} {reason}, so {substitute} stands in."))
+    stand_in = world.player(each.reserve).surname
+    text.add(paragraph("{world.player(each.missing).surname} {reason}, so {stand_in} stands in."))
   }
 
   text

@@ -76,7 +76,7 @@ pub fn World.has_room(self, club: ClubId) -> Bool { @squad_size(club) < largest_
 
 pub fn World.pay(edit self, club: ClubId, income: Size) { @clubs[club].funds += income }
 
-// The player's understudy, or else the seller's best substitute, takes their place, and the player
+// The player's understudy, or else the seller's best reserve, takes their place, and the player
 // joins the buyer's bench.
 pub fn World.transfer(edit self, deal: Deal) {
   proved require if @season.is_window_open() { squads.are_all_fit(@players) }
