@@ -211,7 +211,9 @@ fn Career.turn_year(edit self, years_played: Size) -> List<SummerNews> {
 
   for club in rivals.all() { @world.pay(club, income(club, @world.season.position(club))) }
 
-  news = @world.pass_summer(years_played)
+  // There are eight orders of fixtures, one for each season that the league plays, the three unseen
+  // included. The first had draw 0, so counting the years gives each season a draw of its own.
+  news = @world.pass_summer(draw: years_played)
   rivals.pick_teams(edit @world)
   @open_window()
   news

@@ -58,8 +58,7 @@ pub fn respond(edit career: Career, line: Str) -> Reply {
     Verb.from_name(first) else return :show(paragraph("There's no command `{first}`. Try `help`."))
   operands = words[1..]
   if operands.size > verb.max_operands { return :show(paragraph(usage(verb).reason)) }
-  if verb == :quit { return :quit }
-  :show(obey(edit career, verb, operands) catch refusal { paragraph(refusal.reason) })
+  obey(edit career, verb, operands) catch refusal { :show(paragraph(refusal.reason)) }
 }
 
 // What the manager should know before the next match.
@@ -73,8 +72,8 @@ fn usage(verb: Verb) -> Refusal {
   refuse("Write it as `{"{verb.name} {verb.operands}".trim()}`.")
 }
 
-fn obey(edit career: Career, verb: Verb, operands: [Text]) -> Text {
-  match verb {
+fn obey(edit career: Career, verb: Verb, operands: [Text]) -> Reply {
+  answer = match verb {
     :play => play(edit career, number(operands, "weeks to play", weeks_per_season) else 1)
     :report => commentary.report(career.world, chosen_match(career, operands))
     :moves => commentary.every_move(career.world, chosen_match(career, operands))
@@ -118,14 +117,20 @@ fn obey(edit career: Career, verb: Verb, operands: [Text]) -> Text {
     :buy | :sell => {
       is_confirmed = operands is [_, "yes"]
       if operands.size != 1 and not is_confirmed { fail usage(verb) }
-      if verb == :buy { return market.buy(edit career, operands[0], is_confirmed) }
-      market.sell(edit career, operands[0], is_confirmed)
+      if verb == :buy {
+        market.buy(edit career, operands[0], is_confirmed)
+      } else {
+        market.sell(edit career, operands[0], is_confirmed)
+      }
     }
     :table => table(career, number(operands, "season", career.season_number()))
     :fixtures => league_screens.fixtures(career.world)
     :results => results(career, played_week(career, operands))
-    :help | :quit => help()
+    :help => help()
+    :quit => return :quit
   }
+
+  :show(answer)
 }
 
 // The week that the operand names, or else the latest. The result counts from 0.

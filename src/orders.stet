@@ -41,7 +41,7 @@ pub fn swap_players(edit career: Career, first_name: Str, second_name: Str) -> T
 
 fn both_on_bench(world: World) -> Text {
   reason = "Neither is in the first-choice eleven."
-  if team_screens.stand_ins(world, our_club).is_empty() { return reason }
+  if world.stand_ins(our_club).is_empty() { return reason }
   "{reason} To choose a stand-in, make them the understudy with `sub`, and `unsub` afterwards."
 }
 
