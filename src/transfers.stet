@@ -55,7 +55,8 @@ pub fn World.obstacle(self, deal: Deal) -> Obstacle? {
 }
 
 // Tests for one obstacle. Those after `not_theirs` take it that the player is the seller's.
-pub fn World.runs_into(self, deal: Deal, obstacle: Obstacle) -> Bool {
+// It's inline because `market` tries every obstacle on every player in the league.
+pub inline fn World.runs_into(self, deal: Deal, obstacle: Obstacle) -> Bool {
   player = @player(deal.player)
   match obstacle {
     :window_shut => not @season.is_window_open()
