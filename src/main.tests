@@ -15,6 +15,42 @@ test "the game ends at `quit`, or when the input does" with scenarios {
   })
 }
 
+test "the example in README.md runs as shown" with scenarios {
+  with_tool(() => {
+    shown = run_command("--seed 1", input: "player yates\nsell yates\ntrain yates dale\n").stdout
+    answers = """
+      Rosa Yates, midfielder, Nether Wallop. Age 35, talent 3.
+      Retires at the end of this season.
+      Plays next to Dhillon 85, Hicks 85, Whittle 74, Turner 71, Sparks 69, Alcock
+      69 and Barlow 65.
+
+                 Passes  Sessions      Understanding
+        Hicks       611         0  85  #########. telepathic
+        Dhillon     575         0  85  #########. telepathic
+        Whittle     293         0  74  #######... old friends
+        Turner      256         0  71  #######... old friends
+        Sparks      232         0  69  #######... old friends
+        Alcock      232         0  69  #######... old friends
+        Barlow      190         0  65  #######... old friends
+        Hunt         28         0  21  ##........ on nodding terms
+        West         22         0  18  ##........ on nodding terms
+        Dale         20         0  16  ##........ on nodding terms
+        Ives          4         0   3  .......... strangers
+
+      We can sell Rosa Yates (MF, age 35, talent 3) to Grange Park for £20. That
+      tears up partnerships with Dhillon 85, Hicks 85, Whittle 74, Turner 71, Sparks
+      69, Alcock 69 and Barlow 65. With Dale stepping in, our strength goes from
+      108.2 to 94.0.
+      Type `sell yates yes` to go ahead.
+
+      Training: 1 of 3 weekly sessions in use
+                      Passes  Sessions      Understanding
+        Yates & Dale      20         0  16  ##........ on nodding terms
+      """
+    expect shown.ends_with("at home to Fen Drayton.\n\n{answers}\n\n")
+  })
+}
+
 test "a bad option is refused" with scenarios {
   with_tool(() => { expect run_command("--seed x").exit_code == 2 })
 }
